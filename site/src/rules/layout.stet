@@ -6,8 +6,9 @@ import ./plane { Point, heading, point }
 import ./shapes { Shape }
 
 pub const most_sheets = 3
+pub const most_sides = 8
 
-pub type Sides = Int where 5 <= it <= 8
+pub type Sides = Int where 5 <= it <= most_sides
 
 // Sheet 0 is the outermost, which touches the water. Each of the others is glued inside the last.
 pub type Level = Int where 0 <= it < most_sheets
