@@ -1,0 +1,30 @@
+// Folded flowers for the tests.
+import random
+import ./design { Design, SheetCount }
+import ./layout { Place, Sides }
+import ./shapes { Shape }
+import ./supplies { Paper }
+
+// One sheet, with as many petals as `order` has.
+pub fn plain_flower(shape: Shape, order: [Int]) -> Design {
+  var design = Design()
+  design.resize(order.size, 1)
+  design.cut_sheet(0, shape)
+  for side in order { design.folding.fold(Place { sheet: 0, side }) }
+  design
+}
+
+// Each petal has a shape of its own, and they're folded in any order.
+pub fn jumbled_flower(sides: Sides, sheets: SheetCount, seed: u16) -> Design {
+  var design = Design(), rng = random.new(seed)
+  design.resize(sides, sheets)
+  design.paper = Paper.all[rng.below(Paper.all.size)]
+  var places = design.folding.places()
+  rng.shuffle(edit places)
+  for place in places.sorted_by(it => -it.sheet) {
+    design.sheets[place.sheet].shapes[place.side] = Shape.all[rng.below(Shape.all.size)]
+    design.folding.fold(place)
+  }
+
+  design
+}
