@@ -1,0 +1,129 @@
+// A folded flower on the water, opening. The brief's two rules are claims on this type.
+import ./design { Design }
+import ./layout { Level }
+import ./petal { Amount, Lift, Petal, Step, degree, free_lift, full, room_under }
+import ./pile { Pile }
+import ./plane { Point }
+import ./supplies { Paper }
+import ./wetness { Wetness }
+
+// `petals` is in the order of the pile, so a petal's position says when it was folded.
+pub type Bloom {
+  pub readonly pile: Pile,
+  pub readonly paper: Paper,
+  pub readonly wetness: Wetness,
+  pub readonly petals: List<Petal>,
+  pub readonly free_count: Int = 0,
+  pub readonly sogginess: Amount = 0,
+}
+  claim @petals.size == @pile.folds.size
+  // A petal never opens through one that's folded over it.
+  claim every lower, uppers in @pile.covers {
+    every upper in uppers { @petals[lower].lift <= room_under(@petals[upper].lift) }
+  }
+  // So overlapping petals come free in the reverse of their folding order.
+  claim every lower, uppers in @pile.covers {
+    every upper in uppers { came_free_in_order(@petals[upper], @petals[lower]) }
+  }
+  claim every it in @petals {
+    if it.turn is some(turn) {
+      turn < @free_count and it.lift >= free_lift
+    } else {
+      it.lift < free_lift
+    }
+  }
+  // A crease starts to push only when water has reached it.
+  claim every at, it in @petals {
+    @wetness.has_reached(@pile.folds[at].place)
+      or (it.swelling == 0 and it.strain == 0 and it.lift == 0)
+  }
+
+spec fn came_free_in_order(first: Petal, second: Petal) -> Bool {
+  later = second.turn else return true
+  first.turn is some(earlier) and earlier < later
+}
+
+// This is what someone would see go wrong, put without the help of `room_under`: a petal that gets
+// ahead of one that's over it, or rises by much before that one has leaned well out of its way.
+pub proof fn never_pokes_through(bloom: Bloom, lower: Int, upper: Int) {
+  require 0 <= lower < upper < bloom.petals.size and bloom.pile.covers[lower].has(upper)
+  claim bloom.petals[lower].lift <= bloom.petals[upper].lift
+  claim bloom.petals[lower].lift < 9 * degree or bloom.petals[upper].lift >= 120 * degree
+}
+
+pub fn Bloom.new(design: Design) -> Bloom {
+  pile = Pile(design)
+  petals = List.filled(pile.folds.size, Petal {})
+  Bloom { paper: design.paper, wetness: Wetness(pile.sides), pile, petals }
+}
+
+pub fn Bloom.is_open(self) -> Bool { @free_count == @petals.size }
+
+pub fn Bloom.is_limp(self) -> Bool { @sogginess == full }
+
+pub fn Bloom.touch_water(edit self, at: Point, sheet: Level) { @wetness.touch(at, sheet) }
+
+// Floating does a flower no harm. It's water from above that makes it soggy.
+pub fn Bloom.drench(edit self, amount: Amount) {
+  @sogginess = min(@sogginess + amount, full)
+  @wetness.creep(amount / 4)
+}
+
+pub fn Bloom.advance(edit self, step: Step) {
+  // No petal ever closes again, and one that's wet and uncovered doesn't stop until it's free.
+  claim every at, before in old @petals {
+    before.lift <= @petals[at].lift
+      and (if (old self).is_ready(at) { before.lift < @petals[at].lift })
+  }
+
+  @wetness.creep(step * @paper.pace / 16)
+  for at in 0..@petals.size { @advance_petal(at, step) }
+}
+
+spec fn Bloom.is_ready(self, at: Int) -> Bool {
+  require 0 <= at < @petals.size
+
+  @wetness.has_reached(@pile.folds[at].place)
+    and @petals[at].turn is none
+    and (every upper in @pile.covers[at] { @petals[upper].turn is not none })
+}
+
+fn Bloom.advance_petal(edit self, at: Int, step: Step) {
+  require 0 <= at < @petals.size
+  claim identical(self, Bloom { ..old self, petals: @petals, free_count: @free_count })
+  claim every other, before in old @petals { other == at or @petals[other] == before }
+  claim @petals[at].lift >= (old @petals)[at].lift
+  claim if (old self).is_ready(at) { @petals[at].lift > (old @petals)[at].lift }
+
+  place = @pile.folds[at].place
+  if not @wetness.has_reached(place) { return }
+
+  room = @room_for(at)
+  rest = petal.resting_lift(place.sheet, @sogginess)
+  edit it = @petals[at]
+  it.swelling = it.swelling_after(step, @paper.pace)
+  it.lift = max(it.lift, min(it.lift + it.swing(step, @sogginess), min(room, rest)))
+  if room < free_lift { it.strain = min(it.strain + step * it.swelling / 3000, full) }
+  if it.lift == rest or it.rested > 0 { it.rested += step }
+  if it.lift >= free_lift and it.turn is none {
+    it.turn = @free_count
+    @free_count += 1
+  }
+}
+
+fn Bloom.room_for(self, lower: Int) -> Lift {
+  claim every upper in @pile.covers[lower] { result <= room_under(@petals[upper].lift) }
+  claim result >= free_lift or any upper in @pile.covers[lower] { @petals[upper].lift < free_lift }
+
+  var room: Lift = 180 * degree
+  for upper in @pile.covers[lower] { room = min(room, room_under(@petals[upper].lift)) }
+  room
+}
+
+pub type Stage = dry | straining | opening | open
+
+pub fn Bloom.stage(self, at: Int) -> Stage {
+  if @petals[at].turn is not none { return :open }
+  if @petals[at].swelling == 0 { return :dry }
+  if @room_for(at) < free_lift { :straining } else { :opening }
+}

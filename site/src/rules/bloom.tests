@@ -1,0 +1,85 @@
+import ./design { SheetCount }
+import ./layout { Sides }
+import ./plane { point }
+import ./samples { jumbled_flower, plain_flower }
+
+// The water touches just inside the crease on side 0.
+fn floated(design: Design) -> Bloom {
+  var bloom = Bloom(design)
+  bloom.touch_water(point(0.0, -80.0), 0)
+  bloom
+}
+
+fn run(edit bloom: Bloom, ms: Int) {
+  for _ in 0..ms / 50 { bloom.advance(50) }
+}
+
+fn ms_to_open(take bloom: Bloom) -> Int {
+  var ms = 0
+  while not bloom.is_open() and ms < 120_000 {
+    bloom.advance(50)
+    ms += 50
+  }
+
+  ms
+}
+
+fn sides_as_they_came_free(bloom: Bloom) -> List<Int> {
+  positions = List.filled_by(bloom.petals.size, at => at)
+  positions
+    .sorted_by(at => bloom.petals[at].turn else 99)
+    .map(at => bloom.pile.folds[at].place.side)
+}
+
+test "a flower that water hasn't touched stays shut" {
+  var bloom = Bloom(plain_flower(:lotus, [0, 1, 2, 3, 4]))
+  run(edit bloom, 60_000)
+  expect bloom.petals.all(it => it == Petal {})
+}
+
+test "long petals come free in the reverse of their folding order" {
+  var bloom = floated(plain_flower(:lotus, [0, 4, 1, 5, 2, 3]))
+  run(edit bloom, 20_000)
+  expect bloom.is_open() and sides_as_they_came_free(bloom) == [3, 2, 5, 1, 4, 0]
+}
+
+test "wet petals strain under a dry one, and can't lift it" {
+  var bloom = floated(plain_flower(:lotus, [0, 4, 1, 5, 2, 3]))
+  run(edit bloom, 2000)
+  expect List.filled_by(6, at => bloom.stage(at))
+    == [:straining, :dry, :straining, :straining, :dry, :dry]
+  expect bloom.petals[0].strain > 0 and bloom.petals.all(it => it.lift == 0)
+}
+
+test "petals that don't overlap open as the water reaches them, whichever was folded first" {
+  var bloom = floated(plain_flower(:stub, [1, 3, 5, 0, 2, 4]))
+  run(edit bloom, 20_000)
+  expect sides_as_they_came_free(bloom)[0] == 0
+}
+
+test "every flower opens within a minute, however it's cut, folded and soaked" (
+  sides: Sides,
+  sheets: SheetCount,
+  seed: u16,
+  soaking: Amount,
+) {
+  var bloom = floated(jumbled_flower(sides, sheets, seed))
+  bloom.drench(soaking)
+  expect ms_to_open(bloom) < 60_000
+}
+
+test "thicker paper takes longer to open" {
+  design = plain_flower(:round, [0, 1, 2, 3, 4])
+  times = Paper.all.map(paper => ms_to_open(floated(Design { ..design, paper })))
+  expect times[0] < times[1] < times[2]
+}
+
+test "floating never makes a flower limp, but enough drenching does, and lays it flat" {
+  var bloom = floated(plain_flower(:round, [0, 1, 2, 3, 4]))
+  run(edit bloom, 120_000)
+  bloom.drench(full - 1)
+  expect not bloom.is_limp() and bloom.petals.all(it => it.lift == 170 * degree)
+  bloom.drench(1)
+  run(edit bloom, 1000)
+  expect bloom.is_limp() and bloom.petals.all(it => it.lift == 180 * degree)
+}
