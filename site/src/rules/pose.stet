@@ -1,0 +1,108 @@
+// A flower in space, and how it looks from the viewer's seat.
+//
+// A petal is flat, so wherever it has swung to, its picture is its outline on the flat sheet under
+// one affine transform. That lets SVG draw the flower in the round without changing any path.
+import math { pi }
+import vectors { Vec3, vec3 }
+import ./bloom { Bloom }
+import ./layout { Crease, Level, Place, Sides }
+import ./petal { Lift, degree, full }
+import ./plane { Point, heading, point }
+import ./shapes { Shape }
+
+// `lift` is in radians. `shiver` leans the petal sideways, and `swelling` is from 0 to 1.
+pub data Pose { place: Place, shape: Shape, lift: F64, shiver: F64 = 0.0, swelling: F64 = 0.0 }
+
+pub fn radians(lift: Lift) -> F64 { F64(lift) / F64(180 * degree) * pi }
+
+// A straining petal shivers, and one that has just flopped down bounces a little.
+pub fn poses_of(bloom: Bloom, seconds: F64) -> List<Pose> {
+  List.filled_by(bloom.petals.size, at => {
+    (it, fold) = (bloom.petals[at], bloom.pile.folds[at])
+    rested = F64(it.rested) / 1000.0
+    bounce = if rested < 2.0 {
+      0.14 * (rested * 9.0).sin().abs() * (-rested * 3.0).exp()
+    } else {
+      0.0
+    }
+
+    strain = if bloom.stage(at) == :straining { F64(it.strain) / F64(full) } else { 0.0 }
+    Pose {
+      place: fold.place,
+      shape: fold.shape,
+      lift: radians(it.lift) - bounce,
+      shiver: 0.022 * strain * (seconds * 21.0 + F64(at) * 2.4).sin(),
+      swelling: F64(it.swelling) / F64(full),
+    }
+  })
+}
+
+// Where a point of the flat petal has got to. The z axis points up.
+pub fn Pose.in_space(self, crease: Crease, flat: Point) -> Vec3<F64> {
+  out = flat.dot(crease.outward) - crease.distance
+  sideways = crease.outward.perpendicular() * (out * @shiver)
+  below = flat + sideways - crease.outward * (out * (1.0 + @lift.cos()))
+  vec3(below.x, below.y, out * @lift.sin())
+}
+
+// This points out of the face that's hidden while the petal is shut.
+pub fn Pose.inner_normal(self, crease: Crease) -> Vec3<F64> {
+  inward = crease.outward * -@lift.sin()
+  vec3(inward.x, inward.y, -@lift.cos())
+}
+
+// The flower is turned by `spin`, and seen from `tilt` radians short of straight above.
+pub data Camera { spin: F64, tilt: F64 }
+
+fn Camera.turned(self, at: Vec3<F64>) -> Vec3<F64> {
+  flat = point(at.x, at.y).rotate(heading(@spin))
+  vec3(flat.x, flat.y, at.z)
+}
+
+pub fn Camera.picture(self, at: Vec3<F64>) -> Point {
+  turned = @turned(at)
+  point(turned.x, turned.y * @tilt.cos() - turned.z * @tilt.sin())
+}
+
+// The sun is high up, to the left and behind.
+const to_sun = vec3(-0.42, -0.28, 0.863)
+
+// Where a point's shadow falls in the picture.
+pub fn Camera.shadow(self, at: Vec3<F64>) -> Point {
+  turned = @turned(at)
+  fallen = turned - to_sun * (turned.z / to_sun.z)
+  point(fallen.x, fallen.y * @tilt.cos())
+}
+
+pub fn Camera.sees_inner_face(self, pose: Pose, crease: Crease) -> Bool {
+  @turned(pose.inner_normal(crease)).dot(vec3(0.0, @tilt.sin(), @tilt.cos())) > 0.0
+}
+
+// How dark the face that's in view is, from 0 to 1.
+pub fn Camera.shade(self, pose: Pose, crease: Crease) -> F64 {
+  facing = if @sees_inner_face(pose, crease) { 1.0 } else { -1.0 }
+  (0.9 - facing * @turned(pose.inner_normal(crease)).dot(to_sun)).clamp(0.0, 1.0)
+}
+
+pub type Part = base(Level) | secret | petal(Pose)
+
+// The parts of a flower from back to front, given its petals from the bottom of the pile up.
+//
+// All that was folded before a petal stays on its inner side. So the petal hides all of that if
+// the viewer sees its outer face, and is hidden by it otherwise.
+pub fn Camera.back_to_front(self, sides: Sides, sheets: Int, poses: [Pose]) -> List<Part> {
+  var behind = List<Part>(), in_front = List<Part>()
+  for sheet in 0..sheets {
+    behind.push(:base(sheet))
+    for pose in reverse poses {
+      if pose.place.sheet != sheet { continue }
+      if @sees_inner_face(pose, layout.crease(sides, pose.place)) {
+        behind.push(:petal(pose))
+      } else {
+        in_front.push(:petal(pose))
+      }
+    }
+  }
+
+  behind + [Part.secret] + in_front.reversed()
+}
