@@ -1,17 +1,13 @@
-import ./drawing/flower { Dyes, Flower }
-import ./rules/design { Design }
-import ./rules/hands { Hands }
-import ./rules/pose { Camera }
+import ./drawing/flower { Dyes }
+import ./workshop/workshop { Workshop }
 
 view Page() {
-  <main>
+  <main class="light">
     <Dyes/>
-    <svg viewBox="-300 -300 600 600" width="600" role="img" aria-label="A paper lotus">
-      <Flower
-        design={Design()}
-        poses={Hands().poses(Design())}
-        camera={Camera { spin: 0.0, tilt: 0.3 }}
-      />
-    </svg>
+    <header>
+      <h1>"Paper Lotuses " <em>"on Water"</em></h1>
+      <p>"Fold one shut, and let the water open it."</p>
+    </header>
+    <Workshop/>
   </main>
 }

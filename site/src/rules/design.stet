@@ -27,6 +27,9 @@ pub fn Folding.petal_count(self) -> Int { @sides * @sheets }
 
 pub fn Folding.is_shut(self) -> Bool { @order.size >= @petal_count() }
 
+// The sheet that's being folded, or the outermost once they're all shut.
+pub fn Folding.sheet_in_hand(self) -> Level { max(@sheets - 1 - @order.size / @sides, 0) }
+
 // Any open petal of the innermost unfinished sheet can be next.
 pub fn Folding.can_fold(self, place: Place) -> Bool {
   place.sheet == @sheets - 1 - @order.size / @sides

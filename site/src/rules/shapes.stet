@@ -58,3 +58,5 @@ pub fn Shape.outline(self) -> List<Point> {
   half = @half_outline()
   half + half[..half.size - 1].reversed().map(it => point(-it.x, it.y))
 }
+
+pub fn Shape.length(self) -> F64 { @half_outline().map(it => it.y).max() else 0.0 }

@@ -1,0 +1,21 @@
+// Reads the drawings back, for the page tests.
+import test_tabs { BrowserTab, css }
+
+// Whether a petal such as "0-3" has turned over, which mirrors its outline.
+pub fn shows_outer_face(tab: BrowserTab, within: Str, place: Str) -> Bool {
+  target = css("{within} .petal[data-place='{place}']")
+  transform = tab.attribute(target, "transform") else panic("no transform")
+  numbers = transform.replace("matrix(", "").replace(")", "").split(' ').list()
+  [a, b, c, d, _, _] = numbers.filter_map(it => it.to_float()) else panic("not a matrix")
+  a * d - b * c < 0.0
+}
+
+// The sides of one sheet whose petals are drawn folded over.
+pub fn shut_sides(tab: BrowserTab, within: Str, sheet: Int) -> List<Int> {
+  sides = tab.count(css("{within} .petal[data-place^='{sheet}-']"))
+  List.filled_by(sides, side => side).filter(it => shows_outer_face(tab, within, "{sheet}-{it}"))
+}
+
+pub fn is_drawn_over(tab: BrowserTab, within: Str, upper: Str, lower: Str) -> Bool {
+  tab.count(css("{within} [data-place='{lower}'] ~ [data-place='{upper}']")) == 1
+}
