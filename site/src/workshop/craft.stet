@@ -1,15 +1,30 @@
 // The flower that's being made, and what can be done to it.
-import ../rules/design { Design }
+import ../rules/design { Design, SheetCount }
 import ../rules/hands { Hands }
-import ../rules/layout { Place }
+import ../rules/layout { Level, Place, Sides }
+import ../rules/shapes { Shape }
+import ../rules/supplies { Dye, Message, Paper, Secret }
+
+pub table Step | label: Str {
+  cut          | "Cut"
+  hide         | "Hide"
+  fold         | "Fold"
+}
 
 pub var draft = Design()
+pub var step = Step.cut
 pub var hands = Hands()
+
+var picked_sheet: Level = 0
+
+// The sheet that's being cut and colored.
+pub live sheet: Level = min(@picked_sheet, @draft.folding.sheets - 1)
 
 // Whether the last petal that was tried had to wait for an inner sheet.
 pub var is_too_soon = false
 
-pub live shown_order = @draft.folding.order
+// The flower lies open to be cut and drawn on, but remembers how it was folded.
+pub live shown_order: List<Place> = if @step == :fold { @draft.folding.order } else { [] }
 
 task move_hands {
   run while not @hands.has_caught_up(@shown_order)
@@ -22,7 +37,41 @@ task move_hands {
   }
 }
 
-pub fn fold(place: Place) {
+pub fn go_to(next: Step) {
+  @step = next
+  @is_too_soon = false
+}
+
+pub fn resize(sides: Sides, sheets: SheetCount) {
+  @draft.resize(sides, sheets)
+
+  // The hands may still be holding petals that have now gone.
+  @hands = Hands()
+}
+
+pub fn pick_sheet(level: Level) { @picked_sheet = level }
+
+pub fn dye_sheet(dye: Dye) { @draft.sheets[@sheet].dye = dye }
+
+pub fn cut_sheet(shape: Shape) { @draft.cut_sheet(@sheet, shape) }
+
+pub fn pick_paper(paper: Paper) { @draft.paper = paper }
+
+pub fn hide(secret: Secret) { @draft.secret = secret }
+
+pub fn write(message: Message) {
+  @draft.secret = :message
+  @draft.message = message
+}
+
+pub fn press_petal(place: Place) {
+  if @step == :cut {
+    @picked_sheet = place.sheet
+    @draft.cut_to_next_shape(place)
+    return
+  }
+
+  @step = :fold
   if @draft.folding.order.has(place) { return }
   @is_too_soon = not @draft.folding.fold(place)
 }

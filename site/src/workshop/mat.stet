@@ -32,6 +32,7 @@ fn when_open(place: Place, at: Point) -> Point {
 
 view Handle(place: Place) {
   live folding = craft.draft.folding
+  live verb = if craft.step == :cut { "Reshape" } else { "Fold" }
   live turn = craft.shown_order.find(place)
   live outline = craft.draft.shape_at(place).outline().map(it => when_open(place, it))
   live middle = when_open(place, point(0.0, craft.draft.shape_at(place).length() * 0.58))
@@ -41,16 +42,16 @@ view Handle(place: Place) {
     class.folded={@turn is not none}
     role="button"
     tabindex={if @turn is none { 0 } else { -1 }}
-    aria-label="Fold {words.petal_name(place, @folding.sheets)}"
+    aria-label="{@verb} {words.petal_name(place, @folding.sheets)}"
     aria-disabled={@turn is not none}
-    on.click={craft.fold(place)}
-    on.keydown.enter={craft.fold(place)}
-    on.keydown.space.prevent={craft.fold(place)}
+    on.click={craft.press_petal(place)}
+    on.keydown.enter={craft.press_petal(place)}
+    on.keydown.space.prevent={craft.press_petal(place)}
   >
     <path d={paths.polygon(@outline)}/>
     if @turn is some(turn) and place.sheet == @folding.sheet_in_hand() {
       <text x={@middle.x} y={@middle.y}>"{turn + 1}"</text>
-    } else if @folding.can_fold(place) {
+    } else if craft.step == :fold and @folding.can_fold(place) {
       <circle cx={@middle.x} cy={@middle.y} r="13"/>
     }
   </g>

@@ -1,8 +1,9 @@
-.workshop { display: flex; flex-direction: column; gap: 0.75rem; padding: 0 1.25rem 1.25rem }
+.workshop { display: flex; flex-direction: column; gap: 0.6rem; padding: 0 1.25rem 1rem }
+.workshop :global([role=tab]) { flex: 1; justify-content: center; font-size: 1rem }
 
 .mat {
   position: relative;
-  flex: 1 0 13rem;
+  flex: 1 0 12rem;
   border-radius: 1rem;
   background:
     repeating-linear-gradient(94deg, #8a5a2a08 0 2px, transparent 2px 9px),
@@ -10,15 +11,19 @@
   box-shadow: inset 0 1px 6px #6b441a33;
 }
 
-.choices { display: flex; flex-direction: column; gap: 0.7rem }
+.mat p {
+  position: absolute;
+  inset: auto 0 0.3rem;
+  margin: 0;
+  color: #5e4328;
+  font-size: 0.8rem;
+  text-align: center;
+  pointer-events: none;
+}
 
-.advice { margin: 0; min-height: 3em; font: italic 1.05rem / 1.4 var(--font-heading) }
-.advice.refusal { color: var(--primary-text) }
-.tally { color: var(--muted-foreground) }
-.tally progress { width: 100% }
-.folds { display: flex; gap: 0.4rem }
-.folds button { flex: auto; padding-inline: 0.5rem }
+/* Every step has the same room, so that the flower doesn't jump from one to the next. */
+.choices { display: flex; flex: none; flex-direction: column; gap: 0.6rem; min-height: 13.5rem; padding: 0 }
 
 @media (width < 820px) {
-  .mat { flex: none; height: min(78vw, 22rem) }
+  .mat { flex: none; height: min(82vw, 22rem) }
 }

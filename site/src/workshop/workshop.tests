@@ -1,10 +1,65 @@
-import test_tabs { css, open_tab, wait }
+import test_tabs { BrowserTab, css, open_tab, wait }
 import ../reading { is_drawn_over, shut_sides }
 
 with test_tabs
 
-test "petals fold in the order that they're pressed, and a second press does nothing" {
+fn open_at(step: Str) -> BrowserTab {
   tab = open_tab("/")
+  tab.click(step)
+  tab
+}
+
+fn is_pressed(tab: BrowserTab, label: Str) -> Bool {
+  tab.attribute(label, "aria-pressed") == "true"
+}
+
+test "each layer is cut and colored by itself" {
+  tab = open_tab("/")
+  for label in ["7 petals", "3 layers", "middle layer", "Heart", "Sky"] { tab.click(label) }
+  expect tab.count(css(".mat .petal")) == 21
+  expect tab.count(css(".mat [data-shape=heart]")) == 7
+  expect tab.count(css(".mat [data-shape=heart][data-place^='1-'] .paper[stroke='#336fae']")) == 7
+  tab.click("outer layer")
+  expect is_pressed(tab, "Lotus") and is_pressed(tab, "Rose") and not is_pressed(tab, "Heart")
+}
+
+test "a tap reshapes one petal" {
+  tab = open_tab("/")
+  tab.click("Reshape inner petal 3")
+  expect tab.attribute(css(".mat [data-shape=round]"), "data-place") == "1-2"
+  expect is_pressed(tab, "inner layer") and not is_pressed(tab, "Lotus")
+}
+
+test "when the chosen layer is taken away, the choices go to one that's left" {
+  tab = open_tab("/")
+  for label in ["inner layer", "1 layer", "Spike"] { tab.click(label) }
+  expect tab.count(css(".mat [data-shape=spike]")) == 6
+}
+
+test "the secret is drawn in the middle, and writing a message picks it" {
+  tab = open_at("2. Hide")
+  tab.click("Moon")
+  expect tab.attribute(css(".mat .secret"), "data-secret") == "moon"
+  tab.type("Your message", "Happy birthday, Mia")
+  expect is_pressed(tab, "Message")
+  expect tab.texts(css(".mat .secret text")) == ["Happy", "birthday, Mia"]
+  tab.click("Fold inner petal 2")
+  expect tab.is_visible("1 of 12 folded")
+}
+
+test "the folds outlast a change of color, but not of the number of petals" {
+  tab = open_at("3. Fold")
+  tab.click("Fold the rest")
+  wait(3s)
+  for label in ["1. Cut", "Gold", "6 petals", "3. Fold"] { tab.click(label) }
+  expect tab.is_visible("12 of 12 folded")
+  wait(3s)
+  for label in ["1. Cut", "5 petals", "3. Fold"] { tab.click(label) }
+  expect tab.is_visible("0 of 10 folded") and tab.count(css(".mat .petal")) == 10
+}
+
+test "petals fold in the order that they're pressed, and a second press does nothing" {
+  tab = open_at("3. Fold")
   for number in [5, 2, 3] { tab.click("Fold inner petal {number}") }
   tab.press_in("Fold inner petal 1", "enter")
   tab.press("enter")
@@ -16,7 +71,7 @@ test "petals fold in the order that they're pressed, and a second press does not
 }
 
 test "an outer petal waits for the inner ones, and the page says why" {
-  tab = open_tab("/")
+  tab = open_at("3. Fold")
   tab.click("Fold outer petal 1")
   expect tab.is_visible("Fold the inner petals first. They’re lying across that crease.")
   expect tab.is_visible("0 of 12 folded")
@@ -27,7 +82,7 @@ test "an outer petal waits for the inner ones, and the page says why" {
 }
 
 test "folds are undone from the top of the pile" {
-  tab = open_tab("/")
+  tab = open_at("3. Fold")
   expect tab.is_disabled("Unfold one") and tab.is_disabled("Unfold all")
   tab.click("Fold the rest")
   expect tab.is_visible("12 of 12 folded") and tab.is_disabled("Fold the rest")
