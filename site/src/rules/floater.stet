@@ -1,0 +1,110 @@
+// One flower's life on the pond: how it's set down, bobs, drifts and is ducked.
+import ./bloom { Bloom }
+import ./design { Design }
+import ./layout
+import ./petal { Step, full }
+import ./plane { Point, heading, point }
+import ./pose { radians }
+import ./shapes { Shape }
+
+const drop_height = 240.0
+const lowering_speed = 420.0
+const dunk_depth = 70.0
+
+// A dunk lasts at least this many milliseconds, and three seconds under water leave a flower limp.
+const shortest_dunk = 500
+const ms_to_go_limp = 3000
+
+const petal_lengths: List<F64> = Shape.all.map(shape => shape.length())
+
+pub data Floater {
+  key id: Int,
+  design: Design,
+  bloom: Bloom,
+  position: Point,
+  velocity: Point = point(0.0, 0.0),
+  spin: F64 = 0.0,
+  spin_speed: F64 = 0.0,
+  // This is above the surface, so it's negative while the flower is under.
+  height: F64 = drop_height,
+  rise_speed: F64 = 0.0,
+  // Nobody sets a flower down quite level, so one side of its base touches first.
+  low_side: F64,
+  has_landed: Bool = false,
+  dunk_left: Int = 0,
+}
+
+// Any petals that are still open are folded first.
+pub fn Floater.new(id: Int, take design: Design, position: Point, low_side: F64) -> Floater {
+  design.folding.fold_the_rest()
+  Floater { id, bloom: Bloom(design), design, position, low_side }
+}
+
+// How much room it takes on the water, which grows as its outer petals spread.
+pub fn Floater.radius(self) -> F64 {
+  var reach = 0.0
+  for at, fold in @bloom.pile.folds {
+    if fold.place.sheet > 0 { continue }
+    reach += max(-radians(@bloom.petals[at].lift).cos(), 0.0) * petal_lengths[Int(fold.shape)]
+  }
+
+  115.0 + 78.0 * reach / F64(@bloom.pile.sides)
+}
+
+// From 0 at the surface to 1 when it's held right under.
+pub fn Floater.submersion(self) -> F64 { (-(@height + 12.0) / (dunk_depth - 12.0)).clamp(0.0, 1.0) }
+
+pub fn Floater.dunk(edit self) {
+  if @has_landed { @dunk_left = shortest_dunk }
+}
+
+// Drops land on the side that faces the splash, and run in between the sheets.
+pub fn Floater.sprinkle(edit self, from: Point, strength: F64) {
+  toward = (from - @position).rotate(heading(-@spin))
+  for sheet in 0..@design.folding.sheets {
+    @bloom.touch_water(plane.limited(toward, layout.base_radius(sheet) * 0.9), sheet)
+  }
+
+  @bloom.drench((strength * F64(full) / 8.0).to_int_clamped(0, full))
+}
+
+// A push that's off center turns the flower too.
+pub fn Floater.push(edit self, impulse: Point, at: Point = point(0.0, 0.0)) {
+  @velocity = plane.limited(@velocity + impulse, 1400.0)
+  @spin_speed = (@spin_speed + at.cross(impulse) / 60_000.0).clamp(-2.0, 2.0)
+}
+
+pub fn Floater.advance(edit self, step: Step) {
+  seconds = F64(step) / 1000.0
+  if not @has_landed { return @lower(seconds) }
+
+  if @dunk_left > 0 {
+    @dunk_left -= step
+    @bloom.drench(full * step / ms_to_go_limp + 1)
+  }
+
+  @bloom.advance(step)
+  @bob(seconds)
+  drag = 0.9 + 1.5 * F64(@bloom.sogginess) / F64(full) + 6.0 * @submersion()
+  @velocity = @velocity * (-drag * seconds).exp()
+  @position += @velocity * seconds
+  @spin_speed *= (-0.5 * seconds).exp()
+  @spin += @spin_speed * seconds
+}
+
+fn Floater.lower(edit self, seconds: F64) {
+  @height -= lowering_speed * seconds
+  if @height > 0.0 { return }
+  @has_landed = true
+  @height = 0.0
+  @rise_speed = -90.0
+  @spin_speed = 0.15 * @low_side.cos()
+  @bloom.touch_water(heading(@low_side) * 75.0, 0)
+}
+
+// The water holds the flower up like a spring.
+fn Floater.bob(edit self, seconds: F64) {
+  (level, damping) = if @dunk_left > 0 { (-dunk_depth, 12.0) } else { (0.0, 3.0) }
+  @rise_speed += ((level - @height) * 40.0 - @rise_speed * damping) * seconds
+  @height += @rise_speed * seconds
+}
