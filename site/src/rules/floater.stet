@@ -108,3 +108,15 @@ fn Floater.bob(edit self, seconds: F64) {
   @rise_speed += ((level - @height) * 40.0 - @rise_speed * damping) * seconds
   @height += @rise_speed * seconds
 }
+
+// The directions of the outer petals that flopped down in the last step.
+pub fn Floater.petals_just_down(self, step: Step) -> List<Point> {
+  var directions = List<Point>()
+  for at, fold in @bloom.pile.folds {
+    if fold.place.sheet == 0 and @bloom.petals[at].rested == step {
+      directions.push(layout.crease(@bloom.pile.sides, fold.place).outward.rotate(heading(@spin)))
+    }
+  }
+
+  directions
+}

@@ -1,0 +1,161 @@
+// The pond: its flowers, its ripples, and how they push each other about. Its middle is the origin.
+import ./design { Design }
+import ./floater { Floater }
+import ./petal { Step }
+import ./plane { Point, heading, point }
+
+pub const most_flowers = 6
+
+const most_ripples = 30
+const ripple_speed = 300.0
+const ripple_seconds = 2.2
+
+// Drops fly this far from a splash.
+const splash_reach = 300.0
+
+pub data Ripple {
+  key id: Int,
+  center: Point,
+  start_radius: F64,
+  strength: F64,
+  is_splash: Bool = false,
+  age: F64 = 0.0,
+}
+
+pub fn Ripple.radius(self) -> F64 { @start_radius + ripple_speed * @age }
+
+pub fn Ripple.vigor(self) -> F64 { @strength * max(1.0 - @age / ripple_seconds, 0.0).powi(2) }
+
+// `reach` is how far it is from the middle to the right bank and to the near one.
+pub data Pond {
+  reach: Point,
+  flowers: List<Floater> = [],
+  ripples: List<Ripple> = [],
+  seconds: F64 = 0.0,
+  next_id: Int = 0,
+}
+
+pub fn Pond.flower(self, id: Int) -> edit Floater? { @flowers.first_where(it => it.id == id) }
+
+// Sets a flower down where there's most room, and returns its id. In a full pond, it replaces the
+// oldest limp flower, or else the oldest.
+pub fn Pond.float(edit self, design: Design, low_side: F64) -> Int {
+  if @flowers.size >= most_flowers {
+    @lift_out((@flowers.first_where(it => it.bloom.is_limp()) else @flowers[0]).id)
+  }
+
+  id = @new_id()
+  @flowers.push(Floater(id, design, @clearest_spot(), low_side))
+  id
+}
+
+pub fn Pond.lift_out(edit self, id: Int) {
+  center = (@flower(id) else return).position
+  @ripple(center, 90.0, 0.6)
+  @flowers.retain(it => it.id != id)
+}
+
+fn Pond.new_id(edit self) -> Int {
+  @next_id += 1
+  @next_id
+}
+
+// Of the spots that have room for an open flower, this prefers the one nearest the middle.
+fn Pond.clearest_spot(self) -> Point {
+  inner = (@reach - 300.0).max(point(0.0, 0.0))
+  spots = List.filled_by(49, i => point(F64(i % 7 - 3), F64(i / 7 - 3)).times(inner) / 3.0)
+  spots.min_by(spot => {
+    gap = @flowers.map(it => (it.position - spot).length()).min() else 600.0
+    spot.length() / 10.0 - min(gap, 600.0)
+  }) else panic("there are always spots")
+}
+
+// The flower that a finger at this spot would touch.
+pub fn Pond.flower_at(self, at: Point) -> read Floater? {
+  nearest = try @flowers.min_by(it => (it.position - at).length() / it.radius())
+  if (nearest.position - at).length() < nearest.radius() + 25.0 { nearest } else { none }
+}
+
+pub fn Pond.ripple(
+  edit self,
+  center: Point,
+  start_radius: F64,
+  strength: F64,
+  is_splash: Bool = false,
+) {
+  if @ripples.size >= most_ripples { _ = @ripples.remove(0) }
+  id = @new_id()
+  @ripples.push(Ripple { id, center, start_radius, strength, is_splash })
+}
+
+pub fn Pond.splash(edit self, at: Point) {
+  @ripple(at, 10.0, 1.0, is_splash: true)
+  for edit flower in @flowers {
+    gap = max((flower.position - at).length() - flower.radius(), 0.0)
+    if gap < splash_reach { flower.sprinkle(at, 1.0 - gap / splash_reach) }
+  }
+}
+
+pub fn Pond.advance(edit self, step: Step) {
+  seconds = F64(step) / 1000.0
+  @seconds += seconds
+  for edit ripple in @ripples { ripple.age += seconds }
+  @ripples.retain(it => it.age < ripple_seconds)
+  @draw_together(seconds)
+  for at in 0..@flowers.size {
+    @advance_flower(at, step)
+    @ride_the_water(at, seconds)
+  }
+}
+
+// A flower makes a ripple when it lands, and a smaller one as each outer petal flops down.
+fn Pond.advance_flower(edit self, at: Int, step: Step) {
+  had_landed = @flowers[at].has_landed
+  @flowers[at].advance(step)
+  center = @flowers[at].position
+  if @flowers[at].has_landed and not had_landed { @ripple(center, 110.0, 0.8) }
+  for direction in @flowers[at].petals_just_down(step) {
+    @ripple(center + direction * 200.0, 40.0, 0.35)
+  }
+}
+
+// Things that float dent the water, and slide into each other's dents until they touch.
+fn Pond.draw_together(edit self, seconds: F64) {
+  radii = @flowers.map(it => it.radius())
+  for a in 0..@flowers.size {
+    for b in 0..a {
+      between = @flowers[b].position - @flowers[a].position
+      toward = between.normalize() else point(1.0, 0.0)
+      gap = between.length() - radii[a] - radii[b]
+      closing = (@flowers[a].velocity - @flowers[b].velocity).dot(toward)
+      pull = if gap > 0.0 {
+        22.0 / (1.0 + gap / 250.0)
+      } else {
+        gap * 14.0 - max(closing, 0.0) * 2.0
+      }
+
+      @flowers[a].push(toward * (pull * seconds))
+      @flowers[b].push(toward * (-pull * seconds))
+    }
+  }
+}
+
+// A breeze, the ripples and the banks.
+fn Pond.ride_the_water(edit self, at: Int, seconds: F64) {
+  edit flower = @flowers[at]
+  breeze = heading(@seconds * 0.11 + F64(flower.id) * 2.4) * 7.0 - flower.position * 0.008
+  flower.push(breeze * seconds, at: point(0.0, 150.0))
+
+  for ripple in @ripples {
+    away = flower.position - ripple.center
+    crest = max(1.0 - (away.length() - ripple.radius()).abs() / 90.0, 0.0) * ripple.vigor()
+    flower.push(away.normalize_or_zero() * (crest * 1000.0 * seconds))
+    flower.rise_speed += crest * 520.0 * seconds
+  }
+
+  room = (@reach - flower.radius()).max(point(0.0, 0.0))
+  flower.push((within(flower.position, room) - flower.position) * (14.0 * seconds))
+  flower.position = within(flower.position, @reach)
+}
+
+fn within(at: Point, reach: Point) -> Point { at.min(reach).max(-reach) }
