@@ -24,7 +24,9 @@ h1 { margin: 0; font-size: 1.55rem; font-weight: 600 }
 h1 em { color: #1c7480; font-weight: 400 }
 
 .workshop { grid-area: table; overflow-y: auto }
+.pond { grid-area: pond; display: grid; grid-template: minmax(0, 1fr) auto / minmax(0, 1fr) }
 
 @media (width < 820px) {
   main { grid-template: "title" "pond" "table" / minmax(0, 1fr); height: auto }
+  .pond { grid-template-rows: max(18rem, 56svh) auto }
 }

@@ -1,4 +1,5 @@
 import ./drawing/flower { Dyes }
+import ./water/water { Water }
 import ./workshop/workshop { Workshop }
 
 view Page() {
@@ -9,5 +10,6 @@ view Page() {
       <p>"Fold one shut, and let the water open it."</p>
     </header>
     <Workshop/>
+    <section class="pond" aria-label="Pond"><Water/></section>
   </main>
 }

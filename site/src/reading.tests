@@ -1,5 +1,12 @@
 // Reads the drawings back, for the page tests.
-import test_tabs { BrowserTab, css }
+import test_tabs { BrowserTab, css, open_tab }
+
+// The tests draw few frames, which saves time and doesn't slow the pond.
+pub fn open_page(address: Str = "/") -> BrowserTab {
+  tab = open_tab(address)
+  tab.set_frame_rate(5)
+  tab
+}
 
 // Whether a petal such as "0-3" has turned over, which mirrors its outline.
 pub fn shows_outer_face(tab: BrowserTab, within: Str, place: Str) -> Bool {
@@ -18,4 +25,10 @@ pub fn shut_sides(tab: BrowserTab, within: Str, sheet: Int) -> List<Int> {
 
 pub fn is_drawn_over(tab: BrowserTab, within: Str, upper: Str, lower: Str) -> Bool {
   tab.count(css("{within} [data-place='{lower}'] ~ [data-place='{upper}']")) == 1
+}
+
+// A selector for the flower that was floated last.
+pub fn newest(tab: BrowserTab) -> Text {
+  id = tab.attribute(css(".afloat:not(:has(~ .afloat))"), "data-id") else panic("no flowers")
+  ".afloat[data-id='{id}']"
 }

@@ -55,6 +55,12 @@ pub fn Pond.lift_out(edit self, id: Int) {
   @flowers.retain(it => it.id != id)
 }
 
+// The flowers keep their places between the banks.
+pub fn Pond.resize(edit self, reach: Point) {
+  for edit flower in @flowers { flower.position = flower.position.times(reach.over(@reach)) }
+  @reach = reach
+}
+
 fn Pond.new_id(edit self) -> Int {
   @next_id += 1
   @next_id

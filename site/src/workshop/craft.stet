@@ -4,6 +4,7 @@ import ../rules/hands { Hands }
 import ../rules/layout { Level, Place, Sides }
 import ../rules/shapes { Shape }
 import ../rules/supplies { Dye, Message, Paper, Secret }
+import ../water/scene
 
 pub table Step | label: Str {
   cut          | "Cut"
@@ -32,7 +33,7 @@ task move_hands {
   var last_frame = await Window.next_frame()
   loop {
     now = await Window.next_frame()
-    @hands.follow(@shown_order, min(now - last_frame, 50.0) / 1000.0)
+    @hands.follow(@shown_order, min(now - last_frame, 250.0) / 1000.0)
     last_frame = now
   }
 }
@@ -84,4 +85,24 @@ pub fn fold_the_rest() {
 pub fn unfold_to(kept: Int) {
   @is_too_soon = false
   @draft.folding.unfold_to(max(kept, 0))
+}
+
+// Finishes the folding, carries the flower to the pond, and leaves another like it on the table.
+pub action float() {
+  skip if running
+
+  go_to(:fold)
+  fold_the_rest()
+  while not @hands.has_caught_up(@shown_order) { _ = await Window.next_frame() }
+
+  // Someone who opens it again meanwhile has changed their mind.
+  if @step != :fold or not @draft.folding.is_shut() { return }
+  scene.float(@draft)
+  Window.scroll_into_view("water")
+  unfold_to(0)
+  @hands = Hands()
+  @step = :cut
+
+  // The second half of a double click shouldn't float the next flower.
+  await sleep(600ms)
 }

@@ -24,6 +24,10 @@
 /* Every step has the same room, so that the flower doesn't jump from one to the next. */
 .choices { display: flex; flex: none; flex-direction: column; gap: 0.6rem; min-height: 13.5rem; padding: 0 }
 
+footer { display: flex; gap: 0.5rem }
+footer button { height: 2.9rem }
+footer .primary { flex: 1; font-size: 1.1rem }
+
 @media (width < 820px) {
   .mat { flex: none; height: min(82vw, 22rem) }
 }

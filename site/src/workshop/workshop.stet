@@ -1,4 +1,5 @@
 // The craft table, where a flower is cut, given its secret and folded.
+import icons { Icon }
 import widgets/tabs
 import ./craft { Step }
 import ./mat { Mat }
@@ -26,5 +27,8 @@ pub view Workshop() {
         :fold => <FoldStep/>
       }
     </tabs.Panel>
+    <footer>
+      <button class="primary" on.click={craft.float()}><Icon name={icons.waves}/>"Float it"</button>
+    </footer>
   </section>
 }

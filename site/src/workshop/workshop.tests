@@ -1,10 +1,10 @@
-import test_tabs { BrowserTab, css, open_tab, wait }
-import ../reading { is_drawn_over, shut_sides }
+import test_tabs { BrowserTab, css, wait }
+import ../reading { is_drawn_over, open_page, shut_sides }
 
 with test_tabs
 
 fn open_at(step: Str) -> BrowserTab {
-  tab = open_tab("/")
+  tab = open_page()
   tab.click(step)
   tab
 }
@@ -14,7 +14,7 @@ fn is_pressed(tab: BrowserTab, label: Str) -> Bool {
 }
 
 test "each layer is cut and colored by itself" {
-  tab = open_tab("/")
+  tab = open_page()
   for label in ["7 petals", "3 layers", "middle layer", "Heart", "Sky"] { tab.click(label) }
   expect tab.count(css(".mat .petal")) == 21
   expect tab.count(css(".mat [data-shape=heart]")) == 7
@@ -24,14 +24,14 @@ test "each layer is cut and colored by itself" {
 }
 
 test "a tap reshapes one petal" {
-  tab = open_tab("/")
+  tab = open_page()
   tab.click("Reshape inner petal 3")
   expect tab.attribute(css(".mat [data-shape=round]"), "data-place") == "1-2"
   expect is_pressed(tab, "inner layer") and not is_pressed(tab, "Lotus")
 }
 
 test "when the chosen layer is taken away, the choices go to one that's left" {
-  tab = open_tab("/")
+  tab = open_page()
   for label in ["inner layer", "1 layer", "Spike"] { tab.click(label) }
   expect tab.count(css(".mat [data-shape=spike]")) == 6
 }

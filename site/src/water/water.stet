@@ -1,0 +1,57 @@
+// The picture of the pond.
+import ../drawing/flower { Flower }
+import ../drawing/paths
+import ../rules/floater { Floater }
+import ../rules/frame { in_picture, tilt }
+import ../rules/petal { full }
+import ../rules/pond { Ripple }
+import ../rules/pose { Camera }
+import ./scene
+
+pub view Water() {
+  live corner = scene.box.corner()
+  live view_box = "{-@corner.x} {-@corner.y} {2.0 * @corner.x} {2.0 * @corner.y}"
+
+  <div id="water">
+    <svg class="surface" viewBox={@view_box} role="group" aria-label="The water">
+      for ripple in scene.pond.ripples { <Rings ripple={ripple}/> }
+      for flower in scene.pond.flowers { <Afloat flower={flower}/> }
+    </svg>
+  </div>
+}
+
+view Rings(ripple: Ripple) {
+  <g
+    class="ripple"
+    transform="{paths.translate(in_picture(ripple.center))} scale(1 {tilt.cos()})"
+    stroke-opacity={(ripple.vigor() * 0.6).to_fixed(3)}
+  >
+    for ring in 0..3 {
+      <circle r={ripple.radius() * (1.0 - 0.17 * F64(ring))} stroke-width={7 - 2 * ring}/>
+    }
+  </g>
+}
+
+view Afloat(flower: Floater) {
+  live sogginess = F64(flower.bloom.sogginess) / F64(full)
+  live sway = (scene.pond.seconds * 1.3 + F64(flower.id) * 1.7).sin() * (1.0 - @sogginess * 0.7)
+  live height = flower.height + 5.0 * @sway
+  live camera = Camera { spin: flower.spin, tilt: tilt + 0.03 * @sway + flower.rise_speed / 1500.0 }
+
+  // It fades in as it's lowered, and the water shows through it when it's soggy or held under.
+  live opacity =
+    min(2.0 - flower.height / 120.0, 1.0 - 0.5 * flower.submersion()) * (1.0 - 0.25 * @sogginess)
+
+  <g
+    class="afloat"
+    data-id={flower.id}
+    transform="{paths.translate(in_picture(flower.position, height: @height))} scale({(1.0 + @height / 700.0).to_fixed(4)})"
+    opacity={@opacity.to_fixed(2)}
+  >
+    <Flower
+      design={flower.design}
+      poses={pose.poses_of(flower.bloom, scene.pond.seconds)}
+      camera={@camera}
+    />
+  </g>
+}
