@@ -32,3 +32,15 @@ pub fn newest(tab: BrowserTab) -> Text {
   id = tab.attribute(css(".afloat:not(:has(~ .afloat))"), "data-id") else panic("no flowers")
   ".afloat[data-id='{id}']"
 }
+
+// Where a flower is drawn, in pixels from the top left corner of the water.
+pub fn position(tab: BrowserTab, flower: Str) -> (F64, F64) {
+  water = tab.bounding_box(css("#water"))
+  ring = tab.bounding_box(css("{flower} .focus"))
+  (ring.x + ring.width / 2.0 - water.x, ring.y + ring.height / 2.0 - water.y)
+}
+
+// This is 1 for a crisp flower on the surface, and 0.75 for a limp one.
+pub fn opacity(tab: BrowserTab, flower: Str) -> F64 {
+  tab.attribute(css(flower), "opacity")?.to_float() else panic("no opacity")
+}

@@ -102,6 +102,13 @@ pub fn Pond.splash(edit self, at: Point) {
   }
 }
 
+pub fn Pond.dunk(edit self, id: Int) {
+  edit flower = @flower(id) else return
+  (center, was_up) = (flower.position, flower.has_landed and flower.dunk_left <= 0)
+  flower.dunk()
+  if was_up { @ripple(center, 120.0, 0.9) }
+}
+
 pub fn Pond.advance(edit self, step: Step) {
   seconds = F64(step) / 1000.0
   @seconds += seconds

@@ -5,9 +5,15 @@ import ../rules/design { Design }
 import ../rules/examples
 import ../rules/frame { Frame }
 import ../rules/petal { longest_step }
+import ../rules/plane { Point, point }
+import ../rules/touch { Tool, Touch }
 
 pub var box = Frame { width: 900.0, height: 620.0 }
 pub var pond = examples.welcoming_pond(@box.reach())
+pub var tool = Tool.nudge
+
+// These go by the pointer's id, so that two people can play at once.
+var touches = Map<Int, Touch>()
 
 task fit_the_window {
   loop {
@@ -30,12 +36,64 @@ task keep_time {
     var left = (now.floor() - last_frame.floor()).to_int_clamped(0, 250)
     last_frame = now
     while left > 0 {
-      @pond.advance(min(left, longest_step))
+      step = min(left, longest_step)
+      for _, it in @touches { it.hold(edit @pond, step) }
+      @pond.advance(step)
       left -= longest_step
     }
   }
 }
 
-pub fn float(design: Design) {
-  _ = @pond.float(design, F64(Random.below(360)) / 360.0 * tau)
+pub fn float(design: Design) { _ = @pond.float(design, any_angle()) }
+
+pub fn pick_tool(picked: Tool) { @tool = picked }
+
+fn spot_of(event: PointerEvent) -> Point { @box.on_pond(point(event.x, event.y)) }
+
+pub fn press(event: PointerEvent) {
+  if event.button != 0 { return }
+  @touches[event.id] = touch.begin(edit @pond, @tool, spot_of(event))
 }
+
+pub fn move(event: PointerEvent) {
+  if edit @touches.get(event.id) is some(it) { it.move(edit @pond, spot_of(event)) }
+}
+
+pub fn release(event: PointerEvent) { _ = @touches.swap_remove(event.id) }
+
+// A button that's let go in another window may never be reported.
+task release_on_blur {
+  loop {
+    await Window.wait_for(["blur"])
+    @touches = Map()
+  }
+}
+
+// The arrow keys nudge the flower that has the focus, and Enter or Space uses the tool on it.
+pub fn press_key(id: Int, event: KeyEvent) {
+  match event.key {
+    "ArrowLeft" => shove(id, point(-1.0, 0.0))
+    "ArrowRight" => shove(id, point(1.0, 0.0))
+    "ArrowUp" => shove(id, point(0.0, -1.0))
+    "ArrowDown" => shove(id, point(0.0, 1.0))
+    "Enter" | " " => use_tool_on(id)
+    else => return
+  }
+
+  event.prevent_default()
+}
+
+fn shove(id: Int, direction: Point) {
+  if edit @pond.flower(id) is some(flower) { flower.push(direction * 170.0) }
+}
+
+fn use_tool_on(id: Int) {
+  side = plane.heading(any_angle())
+  match @tool {
+    :nudge => shove(id, side)
+    :splash => @pond.splash((@pond.flower(id) else return).position + side * 110.0)
+    :dunk => @pond.dunk(id)
+  }
+}
+
+fn any_angle() -> F64 { F64(Random.below(360)) / 360.0 * tau }

@@ -8,3 +8,12 @@
 svg { position: absolute; inset: 0; width: 100%; height: 100% }
 
 .ripple { fill: none; stroke: #dcfbff }
+.drop { fill: #e6fdff; fill-opacity: 0.85; pointer-events: none }
+
+.surface { cursor: pointer; touch-action: none; -webkit-tap-highlight-color: transparent }
+.tool-nudge .afloat { cursor: grab }
+.tool-nudge:active .afloat { cursor: grabbing }
+
+.afloat { outline: none }
+.focus { fill: none }
+.afloat:focus-visible .focus { stroke: #fff; stroke-width: 5 }

@@ -6,17 +6,36 @@ import ../rules/frame { in_picture, tilt }
 import ../rules/petal { full }
 import ../rules/pond { Ripple }
 import ../rules/pose { Camera }
+import ../words
 import ./scene
+import ./tools { Tools }
+import ../rules/plane
+
+// The drops of a splash are in the air for this long.
+const flight_seconds = 0.6
 
 pub view Water() {
   live corner = scene.box.corner()
   live view_box = "{-@corner.x} {-@corner.y} {2.0 * @corner.x} {2.0 * @corner.y}"
 
   <div id="water">
-    <svg class="surface" viewBox={@view_box} role="group" aria-label="The water">
+    <svg
+      class="surface tool-{scene.tool.name}"
+      viewBox={@view_box}
+      role="group"
+      aria-label="The water"
+      on.pointerdown={scene.press(event)}
+      on.pointermove={scene.move(event)}
+      on.pointerup={scene.release(event)}
+      on.pointercancel={scene.release(event)}
+    >
       for ripple in scene.pond.ripples { <Rings ripple={ripple}/> }
       for flower in scene.pond.flowers { <Afloat flower={flower}/> }
+      for ripple in scene.pond.ripples if ripple.is_splash and ripple.age < flight_seconds {
+        <Drops ripple={ripple}/>
+      }
     </svg>
+    <Tools/>
   </div>
 }
 
@@ -32,6 +51,19 @@ view Rings(ripple: Ripple) {
   </g>
 }
 
+view Drops(ripple: Ripple) {
+  live flown = ripple.age / flight_seconds
+
+  for drop in 0..16 {
+    // These irregular numbers scatter the drops, and differently for each splash.
+    scatter = F64(drop + ripple.id * 16)
+    (range, lob) = ((scatter * 0.618).floor_mod(1.0), (scatter * 0.414).floor_mod(1.0))
+    spot = ripple.center + plane.heading(scatter * 2.4) * ((60.0 + 260.0 * range) * @flown)
+    at = in_picture(spot, height: (500.0 + 900.0 * lob) * @flown * (1.0 - @flown))
+    <circle class="drop" cx={at.x} cy={at.y} r={(14.0 - 7.0 * range) * (1.0 - 0.4 * @flown)}/>
+  }
+}
+
 view Afloat(flower: Floater) {
   live sogginess = F64(flower.bloom.sogginess) / F64(full)
   live sway = (scene.pond.seconds * 1.3 + F64(flower.id) * 1.7).sin() * (1.0 - @sogginess * 0.7)
@@ -45,9 +77,14 @@ view Afloat(flower: Floater) {
   <g
     class="afloat"
     data-id={flower.id}
+    role="button"
+    tabindex="0"
+    aria-label={words.flower_name(flower.design)}
+    on.keydown={scene.press_key(flower.id, event)}
     transform="{paths.translate(in_picture(flower.position, height: @height))} scale({(1.0 + @height / 700.0).to_fixed(4)})"
     opacity={@opacity.to_fixed(2)}
   >
+    <ellipse class="focus" rx={flower.radius() + 30.0} ry={(flower.radius() + 30.0) * tilt.cos()}/>
     <Flower
       design={flower.design}
       poses={pose.poses_of(flower.bloom, scene.pond.seconds)}

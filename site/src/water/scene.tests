@@ -1,0 +1,82 @@
+import test_tabs { BrowserTab, css, open_blank_tab, wait }
+import ../reading { newest, opacity, open_page, position }
+
+with test_tabs
+
+const water = css("#water")
+const oldest = ".afloat[data-id='1']"
+
+fn press_on(tab: BrowserTab, flower: Str) {
+  (x, y) = position(tab, flower)
+  tab.point_at(water, x, y)
+  tab.pointer_down()
+}
+
+test "a flower follows a drag, and is left alone once it's let go" {
+  tab = open_page()
+  wait(1s)
+  press_on(tab, oldest)
+  tab.point_at(water, 220.0, 200.0)
+  wait(2s)
+  (x, y) = position(tab, oldest)
+  expect x.is_near(220.0, 15.0) and y.is_near(200.0, 15.0)
+  tab.pointer_up()
+  tab.point_at(water, 800.0, 200.0)
+  wait(1s)
+  expect position(tab, oldest).0 < 260.0 and opacity(tab, oldest) == 1.0
+}
+
+test "a flower stays under while it's held, and comes up limp" {
+  tab = open_page()
+  tab.click("Dunk")
+  press_on(tab, oldest)
+  wait(4s)
+  expect opacity(tab, oldest) < 0.4
+  tab.pointer_up()
+  wait(3s)
+  expect opacity(tab, oldest) == 0.75 and opacity(tab, newest(tab)) == 1.0
+}
+
+test "two fingers dunk two flowers, which come up when the touches are interrupted" {
+  tab = open_blank_tab()
+  tab.add_touch_screen()
+  tab.visit("/")
+  tab.set_frame_rate(5)
+  wait(1s)
+  tab.click("Dunk")
+  flowers: List<Text> = [oldest, newest(tab)]
+  for at, flower in flowers {
+    (x, y) = position(tab, flower)
+    tab.finger_down(water, x, y, finger: at + 1)
+  }
+
+  wait(1s)
+  expect flowers.all(it => opacity(tab, it) < 0.5)
+  tab.cancel_touch()
+  wait(3s)
+  expect flowers.all(it => 0.8 < opacity(tab, it) < 0.95)
+}
+
+test "a splash throws drops, and makes the flower that it hits soggier" {
+  tab = open_page()
+  tab.click("Splash")
+  press_on(tab, oldest)
+  tab.pointer_up()
+  wait(200ms)
+  expect tab.count(css(".drop")) == 16
+  wait(3s)
+  expect tab.count(css(".drop")) == 0 and opacity(tab, oldest) == 0.97
+}
+
+test "the keys nudge and dunk the flower that has the focus" {
+  tab = open_page()
+  wait(1s)
+  (_, before) = position(tab, oldest)
+  tab.press_in("rose-ivory flower", "up")
+  wait(1s)
+  expect position(tab, oldest).1 < before - 25.0
+  tab.click("Dunk")
+  tab.press_in("rose-ivory flower", "enter")
+  wait(400ms)
+  expect opacity(tab, oldest) < 0.8
+}

@@ -1,0 +1,22 @@
+// The buttons that float over the pond.
+import icons { Icon }
+import ../rules/touch { Tool }
+import ./scene
+
+pub view Tools() {
+  <div class="tools">
+    <div role="group" aria-label="What a touch does">
+      for tool in Tool.all {
+        <button aria-pressed={tool == scene.tool} on.click={scene.pick_tool(tool)}>
+          match tool {
+            :nudge => <Icon name={icons.pointer}/>
+            :splash => <Icon name={icons.droplets}/>
+            :dunk => <Icon name={icons.arrow_down_to_line}/>
+          }
+          {tool.label}
+        </button>
+      }
+    </div>
+    <p>{scene.tool.hint}</p>
+  </div>
+}
