@@ -61,9 +61,8 @@ view Note(message: Str) {
   }
 }
 
-const line_length = 13
-
-fn wrap(message: Str) -> List<Text> {
+// Breaks a message between words, into lines of about this length.
+pub fn wrap(message: Str, line_length: Int = 13) -> List<Text> {
   var lines = List<Text>()
   for word in message.words() {
     if edit lines.last() is some(line) and line.char_count() + word.char_count() < line_length {

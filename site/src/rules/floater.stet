@@ -120,3 +120,7 @@ pub fn Floater.petals_just_down(self, step: Step) -> List<Point> {
 
   directions
 }
+
+pub fn Floater.shows_message(self) -> Bool {
+  @bloom.is_open() and @design.secret == :message and not @design.message.is_blank()
+}

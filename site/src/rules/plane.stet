@@ -12,6 +12,9 @@ pub fn limited(arrow: Point, longest: F64) -> Point {
   if arrow.length() > longest { arrow.normalize_or_zero() * longest } else { arrow }
 }
 
+// The nearest point of the box that reaches from `-corner` to `corner`.
+pub fn within(at: Point, corner: Point) -> Point { at.min(corner).max(-corner) }
+
 pub fn nearest_on_segment(to: Point, start: Point, end: Point) -> Point {
   run = end - start
   start + run * ((to - start).dot(run) / run.length_squared()).clamp(0.0, 1.0)

@@ -2,7 +2,7 @@
 import ./design { Design }
 import ./floater { Floater }
 import ./petal { Step }
-import ./plane { Point, heading, point }
+import ./plane { Point, heading, point, within }
 
 pub const most_flowers = 6
 
@@ -170,5 +170,3 @@ fn Pond.ride_the_water(edit self, at: Int, seconds: F64) {
   flower.push((within(flower.position, room) - flower.position) * (14.0 * seconds))
   flower.position = within(flower.position, @reach)
 }
-
-fn within(at: Point, reach: Point) -> Point { at.min(reach).max(-reach) }

@@ -4,9 +4,9 @@ import ./plane { Point }
 import ./pond { Pond }
 
 pub table Tool | label: Str | hint: Str {
-  nudge | "Nudge" | "Drag a flower, or stir the water"
-  splash | "Splash" | "Tap the water to splash the flowers nearby"
-  dunk | "Dunk" | "Press and hold a flower to push it under"
+  nudge        | "Nudge"    | "Drag a flower, or stir the water"
+  splash       | "Splash"   | "Tap the water to splash the flowers nearby"
+  dunk         | "Dunk"     | "Press and hold a flower to push it under"
 }
 
 // `grip` is from the flower's middle to where it's held.

@@ -11,9 +11,5 @@ svg { position: absolute; inset: 0; width: 100%; height: 100% }
 .drop { fill: #e6fdff; fill-opacity: 0.85; pointer-events: none }
 
 .surface { cursor: pointer; touch-action: none; -webkit-tap-highlight-color: transparent }
-.tool-nudge .afloat { cursor: grab }
-.tool-nudge:active .afloat { cursor: grabbing }
-
-.afloat { outline: none }
-.focus { fill: none }
-.afloat:focus-visible .focus { stroke: #fff; stroke-width: 5 }
+.tool-nudge :global(.afloat) { cursor: grab }
+.tool-nudge:active :global(.afloat) { cursor: grabbing }

@@ -1,12 +1,8 @@
 // The picture of the pond.
-import ../drawing/flower { Flower }
 import ../drawing/paths
-import ../rules/floater { Floater }
 import ../rules/frame { in_picture, tilt }
-import ../rules/petal { full }
 import ../rules/pond { Ripple }
-import ../rules/pose { Camera }
-import ../words
+import ./afloat { Afloat, Bleed, Caption }
 import ./scene
 import ./tools { Tools }
 import ../rules/plane
@@ -29,8 +25,10 @@ pub view Water() {
       on.pointerup={scene.release(event)}
       on.pointercancel={scene.release(event)}
     >
+      for flower in scene.pond.flowers if flower.bloom.sogginess > 0 { <Bleed flower={flower}/> }
       for ripple in scene.pond.ripples { <Rings ripple={ripple}/> }
       for flower in scene.pond.flowers { <Afloat flower={flower}/> }
+      for flower in scene.pond.flowers if flower.shows_message() { <Caption flower={flower}/> }
       for ripple in scene.pond.ripples if ripple.is_splash and ripple.age < flight_seconds {
         <Drops ripple={ripple}/>
       }
@@ -62,33 +60,4 @@ view Drops(ripple: Ripple) {
     at = in_picture(spot, height: (500.0 + 900.0 * lob) * @flown * (1.0 - @flown))
     <circle class="drop" cx={at.x} cy={at.y} r={(14.0 - 7.0 * range) * (1.0 - 0.4 * @flown)}/>
   }
-}
-
-view Afloat(flower: Floater) {
-  live sogginess = F64(flower.bloom.sogginess) / F64(full)
-  live sway = (scene.pond.seconds * 1.3 + F64(flower.id) * 1.7).sin() * (1.0 - @sogginess * 0.7)
-  live height = flower.height + 5.0 * @sway
-  live camera = Camera { spin: flower.spin, tilt: tilt + 0.03 * @sway + flower.rise_speed / 1500.0 }
-
-  // It fades in as it's lowered, and the water shows through it when it's soggy or held under.
-  live opacity =
-    min(2.0 - flower.height / 120.0, 1.0 - 0.5 * flower.submersion()) * (1.0 - 0.25 * @sogginess)
-
-  <g
-    class="afloat"
-    data-id={flower.id}
-    role="button"
-    tabindex="0"
-    aria-label={words.flower_name(flower.design)}
-    on.keydown={scene.press_key(flower.id, event)}
-    transform="{paths.translate(in_picture(flower.position, height: @height))} scale({(1.0 + @height / 700.0).to_fixed(4)})"
-    opacity={@opacity.to_fixed(2)}
-  >
-    <ellipse class="focus" rx={flower.radius() + 30.0} ry={(flower.radius() + 30.0) * tilt.cos()}/>
-    <Flower
-      design={flower.design}
-      poses={pose.poses_of(flower.bloom, scene.pond.seconds)}
-      camera={@camera}
-    />
-  </g>
 }

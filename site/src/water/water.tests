@@ -35,3 +35,26 @@ test "a flower that's opened again while it's being folded stays on the table" {
   wait(5s)
   expect tab.count(css(".afloat")) == 3 and tab.is_visible("11 of 12 folded")
 }
+
+test "the stain spreads from nothing as the water creeps in" {
+  tab = open_page()
+  expect tab.count(css("{newest(tab)} .stain")) == 0
+  blot = css("{newest(tab)} clipPath circle")
+
+  // It lands after 0.6 s. From then on, the square of its radius grows by 6,250 a second.
+  for radius in [79.0, 112.0, 137.0] {
+    wait(if radius == 79.0 { 1600ms } else { 1s })
+    expect (tab.attribute(blot, "r")?.to_float() else 0.0).is_near(radius, 9.0)
+  }
+}
+
+test "a message is written out on the water, but only once its flower is open" {
+  tab = open_page()
+  for label in ["1 layer", "Newsprint, quick", "2. Hide"] { tab.click(label) }
+  tab.type("Your message", "Good night, little frog, and sleep well")
+  tab.click("Float it")
+  wait(5s)
+  expect tab.count(css(".afloat")) == 4 and tab.count(css(".caption")) == 0
+  wait(12s)
+  expect tab.texts(css(".caption text")) == ["Good night, little frog,", "and sleep well"]
+}

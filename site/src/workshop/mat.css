@@ -1,4 +1,4 @@
-svg { position: absolute; inset: 0; width: 100%; height: calc(100% - 1rem); user-select: none }
+svg { --shadow-color: #5a3410; position: absolute; inset: 0; width: 100%; height: calc(100% - 1rem); user-select: none }
 
 .handle { cursor: pointer; outline: none; -webkit-tap-highlight-color: transparent }
 .handle path { fill: #fff; fill-opacity: 0; stroke-linejoin: round; transition: fill-opacity 0.15s }

@@ -1,0 +1,96 @@
+// Draws one petal, and the stain that water leaves on paper.
+import ../rules/layout { Crease, Level, Sides }
+import ../rules/plane { Point, point }
+import ../rules/pose { Camera, Pose }
+import ../rules/shapes { Shape }
+import ../rules/supplies { Dye }
+import ../rules/wetness { Wetness }
+import ./paths
+
+// While a flower is partly wet, its stains are clipped to the `Blots` that have this id.
+pub type Damp = dry | partly(id: Int) | wet_through
+
+// Soggy paper crumples in this many stages, so that its outline is seldom worked out again.
+pub const crumple_stages = 8
+
+pub view Blots(id: Int, sheet: Level, wetness: Wetness) {
+  <clipPath id="blots-{id}-{sheet}">
+    for at, blot in wetness.blots if blot.spread_on(sheet) > 0 key at {
+      <circle
+        cx={blot.center.x}
+        cy={blot.center.y}
+        r={F64(blot.spread_on(sheet)).sqrt().to_fixed(1)}
+      />
+    }
+  </clipPath>
+}
+
+pub view Stain(outline: Str, damp: Damp, sheet: Level, ...path) {
+  if damp != :dry {
+    <path
+      class="stain"
+      class.settled={damp == :wet_through}
+      d={outline}
+      clip-path={if damp is :partly(id) { "url(#blots-{id}-{sheet})" }}
+      ...
+    />
+  }
+}
+
+pub view Petal(sides: Sides, pose: Pose, camera: Camera, dye: Dye, damp: Damp, crumple: Int) {
+  live place = pose.place
+  live shape = pose.shape
+  live crease = layout.crease(sides, @place)
+  live edge = @shape.outline().map(it => @crease.locate(crumpled(it, crumple, @place.side)))
+  live outline = paths.polygon(@edge)
+  live hinge = paths.line([@crease.ends().0, @crease.ends().1])
+
+  <g
+    class="petal"
+    data-place="{@place.sheet}-{@place.side}"
+    data-shape={@shape.name}
+    transform={paths.matrix(at => camera.picture(pose.in_space(@crease, at)))}
+  >
+    <path class="rim" d={@outline}/>
+    <path class="paper" d={@outline} fill="url(#dye-{Int(dye)}-{@place.sheet})" stroke={dye.ink}/>
+    <path class="half" d={half_of(@crease, @edge)} fill={dye.ink}/>
+    <path class="veins" d={veins(@crease, @shape, crumple, @place.side)} stroke={dye.ink}/>
+    <Stain outline={@outline} damp={damp} sheet={@place.sheet} fill={dye.ink}/>
+    <path
+      class="shade"
+      d={@outline}
+      fill-opacity={(camera.shade(pose, @crease) * 0.3).to_fixed(2)}
+    />
+    if pose.swelling > 0.0 {
+      <path
+        class="crease"
+        d={@hinge}
+        stroke={dye.ink}
+        stroke-width={(pose.swelling * 7.0).to_fixed(1)}
+      />
+    }
+  </g>
+}
+
+// Bends and puckers a point of a petal's shape, and each petal in a way of its own.
+fn crumpled(at: Point, crumple: Int, side: Int) -> Point {
+  phase = F64(side) * 2.1
+  bend = 0.2 * at.y * (at.y * 2.2 + phase).sin()
+  pucker = point(0.1 * (at.y * 13.0 + at.x * 2.0 + phase).sin(), 0.05 * (at.x * 6.0 + phase).sin())
+  at + (point(bend, -0.07) + pucker) * (at.y * F64(crumple) / F64(crumple_stages))
+}
+
+// One half is tinted, as if the petal had been pinched along its middle.
+fn half_of(crease: Crease, edge: [Point]) -> Text {
+  paths.polygon(edge[..=edge.size / 2] + [crease.locate(point(0.0, 0.0))])
+}
+
+fn veins(crease: Crease, shape: Shape, crumple: Int, side: Int) -> Text {
+  half = shape.half_outline()
+  lines = [-0.6, -0.25, 0.25, 0.6].map(across => {
+    vein = half.map(it => point(it.x * across, it.y * 0.94))
+    paths.line(vein.map(it => crease.locate(crumpled(it, crumple, side))))
+  })
+
+  lines.join(" ")
+}

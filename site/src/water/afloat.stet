@@ -1,0 +1,100 @@
+// A flower as it looks on the water.
+import ../drawing/flower { Flower }
+import ../drawing/paths
+import ../drawing/paper { Blots, Damp, crumple_stages }
+import ../drawing/secrets
+import ../rules/floater { Floater }
+import ../rules/frame { in_picture, tilt }
+import ../rules/petal { full }
+import ../rules/plane { point }
+import ../rules/pose { Camera }
+import ../words
+import ./scene
+
+pub fn damp_of(flower: Floater) -> Damp {
+  wetness = flower.bloom.wetness
+  if wetness.blots.is_empty() { return :dry }
+  if wetness.is_wet_through() { :wet_through } else { :partly(flower.id) }
+}
+
+fn sogginess_of(flower: Floater) -> F64 { F64(flower.bloom.sogginess) / F64(full) }
+
+// A flower fades in as it's lowered, and the water shows through it when it's soggy or held under.
+fn opacity_of(flower: Floater) -> F64 {
+  presence = min(2.0 - flower.height / 120.0, 1.0 - 0.5 * flower.submersion())
+  presence * (1.0 - 0.25 * sogginess_of(flower))
+}
+
+pub view Afloat(flower: Floater) {
+  live sway =
+    (scene.pond.seconds * 1.3 + F64(flower.id) * 1.7).sin() * (1.0 - 0.7 * sogginess_of(flower))
+  live height = flower.height + 5.0 * @sway
+  live nearness = (1.0 + @height / 700.0).to_fixed(4)
+  live camera = Camera { spin: flower.spin, tilt: tilt + 0.03 * @sway + flower.rise_speed / 1500.0 }
+  live ring = flower.radius() + 30.0
+
+  <g
+    class="afloat"
+    data-id={flower.id}
+    role="button"
+    tabindex="0"
+    aria-label={words.flower_name(flower.design)}
+    transform="{paths.translate(in_picture(flower.position, height: @height))} scale({@nearness})"
+    opacity={opacity_of(flower).to_fixed(2)}
+    on.keydown={scene.press_key(flower.id, event)}
+  >
+    if damp_of(flower) is :partly(id) {
+      for sheet in 0..flower.design.folding.sheets {
+        <Blots id={id} sheet={sheet} wetness={flower.bloom.wetness}/>
+      }
+    }
+    <ellipse class="focus" rx={@ring} ry={@ring * tilt.cos()}/>
+    <Flower
+      design={flower.design}
+      poses={pose.poses_of(flower.bloom, scene.pond.seconds)}
+      camera={@camera}
+      damp={damp_of(flower)}
+      crumple={flower.bloom.sogginess * crumple_stages / full}
+    />
+  </g>
+}
+
+// A soggy flower's dye runs into the water.
+pub view Bleed(flower: Floater) {
+  live color = flower.design.sheets[0].dye.deep
+  live at = in_picture(flower.position)
+  live spread = flower.radius() + 190.0 * sogginess_of(flower)
+
+  <radialGradient id="bleed-{flower.id}">
+    <stop offset="0.3" stop-color={@color} stop-opacity={0.45 * sogginess_of(flower)}/>
+    <stop offset="1" stop-color={@color} stop-opacity="0"/>
+  </radialGradient>
+  <ellipse
+    cx={@at.x}
+    cy={@at.y}
+    rx={@spread}
+    ry={@spread * tilt.cos()}
+    fill="url(#bleed-{flower.id})"
+  />
+}
+
+// The writing in a flower is tiny, so it's repeated beside it, at a size that suits any screen.
+pub view Caption(flower: Floater) {
+  live message = flower.design.message
+  live lines = secrets.wrap(@message, line_length: 25)
+  live width = 28.0 + 9.5 * F64(@lines.map(it => it.char_count()).max() else 0)
+  live height = 14.0 + 22.0 * F64(@lines.size)
+  live scale = 1.0 / scene.box.pixels_per_unit()
+  live half = point(@width, @height) * (@scale / 2.0)
+  live below = in_picture(flower.position) + point(0.0, 120.0 + @half.y)
+
+  <g
+    class="caption"
+    transform="{paths.translate(plane.within(@below, scene.box.corner() - @half))} scale({@scale})"
+  >
+    <rect x={-@width / 2.0} y={-@height / 2.0} width={@width} height={@height} rx="14"/>
+    for i, line in @lines key i {
+      <text y={18.0 + 22.0 * F64(i) - @height / 2.0}>{line}</text>
+    }
+  </g>
+}
