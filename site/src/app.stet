@@ -1,4 +1,5 @@
 import ./drawing/flower { Dyes }
+import ./water/close_up { CloseUp }
 import ./water/water { Water }
 import ./workshop/workshop { Workshop }
 
@@ -10,6 +11,6 @@ view Page() {
       <p>"Fold one shut, and let the water open it."</p>
     </header>
     <Workshop/>
-    <section class="pond" aria-label="Pond"><Water/></section>
+    <section class="pond" aria-label="Pond"><Water/><CloseUp/></section>
   </main>
 }

@@ -1,6 +1,9 @@
 // What the page calls things.
+import ./rules/bloom { Bloom }
 import ./rules/design { Design }
+import ./rules/floater { Floater }
 import ./rules/layout { Level, Place }
+import ./rules/petal { full }
 
 pub table sheet_name(sheet: Level, sheets: Int) -> Str {
   0 | _ => "outer"
@@ -15,5 +18,34 @@ pub fn petal_name(place: Place, sheets: Int) -> Text {
 
 pub fn flower_name(design: Design) -> Text {
   colors = Set.of(design.sheets[..design.folding.sheets].map(it => it.dye.label))
-  "{colors.keys().join("-").lower_ascii()} flower"
+  "{colors.keys().join("-")} flower"
+}
+
+pub fn condition(bloom: Bloom) -> Str {
+  if bloom.is_limp() { return "limp" }
+  if bloom.sogginess >= full / 2 { return "soggy" }
+  if bloom.sogginess > 0 { "damp" } else { "crisp" }
+}
+
+// What's happening to a flower. Here a petal's number says when it was folded.
+pub fn news(flower: Floater) -> Text {
+  bloom = flower.bloom
+  if not flower.has_landed { return "Gently does it…" }
+  if bloom.is_open() {
+    state = if bloom.is_limp() { "It has gone limp." } else { "Wide open!" }
+    return "{state} {discovery(flower.design)}"
+  }
+
+  straining = bloom.numbers_at(:straining).size
+  below = if straining == 0 { "" } else { " {straining.with_noun("crease is", "creases are")} straining." }
+  match bloom.numbers_at(:opening) {
+    [] => "Water is creeping toward petal {bloom.numbers_at(:dry).last() else 0}.{below}"
+    [number] => "Petal {number} is lifting.{below}"
+    numbers => "{numbers.size} petals are lifting.{below}"
+  }
+}
+
+fn discovery(design: Design) -> Text {
+  if design.secret != :message { return "There’s a {design.secret.name} inside." }
+  if design.message.is_blank() { "There’s a heart inside." } else { "It says “{design.message.trim()}”" }
 }

@@ -127,3 +127,14 @@ pub fn Bloom.stage(self, at: Int) -> Stage {
   if @petals[at].swelling == 0 { return :dry }
   if @room_for(at) < free_lift { :straining } else { :opening }
 }
+
+// The petals that are at a stage, numbered from 1 in their folding order.
+pub fn Bloom.numbers_at(self, stage: Stage) -> List<Int> {
+  List.filled_by(@petals.size, at => at + 1).filter(number => @stage(number - 1) == stage)
+}
+
+// The positions of the petals that are free, from the first that came free to the latest.
+pub fn Bloom.free_order(self) -> List<Int> {
+  free = List.filled_by(@petals.size, at => at).filter(at => @petals[at].turn is not none)
+  free.sorted_by(at => @petals[at].turn else 0)
+}

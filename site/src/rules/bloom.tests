@@ -25,10 +25,7 @@ fn ms_to_open(take bloom: Bloom) -> Int {
 }
 
 fn sides_as_they_came_free(bloom: Bloom) -> List<Int> {
-  positions = List.filled_by(bloom.petals.size, at => at)
-  positions
-    .sorted_by(at => bloom.petals[at].turn else 99)
-    .map(at => bloom.pile.folds[at].place.side)
+  bloom.free_order().map(at => bloom.pile.folds[at].place.side)
 }
 
 test "a flower that water hasn't touched stays shut" {

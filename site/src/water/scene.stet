@@ -12,6 +12,11 @@ pub var box = Frame { width: 900.0, height: 620.0 }
 pub var pond = examples.welcoming_pond(@box.reach())
 pub var tool = Tool.nudge
 
+var touched_last: Int? = none
+
+// The flower that's in the close-up.
+pub live watched = @pond.flowers.first_where(it => it.id == @touched_last) else @pond.flowers.last()
+
 // These go by the pointer's id, so that two people can play at once.
 var touches = Map<Int, Touch>()
 
@@ -44,7 +49,11 @@ task keep_time {
   }
 }
 
-pub fn float(design: Design) { _ = @pond.float(design, any_angle()) }
+pub fn float(design: Design) { @touched_last = @pond.float(design, any_angle()) }
+
+pub fn watch(id: Int) { @touched_last = id }
+
+pub fn lift_out(id: Int) { @pond.lift_out(id) }
 
 pub fn pick_tool(picked: Tool) { @tool = picked }
 
@@ -52,6 +61,7 @@ fn spot_of(event: PointerEvent) -> Point { @box.on_pond(point(event.x, event.y))
 
 pub fn press(event: PointerEvent) {
   if event.button != 0 { return }
+  if @pond.flower_at(spot_of(event)) is some(flower) { watch(flower.id) }
   @touches[event.id] = touch.begin(edit @pond, @tool, spot_of(event))
 }
 

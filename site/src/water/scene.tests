@@ -72,11 +72,11 @@ test "the keys nudge and dunk the flower that has the focus" {
   tab = open_page()
   wait(1s)
   (_, before) = position(tab, oldest)
-  tab.press_in("rose-ivory flower", "up")
+  tab.press_in("Rose-Ivory flower", "up")
   wait(1s)
   expect position(tab, oldest).1 < before - 25.0
   tab.click("Dunk")
-  tab.press_in("rose-ivory flower", "enter")
+  tab.press_in("Rose-Ivory flower", "enter")
   wait(400ms)
   expect opacity(tab, oldest) < 0.8
 }

@@ -1,0 +1,48 @@
+/* Its height is fixed, so that the pond above keeps its size whichever flower is shown. */
+.close-up {
+  display: flex;
+  align-items: center;
+  gap: 1.25rem;
+  height: 10.5rem;
+  padding: 0.6rem 1.25rem;
+  overflow-y: auto;
+  background: #0a2f3b;
+  color: #e4f5f6;
+  outline: none;
+}
+
+.close-up > .news { margin: auto }
+
+.sheets { display: flex; flex: 0 1 auto; justify-content: center; min-width: 0; max-width: 46% }
+svg[role=img] { flex: 0 1 auto; width: 9.2rem; min-width: 0; max-width: 9.2rem }
+.paper { fill: #fffaf0; stroke-width: 4; stroke-linejoin: round }
+.sheets .water, .sheets .water.settled { fill: #3fb0e8; fill-opacity: 0.75 }
+
+.marker circle { fill: var(--stage, transparent); transition: fill 0.3s }
+.marker text { fill: #10303a; font-size: 50px; font-weight: 700; text-anchor: middle; dominant-baseline: central }
+.wet { --stage: #6fc2ea }
+.straining { --stage: #ff9d7a }
+.opening { --stage: #ffe066 }
+.open { --stage: #b9f0c8 }
+
+.report { display: grid; flex: 1; gap: 0.3rem; min-width: 0 }
+header { display: flex; align-items: center; gap: 0.6rem }
+h2 { margin: 0; overflow: hidden; font-size: 1.1rem; text-overflow: ellipsis; white-space: nowrap }
+header button { flex: none; margin-inline-start: auto; color: inherit }
+.sogginess { padding: 0.05rem 0.55rem; border-radius: 1rem; background: #ffffff1f; font-size: 0.8rem }
+
+.news { margin: 0; font: italic 1.1rem / 1.3 var(--font-heading); overflow-wrap: anywhere }
+
+.order { display: flex; gap: 0.5rem; min-height: 1.25rem; font-size: 0.8rem; white-space: nowrap }
+.order span, .legend { color: #a5c8cd }
+ol { display: flex; flex-wrap: wrap; gap: 2px; margin: 0; padding: 0; list-style: none }
+li { width: 1.25rem; margin: 0; border-radius: 50%; background: #b9f0c8; color: #10303a; font: 700 0.7rem / 1.25rem var(--font-sans); text-align: center }
+
+.legend { display: flex; flex-wrap: wrap; gap: 0 0.8rem; margin: 0; font-size: 0.8rem }
+.legend i { display: inline-block; width: 0.6rem; height: 0.6rem; margin-inline-end: 0.25rem; border-radius: 50%; background: var(--stage) }
+
+@media (width < 600px) {
+  .close-up { flex-direction: column; align-items: stretch; gap: 0.3rem; height: 18.5rem }
+  .sheets { flex: none; max-width: none; height: 7.2rem }
+  .report { align-content: start }
+}

@@ -1,0 +1,62 @@
+import test_tabs { BrowserTab, becomes_true, css, wait }
+import ../reading { newest, open_page, shut_sides }
+
+with test_tabs
+
+fn news(tab: BrowserTab) -> Text { tab.texts(css(".news")).join("") }
+
+fn numbers(tab: BrowserTab, stage: Str) -> List<Text> { tab.texts(css(".marker.{stage} text")) }
+
+// Folds one layer of five, in an order that's neither clockwise nor the page's own.
+fn float_five(tab: BrowserTab) {
+  for label in ["1 layer", "5 petals", "3. Fold"] { tab.click(label) }
+  for number in [2, 5, 3, 1, 4] { tab.click("Fold petal {number}") }
+  wait(2s)
+  tab.click("Float it")
+}
+
+test "the petal that was folded last is the first that's seen to open, and so on down" {
+  tab = open_page()
+  float_five(tab)
+  flower = newest(tab)
+  for still_shut in [[0, 1, 2, 4], [1, 2, 4], [1, 4], [1], []] {
+    expect becomes_true(9s, () => shut_sides(tab, flower, 0) == still_shut)
+  }
+
+  expect becomes_true(2s, () => news(tab) == "Wide open! There’s a sun inside.")
+  expect tab.texts(css(".order li")) == ["5", "4", "3", "2", "1"]
+}
+
+test "the news agrees with the sheet that's laid flat" {
+  tab = open_page()
+  float_five(tab)
+  expect news(tab) == "Gently does it…" and numbers(tab, "dry").size == 5
+  expect becomes_true(2s, () => news(tab).starts_with("Water is creeping toward petal 5."))
+  expect becomes_true(15s, () => news(tab) == "Petal 3 is lifting. 2 creases are straining.")
+  expect numbers(tab, "straining") == ["1", "2"] and numbers(tab, "opening") == ["3"]
+  expect numbers(tab, "open") == ["4", "5"] and tab.texts(css(".order li")) == ["5", "4"]
+}
+
+test "the close-up follows the flower that was touched, through its eight splashes to limp" {
+  tab = open_page()
+  expect tab.is_visible("Gold flower")
+  tab.click("Splash")
+  var conditions = List<Text>()
+  for _ in 0..8 {
+    tab.press_in("Rose-Ivory flower", "enter")
+    conditions.extend(tab.texts(css(".sogginess")))
+  }
+
+  expect tab.texts(css("h2")) == ["Rose-Ivory flower"] and tab.count(css(".sheets svg")) == 3
+  expect conditions.join(" ") == "damp damp damp soggy soggy soggy soggy limp"
+  expect news(tab) == "It has gone limp. There’s a sun inside."
+}
+
+test "flowers can be lifted out until the pond is empty, and then floated again" {
+  tab = open_page()
+  for _ in 0..3 { tab.click("Lift out") }
+  expect tab.count(css(".afloat")) == 0
+  expect news(tab) == "The pond is empty. Fold a flower, and float it."
+  float_five(tab)
+  expect tab.texts(css("h2")) == ["Rose flower"]
+}
