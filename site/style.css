@@ -7,8 +7,6 @@
   --radius: 0.7rem;
 }
 
-body { background: #fbf5ea }
-
 /* The craft table is down the left, and the pond has the rest of the window. */
 main {
   display: grid;
@@ -16,12 +14,16 @@ main {
     "title pond" auto
     "table pond" minmax(0, 1fr) / 380px minmax(0, 1fr);
   height: 100dvh;
+  background: #fdf8ee;
+  --muted: #f0e6d3;
+  --secondary: #f0e6d3;
 }
 
-main > header { grid-area: title; padding: 1rem 1.25rem 0.75rem }
+main > header { grid-area: title; display: flex; align-items: center; justify-content: space-between; gap: 0.5rem; padding: 1rem 1.25rem 0.75rem }
 main > header p { margin: 0; color: var(--muted-foreground) }
 h1 { margin: 0; font-size: 1.55rem; font-weight: 600 }
 h1 em { color: #1c7480; font-weight: 400 }
+.to-table { display: none }
 
 .workshop { grid-area: table; overflow-y: auto }
 .pond { grid-area: pond; display: grid; grid-template: minmax(0, 1fr) auto / minmax(0, 1fr) }
@@ -29,4 +31,7 @@ h1 em { color: #1c7480; font-weight: 400 }
 @media (width < 820px) {
   main { grid-template: "title" "pond" "table" / minmax(0, 1fr); height: auto }
   .pond { grid-template-rows: max(18rem, 56svh) auto }
+  .to-table { display: inline-flex; flex: none }
+  h1 { font-size: 1.3rem }
+  main > header p { font-size: 0.8rem }
 }

@@ -7,8 +7,13 @@ view Page() {
   <main class="light">
     <Dyes/>
     <header>
-      <h1>"Paper Lotuses " <em>"on Water"</em></h1>
-      <p>"Fold one shut, and let the water open it."</p>
+      <hgroup>
+        <h1>"Paper Lotuses " <em>"on Water"</em></h1>
+        <p>"Fold one shut, and let the water open it."</p>
+      </hgroup>
+      <button class="primary to-table" on.click={Window.scroll_into_view("table")}>
+        "Make one"
+      </button>
     </header>
     <Workshop/>
     <section class="pond" aria-label="Pond"><Water/><CloseUp/></section>

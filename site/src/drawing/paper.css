@@ -8,5 +8,5 @@ path { stroke-linejoin: round; stroke-linecap: round }
 .crease { stroke-opacity: 0.4 }
 
 /* The tide mark is dark while it's moving, and evens out once the paper is wet through. */
-.stain { fill-opacity: 0.26; transition: fill-opacity 5s }
+.stain { fill-opacity: 0.2; transition: fill-opacity 5s }
 .stain.settled { fill-opacity: 0.05 }

@@ -20,7 +20,10 @@ pub fn Hands.follow(edit self, order: [Place], seconds: F64) {
   progress = seconds * (2.6 + 1.5 * F64(backlog))
   if agreed < @pile.size {
     @top_shut -= progress
-    if @top_shut <= 0.0 { self = Hands { pile: @pile[..@pile.size - 1] } }
+    if @top_shut <= 0.0 {
+      _ = @pile.pop()
+      @top_shut = 1.0
+    }
   } else if @top_shut < 1.0 {
     @top_shut = min(@top_shut + progress, 1.0)
   } else if backlog > 0 {

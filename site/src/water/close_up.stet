@@ -41,13 +41,15 @@ view Report(flower: Floater) {
       {words.news(flower)}
     </p>
     <div class="order">
-      <span id="came-free">"Came free"</span>
+      <span id="came-free">
+        if @bloom.free_count == 0 { "None has come free yet" } else { "Came free" }
+      </span>
       <ol aria-labelledby="came-free">
         for at in @bloom.free_order() { <li>"{at + 1}"</li> }
       </ol>
     </div>
     <p class="legend">
-      <span>"Numbered as folded"</span>
+      <span>"1 = folded first"</span>
       <span><i class="wet"></i>"wet"</span>
       <span><i class="straining"></i>"straining"</span>
       <span><i class="opening"></i>"opening"</span>

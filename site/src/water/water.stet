@@ -4,6 +4,7 @@ import ../rules/frame { in_picture, tilt }
 import ../rules/pond { Ripple }
 import ./afloat { Afloat, Bleed, Caption }
 import ./scene
+import ./scenery { Bed, Fish, LilyPads }
 import ./tools { Tools }
 import ../rules/plane
 
@@ -15,6 +16,7 @@ pub view Water() {
   live view_box = "{-@corner.x} {-@corner.y} {2.0 * @corner.x} {2.0 * @corner.y}"
 
   <div id="water">
+    <Bed/>
     <svg
       class="surface tool-{scene.tool.name}"
       viewBox={@view_box}
@@ -25,8 +27,10 @@ pub view Water() {
       on.pointerup={scene.release(event)}
       on.pointercancel={scene.release(event)}
     >
+      for fish in 0..3 { <Fish fish={fish}/> }
       for flower in scene.pond.flowers if flower.bloom.sogginess > 0 { <Bleed flower={flower}/> }
       for ripple in scene.pond.ripples { <Rings ripple={ripple}/> }
+      <LilyPads/>
       for flower in scene.pond.flowers { <Afloat flower={flower}/> }
       for flower in scene.pond.flowers if flower.shows_message() { <Caption flower={flower}/> }
       for ripple in scene.pond.ripples if ripple.is_splash and ripple.age < flight_seconds {

@@ -52,7 +52,7 @@ view Handle(place: Place) {
     if @turn is some(turn) and place.sheet == @folding.sheet_in_hand() {
       <text x={@middle.x} y={@middle.y}>"{turn + 1}"</text>
     } else if craft.step == :fold and @folding.can_fold(place) {
-      <circle cx={@middle.x} cy={@middle.y} r="13"/>
+      <circle cx={@middle.x} cy={@middle.y} r="9"/>
     }
   </g>
 }

@@ -29,5 +29,6 @@ footer button { height: 2.9rem }
 footer .primary { flex: 1; font-size: 1.1rem }
 
 @media (width < 820px) {
+  .workshop { max-width: 32rem; width: 100%; margin-inline: auto; padding-top: 1.25rem }
   .mat { flex: none; height: min(82vw, 22rem) }
 }

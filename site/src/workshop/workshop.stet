@@ -6,7 +6,7 @@ import ./mat { Mat }
 import ./steps { CutStep, FoldStep, HideStep }
 
 pub view Workshop() {
-  <section class="workshop" aria-label="Craft table">
+  <section id="table" class="workshop" aria-label="Craft table">
     <div class="mat">
       <Mat/>
       if craft.step == :cut { <p>"Tap one petal to change its shape"</p> }
