@@ -1,4 +1,6 @@
 // The flower that's being made, and what can be done to it.
+import storage
+import ../rules/code
 import ../rules/design { Design, SheetCount }
 import ../rules/hands { Hands }
 import ../rules/layout { Level, Place, Sides }
@@ -12,7 +14,9 @@ pub table Step | label: Str {
   fold         | "Fold"
 }
 
-pub var draft = Design()
+live saved = storage.slot<Text>("paper-lotuses.draft", "", shows_notice: false)
+
+pub var draft = code.decode(@saved.value) else Design()
 pub var step = Step.cut
 pub var hands = Hands()
 
@@ -26,6 +30,12 @@ pub var is_too_soon = false
 
 // The flower lies open to be cut and drawn on, but remembers how it was folded.
 pub live shown_order: List<Place> = if @step == :fold { @draft.folding.order } else { [] }
+
+task save_draft {
+  restart on @draft
+
+  @saved.set(code.encode(@draft))
+}
 
 task move_hands {
   run while not @hands.has_caught_up(@shown_order)
@@ -87,7 +97,7 @@ pub fn unfold_to(kept: Int) {
   @draft.folding.unfold_to(max(kept, 0))
 }
 
-// Finishes the folding, carries the flower to the pond, and leaves another like it on the table.
+// Finishes the folding, and carries the flower to the pond.
 pub action float() {
   skip if running
 
@@ -99,10 +109,17 @@ pub action float() {
   if @step != :fold or not @draft.folding.is_shut() { return }
   scene.float(@draft)
   Window.scroll_into_view("water")
-  unfold_to(0)
-  @hands = Hands()
-  @step = :cut
+  start_another()
 
   // The second half of a double click shouldn't float the next flower.
   await sleep(600ms)
+}
+
+// The next flower is cut like the last, but mustn't give away its message.
+fn start_another() {
+  unfold_to(0)
+  @draft.message = ""
+  if @draft.secret == :message { @draft.secret = :sun }
+  @hands = Hands()
+  @step = :cut
 }

@@ -93,3 +93,22 @@ test "folds are undone from the top of the pile" {
   wait(3s)
   expect shut_sides(tab, ".mat", 0).is_empty() and shut_sides(tab, ".mat", 1).is_empty()
 }
+
+test "a half-folded flower is still on the table after a reload" {
+  tab = open_at("2. Hide")
+  tab.type("Your message", "Boo")
+  for number in [4, 2] { tab.click("Fold inner petal {number}") }
+  tab.reload()
+  expect tab.texts(css(".mat .secret text")) == ["Boo"]
+  tab.click("3. Fold")
+  expect tab.is_visible("2 of 12 folded") and tab.texts(css(".handle text")) == ["2", "1"]
+}
+
+test "the next flower doesn't give away the message of one that was floated" {
+  tab = open_at("2. Hide")
+  tab.type("Your message", "Boo")
+  tab.click("Float it")
+  wait(4s)
+  tab.click("2. Hide")
+  expect tab.value("Your message") == "" and is_pressed(tab, "Sun")
+}

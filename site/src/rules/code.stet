@@ -1,0 +1,75 @@
+// A design as a short text, for a link or for the browser's storage.
+//
+// The text has four parts with dots between them:
+// - the version, and a digit each for the sides, the sheets, the paper and the secret
+// - for each sheet that's in use, a digit for its dye and one for each petal's shape
+// - the sides of the folded petals, in order
+// - the message in base64, so that nobody reads it by glancing at the link
+//
+// A digit is a position in a table, so new shapes, dyes, papers and secrets go at the ends of
+// theirs.
+import codec
+import ./design { Design, SheetCount }
+import ./layout { Place, Sides }
+import ./shapes { Shape }
+import ./supplies { Dye, Message, Paper, Secret }
+
+const version = 1
+
+pub fn encode(design: Design) -> Text {
+  folding = design.folding
+  head = [version, folding.sides, folding.sheets, Int(design.paper), Int(design.secret)]
+  cuts = design.sheets[..folding.sheets].flat_map(
+    sheet => [Int(sheet.dye)] + sheet.shapes[..folding.sides].map(shape => Int(shape))
+  )
+  folds = folding.order.map(place => place.side)
+
+  // A message that was written and then swapped for a picture is nobody's business.
+  message = if design.secret == :message { codec.base64_url(design.message) } else { "" }
+  "{to_digits(head)}.{to_digits(cuts)}.{to_digits(folds)}.{message}"
+}
+
+pub fn decode(text: Str) -> Design? {
+  [head, cuts, folds, message] = text.split('.').list() else return none
+  [written_by, sides, sheets, paper, secret] = (try from_digits(head)) else return none
+  if written_by != version { return none }
+
+  var design = Design()
+  design.resize(try Sides.of(sides), try SheetCount.of(sheets))
+  design.paper = try Paper.all.get(paper)
+  design.secret = try Secret.all.get(secret)
+  bytes = try codec.from_base64_exact(message, codec.base64_url_safe)
+  design.message = try Message.of(try bytes.utf8())
+  with_folds(try with_cuts(design, try from_digits(cuts)), try from_digits(folds))
+}
+
+fn with_cuts(take design: Design, digits: [Int]) -> Design? {
+  sides = design.folding.sides
+  if digits.size != design.folding.sheets * (sides + 1) { return none }
+  for sheet in 0..design.folding.sheets {
+    start = sheet * (sides + 1)
+    design.sheets[sheet].dye = try Dye.all.get(digits[start])
+    for side in 0..sides {
+      design.sheets[sheet].shapes[side] = try Shape.all.get(digits[start + 1 + side])
+    }
+  }
+
+  design
+}
+
+// The folds are made one by one, so a text can't describe a pile that nobody could fold.
+fn with_folds(take design: Design, sides: [Int]) -> Design? {
+  for side in sides {
+    if not design.folding.fold(Place { sheet: design.folding.sheet_in_hand(), side }) {
+      return none
+    }
+  }
+
+  design
+}
+
+fn to_digits(numbers: [Int]) -> Text { numbers.map(it => "{it}").join("") }
+
+fn from_digits(text: Str) -> List<Int>? {
+  if text.bytes.all(it => it.is_digit()) { text.bytes.map(it => Int(it - '0')) } else { none }
+}

@@ -1,0 +1,51 @@
+import ./samples { jumbled_flower, plain_flower }
+
+test "links that have been sent go on meaning the same flower" {
+  var design = plain_flower(:heart, [1, 4, 2, 0, 3])
+  design.sheets[0].dye = :sky
+  design.paper = :card
+  design.secret = :message
+  design.message = "Hi ☀"
+  expect encode(design) == "15123.422222.14203.SGkg4piA"
+  expect decode("15123.422222.14203.SGkg4piA").map(it => encode(it)) == encode(design)
+}
+
+test "a flower reads back as it was written, however far it's folded" (
+  sides: Sides,
+  sheets: SheetCount,
+  seed: u16,
+  kept: u8,
+  message: Message,
+) {
+  var design = Design { ..jumbled_flower(sides, sheets, seed), secret: :message, message }
+  design.folding.unfold_to(kept)
+  expect decode(encode(design)) == design
+}
+
+test "a message that isn't the secret is left out" {
+  expect encode(Design { ..Design(), message: "private" }) == encode(Design())
+}
+
+test "a damaged text is refused" {
+  text = each(
+    "",
+    "15123.422222",
+    "25123.422222.14203.",
+    "14123.42222.1203.",
+    "15423.422222.14203.",
+    "15193.422222.14203.",
+    "15123.42222.14203.",
+    "15123.422229.14203.",
+    "15123.422222.14201.",
+    "15123.422222.14205.",
+    "15123.422222.142030.",
+    "15123.422222.14x03.",
+    "15123.422222.14203._w",
+  )
+  expect decode(text) is none
+}
+
+test "a message that's too long is refused" {
+  expect decode("15123.422222..{codec.base64_url("é".repeat(48))}") is not none
+  expect decode("15123.422222..{codec.base64_url("e".repeat(49))}") is none
+}
