@@ -1,4 +1,5 @@
 import ./drawing/flower { Dyes }
+import ./post { Post }
 import ./water/close_up { CloseUp }
 import ./water/water { Water }
 import ./workshop/workshop { Workshop }
@@ -17,5 +18,6 @@ view Page() {
     </header>
     <Workshop/>
     <section class="pond" aria-label="Pond"><Water/><CloseUp/></section>
+    <Post/>
   </main>
 }

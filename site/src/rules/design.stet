@@ -112,3 +112,8 @@ pub fn Design.common_shape(self, sheet: Level) -> Shape? {
 pub fn Design.resize(edit self, sides: Sides, sheets: SheetCount) {
   if sides != @folding.sides or sheets != @folding.sheets { @folding = Folding(sides, sheets) }
 }
+
+pub fn Design.folded_shut(take self) -> Design {
+  @folding.fold_the_rest()
+  self
+}

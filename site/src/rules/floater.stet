@@ -35,8 +35,8 @@ pub data Floater {
 }
 
 // Any petals that are still open are folded first.
-pub fn Floater.new(id: Int, take design: Design, position: Point, low_side: F64) -> Floater {
-  design.folding.fold_the_rest()
+pub fn Floater.new(id: Int, unfinished: Design, position: Point, low_side: F64) -> Floater {
+  design = unfinished.folded_shut()
   Floater { id, bloom: Bloom(design), design, position, low_side }
 }
 

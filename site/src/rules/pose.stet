@@ -5,6 +5,7 @@
 import math { pi }
 import vectors { Vec3, vec3 }
 import ./bloom { Bloom }
+import ./design { Design }
 import ./layout { Crease, Level, Place, Sides }
 import ./petal { Lift, degree, full }
 import ./plane { Point, heading, point }
@@ -35,6 +36,10 @@ pub fn poses_of(bloom: Bloom, seconds: F64) -> List<Pose> {
       swelling: F64(it.swelling) / F64(full),
     }
   })
+}
+
+pub fn shut_poses(design: Design) -> List<Pose> {
+  design.folding.order.map(place => Pose { place, shape: design.shape_at(place), lift: 0.0 })
 }
 
 // Where a point of the flat petal has got to. The z axis points up.

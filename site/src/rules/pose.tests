@@ -1,4 +1,4 @@
-import ./design { Design, SheetCount }
+import ./design { SheetCount }
 import ./petal { Amount }
 import ./samples { jumbled_flower, plain_flower }
 

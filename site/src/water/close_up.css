@@ -28,7 +28,8 @@ svg[role=img] { flex: 0 1 auto; width: 9.2rem; min-width: 0; max-width: 9.2rem }
 .report { display: grid; flex: 1; gap: 0.3rem; min-width: 0 }
 header { display: flex; align-items: center; gap: 0.6rem }
 h2 { margin: 0; overflow: hidden; font-size: 1.1rem; text-overflow: ellipsis; white-space: nowrap }
-header button { flex: none; margin-inline-start: auto; color: inherit }
+header button { flex: none; color: inherit }
+.send { margin-inline: auto -0.6rem }
 .sogginess { padding: 0.05rem 0.55rem; border-radius: 1rem; background: #ffffff1f; font-size: 0.8rem }
 
 .news { margin: 0; font: italic 1.1rem / 1.3 var(--font-heading); overflow-wrap: anywhere }
@@ -40,6 +41,10 @@ li { width: 1.25rem; margin: 0; border-radius: 50%; background: #b9f0c8; color: 
 
 .legend { display: flex; flex-wrap: wrap; gap: 0 0.8rem; margin: 0; font-size: 0.8rem }
 .legend i { display: inline-block; width: 0.6rem; height: 0.6rem; margin-inline-end: 0.25rem; border-radius: 50%; background: var(--stage) }
+
+@media (width < 1100px) {
+  .send span { display: none }
+}
 
 @media (width < 600px) {
   .close-up { flex-direction: column; align-items: stretch; gap: 0.3rem; height: 18.5rem }

@@ -3,6 +3,7 @@
 import icons { Icon }
 import ../drawing/paper { Stain }
 import ../drawing/paths
+import ../post
 import ../rules/bloom { Stage }
 import ../rules/floater { Floater }
 import ../rules/layout { Level, Sides }
@@ -32,6 +33,9 @@ view Report(flower: Floater) {
     <header>
       <h2>{words.flower_name(flower.design)}</h2>
       <span class="sogginess">{words.condition(@bloom)}</span>
+      <button class="ghost small send" aria-label="Send a copy" on.click={post.send(flower.design)}>
+        <Icon name={icons.send}/><span>"Send"</span>
+      </button>
       <button class="ghost small" on.click={scene.lift_out(flower.id)}>
         <Icon name={icons.arrow_up_from_line}/>"Lift out"
       </button>

@@ -12,6 +12,7 @@ pub var box = Frame { width: 900.0, height: 620.0 }
 pub var pond = examples.welcoming_pond(@box.reach())
 pub var tool = Tool.nudge
 
+var has_floated_any = false
 var touched_last: Int? = none
 
 // The flower that's in the close-up.
@@ -49,7 +50,16 @@ task keep_time {
   }
 }
 
-pub fn float(design: Design) { @touched_last = @pond.float(design, any_angle()) }
+pub fn float(design: Design) {
+  @touched_last = @pond.float(design, any_angle())
+  @has_floated_any = true
+}
+
+// A gift has the pond to itself, if all that's there is the examples.
+pub fn float_gift(design: Design) {
+  if not @has_floated_any { @pond.flowers.clear() }
+  float(design)
+}
 
 pub fn watch(id: Int) { @touched_last = id }
 

@@ -70,9 +70,10 @@ pub fn pick_paper(paper: Paper) { @draft.paper = paper }
 
 pub fn hide(secret: Secret) { @draft.secret = secret }
 
-pub fn write(message: Message) {
+pub fn write(text: Str) {
+  // The field has the same limit, but an input method can run past it while it's composing.
+  @draft.message = Message.of(text) else return
   @draft.secret = :message
-  @draft.message = message
 }
 
 pub fn press_petal(place: Place) {

@@ -1,6 +1,7 @@
 // The craft table, where a flower is cut, given its secret and folded.
 import icons { Icon }
 import widgets/tabs
+import ../post
 import ./craft { Step }
 import ./mat { Mat }
 import ./steps { CutStep, FoldStep, HideStep }
@@ -29,6 +30,7 @@ pub view Workshop() {
     </tabs.Panel>
     <footer>
       <button class="primary" on.click={craft.float()}><Icon name={icons.waves}/>"Float it"</button>
+      <button on.click={post.send(craft.draft)}><Icon name={icons.send}/>"Send it"</button>
     </footer>
   </section>
 }

@@ -1,0 +1,49 @@
+import test_tabs { becomes_true, css, wait }
+import ./reading { newest, open_page, shut_sides }
+
+with test_tabs
+
+test "a link carries a shut flower, whose message is read out only once it has floated open" {
+  sender = open_page()
+  for label in ["1 layer", "Newsprint, quick", "Heart", "2. Hide"] { sender.click(label) }
+  sender.type("Your message", "See you soon ☀")
+  for label in ["Fold petal 4", "Send it", "Copy the link"] { sender.click(label) }
+  link = sender.copied() else panic("nothing was copied")
+  expect link == sender.value("Link") and sender.is_visible("Copied.")
+  sender.close()
+
+  // Petal 4 is side 3, and the rest were folded for the sender.
+  expect link.ends_with("/#flower=16103.0222222.302415.U2VlIHlvdSBzb29uIOKYgA")
+  tab = open_page("/#{link.cut('#').1 else ""}")
+  expect shut_sides(tab, "dialog", 0).size == 6
+  tab.click("Set it on the water")
+  expect tab.count(css("dialog")) == 0 and tab.address() == "/"
+  expect tab.count(css(".afloat")) == 1
+  expect tab.count(css("{newest(tab)} [data-shape=heart]")) == 6
+  expect tab.count(css(".caption")) == 0
+  expect becomes_true(15s, () => tab.is_visible("Wide open! It says “See you soon ☀”"))
+}
+
+test "a flower that's already afloat can be sent, and the one on the table stays as it was" {
+  tab = open_page()
+  tab.click("Send a copy")
+  expect tab.value("Link").ends_with("#flower=16112.2222222.024135.")
+  for label in ["Done", "Send it", "Done", "3. Fold"] { tab.click(label) }
+  expect tab.is_visible("0 of 12 folded")
+}
+
+test "Escape doesn't lose a gift, and nor does a gift empty a pond that's in use" {
+  tab = open_page()
+  tab.click("Float it")
+  wait(4s)
+  tab.visit("/#flower=15123.422222.14203.SGk")
+  tab.press("escape")
+  expect tab.count(css(".afloat")) == 5 and tab.texts(css("h2")) == ["Sky flower"]
+}
+
+test "a damaged link is explained" {
+  tab = open_page("/#flower=15123.4222")
+  expect tab.is_visible("This flower was torn on its way")
+  tab.click("Go to the pond")
+  expect tab.count(css("dialog")) == 0 and tab.count(css(".afloat")) == 3
+}
