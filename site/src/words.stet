@@ -37,7 +37,12 @@ pub fn news(flower: Floater) -> Text {
   }
 
   straining = bloom.numbers_at(:straining).size
-  below = if straining == 0 { "" } else { " {straining.with_noun("crease is", "creases are")} straining." }
+  below = if straining == 0 {
+    ""
+  } else {
+    " {straining.with_noun("crease is", "creases are")} straining."
+  }
+
   match bloom.numbers_at(:opening) {
     [] => "Water is creeping toward petal {bloom.numbers_at(:dry).last() else 0}.{below}"
     [number] => "Petal {number} is lifting.{below}"
@@ -47,5 +52,9 @@ pub fn news(flower: Floater) -> Text {
 
 fn discovery(design: Design) -> Text {
   if design.secret != :message { return "There’s a {design.secret.name} inside." }
-  if design.message.is_blank() { "There’s a heart inside." } else { "It says “{design.message.trim()}”" }
+  if design.message.is_blank() {
+    "There’s a heart inside."
+  } else {
+    "It says “{design.message.trim()}”"
+  }
 }

@@ -27,7 +27,7 @@ fn opacity_of(flower: Floater) -> F64 {
 
 pub view Afloat(flower: Floater) {
   live sway =
-    (scene.pond.seconds * 1.3 + F64(flower.id) * 1.7).sin() * (1.0 - 0.7 * sogginess_of(flower))
+    (scene.idle_seconds * 1.3 + F64(flower.id) * 1.7).sin() * (1.0 - 0.7 * sogginess_of(flower))
   live height = flower.height + 5.0 * @sway
   live nearness = (1.0 + @height / 700.0).to_fixed(4)
   live camera = Camera { spin: flower.spin, tilt: tilt + 0.03 * @sway + flower.rise_speed / 1500.0 }
@@ -52,7 +52,7 @@ pub view Afloat(flower: Floater) {
     <ellipse class="focus" rx={@ring} ry={@ring * tilt.cos()}/>
     <Flower
       design={flower.design}
-      poses={pose.poses_of(flower.bloom, scene.pond.seconds)}
+      poses={pose.poses_of(flower.bloom, scene.idle_seconds)}
       camera={@camera}
       damp={damp_of(flower)}
       crumple={flower.bloom.sogginess * crumple_stages / full}

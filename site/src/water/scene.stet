@@ -4,14 +4,22 @@ import page
 import ../rules/design { Design }
 import ../rules/examples
 import ../rules/frame { Frame }
-import ../rules/petal { longest_step }
+import ../rules/petal { Step, longest_step }
 import ../rules/plane { Point, point }
 import ../rules/touch { Tool, Touch }
+import ./sound
 
 pub var box = Frame { width: 900.0, height: 620.0 }
 pub var pond = examples.welcoming_pond(@box.reach())
 pub var tool = Tool.nudge
 
+var is_calm = Window.matches_media("(prefers-reduced-motion: reduce)")
+
+// The time for what's only decoration, which stands still for someone who has asked for less
+// motion.
+pub live idle_seconds = if @is_calm { 0.0 } else { @pond.seconds }
+
+var heard_up_to = 0
 var has_floated_any = false
 var touched_last: Int? = none
 
@@ -42,12 +50,23 @@ task keep_time {
     var left = (now.floor() - last_frame.floor()).to_int_clamped(0, 250)
     last_frame = now
     while left > 0 {
-      step = min(left, longest_step)
-      for _, it in @touches { it.hold(edit @pond, step) }
-      @pond.advance(step)
+      advance(min(left, longest_step))
       left -= longest_step
     }
   }
+}
+
+fn advance(step: Step) {
+  for _, it in @touches { it.hold(edit @pond, step) }
+  free_before = @pond.flowers.map(it => it.bloom.free_count)
+  @pond.advance(step)
+  for at, flower in @pond.flowers {
+    if flower.bloom.free_count > free_before[at] { sound.chime(free_before[at]) }
+  }
+
+  // A landing, a dunk and a splash make the strongest ripples.
+  if @pond.ripples.any(it => it.id > @heard_up_to and it.strength >= 0.8) { sound.plop() }
+  @heard_up_to = @pond.next_id
 }
 
 pub fn float(design: Design) {

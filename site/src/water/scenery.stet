@@ -25,7 +25,7 @@ fn fish_position(fish: Int, seconds: F64) -> Point {
 }
 
 pub view Fish(fish: Int) {
-  live seconds = scene.pond.seconds
+  live seconds = scene.idle_seconds
   live at = fish_position(fish, @seconds)
   live ahead = fish_position(fish, @seconds + 0.5) - @at
   live wag = (@seconds * 3.4 + F64(fish)).sin()
@@ -35,17 +35,27 @@ pub view Fish(fish: Int) {
     class="fish fish-{fish}"
     transform="{paths.translate(in_picture(@at))} scale(1 {tilt.cos()}) rotate({@course.to_fixed(1)})"
   >
-    <path class="fin" d="M 42 18 q -8 34 -36 36 q 2 -24 14 -36 M 42 -18 q -8 -34 -36 -36 q 2 24 14 36"/>
+    <path
+      class="fin"
+      d="M 42 18 q -8 34 -36 36 q 2 -24 14 -36 M 42 -18 q -8 -34 -36 -36 q 2 24 14 36"
+    />
     <g transform="rotate({(@wag * 13.0).to_fixed(1)})">
-      <path class="fin" d="M -70 0 Q -100 -10 -132 -32 Q -124 -8 -112 0 Q -124 8 -132 32 Q -100 10 -70 0"/>
+      <path
+        class="fin"
+        d="M -70 0 Q -100 -10 -132 -32 Q -124 -8 -112 0 Q -124 8 -132 32 Q -100 10 -70 0"
+      />
       <path d="M 4 -24 Q -40 -20 -84 0 Q -40 20 4 24 Z"/>
     </g>
     <path d="M -8 -23 C 30 -30 84 -22 86 0 C 84 22 30 30 -8 23 Q -20 0 -8 -23"/>
-    <path class="patch" d="M 70 -8 q -20 -16 -34 0 q 6 22 26 16 q 12 -4 8 -16 M 18 -22 q -26 -2 -24 18 q 22 14 24 -18"/>
+    <path
+      class="patch"
+      d="M 70 -8 q -20 -16 -34 0 q 6 22 26 16 q 12 -4 8 -16 M 18 -22 q -26 -2 -24 18 q 22 14 24 -18"
+    />
   </g>
 }
 
-// A pad's place is a corner of the picture, such as (1, -1) for the top right, and an inset from it.
+// A pad's place is a corner of the picture, such as (1, -1) for the top right, and an inset from
+// it.
 data Pad { corner: Point, inset: Point, size: F64, turn: Int }
 
 const pads = [
@@ -68,7 +78,9 @@ pub view LilyPads() {
       <circle class="pad-shadow" cx="6" cy="10" r="100"/>
       <g transform="rotate({pad.turn})">
         <path class="pad" d="M 6 0 L 98 20 A 100 100 0 1 1 99 -14 Z" fill="url(#leaf)"/>
-        for vein in 1..10 { <path class="vein" d="M 6 0 Q 50 5 90 0" transform="rotate({vein * 36})"/> }
+        for vein in 1..10 {
+          <path class="vein" d="M 6 0 Q 50 5 90 0" transform="rotate({vein * 36})"/>
+        }
       </g>
     </g>
   }

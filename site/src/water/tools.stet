@@ -2,6 +2,7 @@
 import icons { Icon }
 import ../rules/touch { Tool }
 import ./scene
+import ./sound
 
 pub view Tools() {
   <div class="tools">
@@ -19,4 +20,7 @@ pub view Tools() {
     </div>
     <p>{scene.tool.hint}</p>
   </div>
+  <button class="sound" aria-label="Sound" aria-pressed={sound.is_on} on.click={sound.toggle()}>
+    if sound.is_on { <Icon name={icons.volume_2}/> } else { <Icon name={icons.volume_x}/> }
+  </button>
 }

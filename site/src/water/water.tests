@@ -58,3 +58,23 @@ test "a message is written out on the water, but only once its flower is open" {
   wait(12s)
   expect tab.texts(css(".caption text")) == ["Good night, little frog,", "and sleep well"]
 }
+
+test "the sound is off until it's asked for, and the pond goes on with it" {
+  tab = open_page()
+  expect tab.attribute("Sound", "aria-pressed") == "false"
+  tab.click("Sound")
+  wait(5s)
+  expect tab.attribute("Sound", "aria-pressed") == "true" and tab.count(css(".order li")) > 0
+  expect tab.browser_messages().is_empty()
+}
+
+test "the fish keep still for someone who has asked for less motion" {
+  is_reduced = each(false, true)
+  tab = open_page()
+  tab.set_reduced_motion(is_reduced)
+  tab.reload()
+  wait(1s)
+  before = tab.attribute(css(".fish-0"), "transform")
+  wait(1s)
+  expect (tab.attribute(css(".fish-0"), "transform") == before) == is_reduced
+}
