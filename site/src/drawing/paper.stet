@@ -1,5 +1,5 @@
 // Draws one petal, and the stain that water leaves on paper.
-import ../rules/layout { Crease, Level, Sides }
+import ../rules/layout { Crease, Level, Place, Sides }
 import ../rules/plane { Point, point }
 import ../rules/pose { Camera, Pose }
 import ../rules/shapes { Shape }
@@ -39,37 +39,54 @@ pub view Stain(outline: Str, damp: Damp, sheet: Level, ...path) {
 
 pub view Petal(sides: Sides, pose: Pose, camera: Camera, dye: Dye, damp: Damp, crumple: Int) {
   live place = pose.place
-  live shape = pose.shape
   live crease = layout.crease(sides, @place)
-  live edge = @shape.outline().map(it => @crease.locate(crumpled(it, crumple, @place.side)))
-  live outline = paths.polygon(@edge)
-  live hinge = paths.line([@crease.ends().0, @crease.ends().1])
 
   <g
     class="petal"
     data-place="{@place.sheet}-{@place.side}"
-    data-shape={@shape.name}
+    data-shape={pose.shape.name}
     transform={paths.matrix(at => camera.picture(pose.in_space(@crease, at)))}
   >
-    <path class="rim" d={@outline}/>
-    <path class="paper" d={@outline} fill="url(#dye-{Int(dye)}-{@place.sheet})" stroke={dye.ink}/>
-    <path class="half" d={half_of(@crease, @edge)} fill={dye.ink}/>
-    <path class="veins" d={veins(@crease, @shape, crumple, @place.side)} stroke={dye.ink}/>
-    <Stain outline={@outline} damp={damp} sheet={@place.sheet} fill={dye.ink}/>
-    <path
-      class="shade"
-      d={@outline}
-      fill-opacity={(camera.shade(pose, @crease) * 0.3).to_fixed(2)}
+    <Cutout
+      crease={@crease}
+      place={@place}
+      shape={pose.shape}
+      dye={dye}
+      damp={damp}
+      crumple={crumple}
+      shade={(camera.shade(pose, @crease) * 0.3).round_to(2)}
+      swelling={pose.swelling.round_to(1)}
     />
-    if pose.swelling > 0.0 {
-      <path
-        class="crease"
-        d={@hinge}
-        stroke={dye.ink}
-        stroke-width={(pose.swelling * 7.0).to_fixed(1)}
-      />
-    }
   </g>
+}
+
+// A petal moves in every frame, but its paper seldom changes. So this takes rounded numbers, and
+// keeps its paths in live values.
+view Cutout(
+  crease: Crease,
+  place: Place,
+  shape: Shape,
+  dye: Dye,
+  damp: Damp,
+  crumple: Int,
+  shade: F64,
+  swelling: F64,
+) {
+  live edge = shape.outline().map(it => crease.locate(crumpled(it, crumple, place.side)))
+  live outline = paths.polygon(@edge)
+  live half = half_of(crease, @edge)
+  live vein_lines = veins(crease, shape, crumple, place.side)
+  live hinge = paths.line([crease.ends().0, crease.ends().1])
+
+  <path class="rim" d={@outline}/>
+  <path class="paper" d={@outline} fill="url(#dye-{Int(dye)}-{place.sheet})" stroke={dye.ink}/>
+  <path class="half" d={@half} fill={dye.ink}/>
+  <path class="veins" d={@vein_lines} stroke={dye.ink}/>
+  <Stain outline={@outline} damp={damp} sheet={place.sheet} fill={dye.ink}/>
+  if shade > 0.0 { <path class="shade" d={@outline} fill-opacity={shade}/> }
+  if swelling > 0.0 {
+    <path class="crease" d={@hinge} stroke={dye.ink} stroke-width={swelling * 7.0}/>
+  }
 }
 
 // Bends and puckers a point of a petal's shape, and each petal in a way of its own.
