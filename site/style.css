@@ -12,7 +12,7 @@ main {
   display: grid;
   grid-template:
     "title pond" auto
-    "table pond" minmax(0, 1fr) / 380px minmax(0, 1fr);
+    "table pond" minmax(0, 1fr) / clamp(380px, 26vw, 520px) minmax(0, 1fr);
   height: 100dvh;
   background: #fdf8ee;
   --muted: #f0e6d3;
@@ -28,9 +28,9 @@ h1 em { color: #1c7480; font-weight: 400 }
 .workshop { grid-area: table; overflow-y: auto }
 .pond { grid-area: pond; display: grid; grid-template: minmax(0, 1fr) auto / minmax(0, 1fr) }
 
-@media (width < 820px) {
+@media (width < 1000px) or (height < 520px) {
   main { grid-template: "title" "pond" "table" / minmax(0, 1fr); height: auto }
-  .pond { grid-template-rows: max(18rem, 56svh) auto }
+  .pond { grid-template-rows: max(20rem, 58svh) auto }
   .to-table { display: inline-flex; flex: none }
   h1 { font-size: 1.3rem }
   main > header p { font-size: 0.8rem }

@@ -20,6 +20,19 @@ test "on a phone, nothing sticks out, and the page goes to the table and back to
   expect tab.bounding_box(css("#water")).y >= -1.0
 }
 
+test "the fullest close-up fits its box, on any screen" {
+  set_time_limit(120s)
+  tab = open_page()
+  for label in ["3 layers", "8 petals", "Newsprint, quick", "Float it"] { tab.click(label) }
+  wait(40s)
+  expect tab.count(css(".order li")) == 24
+  for (width, height) in [(340, 640), (700, 900), (844, 390), (1000, 700), (1280, 720)] {
+    tab.resize(width, height)
+    expect not tab.overflows_horizontally(css(".close-up"))
+    expect tab.bounding_box(css(".report")).height <= tab.bounding_box(css(".close-up")).height
+  }
+}
+
 test "nothing that's pressed at random breaks the page" {
   set_time_limit(120s)
   open_page().run_random_steps(60)

@@ -66,13 +66,14 @@ fn Pond.new_id(edit self) -> Int {
   @next_id
 }
 
-// Of the spots that have room for an open flower, this prefers the one nearest the middle.
+// Of the spots that have room for an open flower, this prefers those near the middle, and on the
+// viewer's side of it.
 fn Pond.clearest_spot(self) -> Point {
   inner = (@reach - 300.0).max(point(0.0, 0.0))
   spots = List.filled_by(49, i => point(F64(i % 7 - 3), F64(i / 7 - 3)).times(inner) / 3.0)
   spots.min_by(spot => {
     gap = @flowers.map(it => (it.position - spot).length()).min() else 600.0
-    spot.length() / 10.0 - min(gap, 600.0)
+    (spot.length() - spot.y / 2.0) / 10.0 - min(gap, 600.0)
   }) else panic("there are always spots")
 }
 

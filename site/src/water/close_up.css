@@ -1,7 +1,7 @@
 /* Its height is fixed, so that the pond above keeps its size whichever flower is shown. */
 .close-up {
   display: flex;
-  align-items: center;
+  align-items: safe center;
   gap: 1.25rem;
   height: 10.5rem;
   padding: 0.6rem 1.25rem;
@@ -13,7 +13,7 @@
 
 .close-up > .news { margin: auto }
 
-.sheets { display: flex; flex: 0 1 auto; justify-content: center; min-width: 0; max-width: 46% }
+.sheets { display: flex; flex: 0 1 auto; justify-content: center; min-width: 0; max-width: 41% }
 svg[role=img] { flex: 0 1 auto; width: 9.2rem; min-width: 0; max-width: 9.2rem }
 .paper { fill: #fffaf0; stroke-width: 4; stroke-linejoin: round }
 .sheets .water, .sheets .water.settled { fill: #3fb0e8; fill-opacity: 0.75 }
@@ -25,7 +25,7 @@ svg[role=img] { flex: 0 1 auto; width: 9.2rem; min-width: 0; max-width: 9.2rem }
 .opening { --stage: #ffe066 }
 .open { --stage: #b9f0c8 }
 
-.report { display: grid; flex: 1; gap: 0.3rem; min-width: 0 }
+.report { display: grid; grid-template-columns: minmax(0, 1fr); flex: 1; gap: 0.3rem; min-width: 0 }
 header { display: flex; align-items: center; gap: 0.6rem }
 h2 { margin: 0; overflow: hidden; font-size: 1.1rem; text-overflow: ellipsis; white-space: nowrap }
 header button { flex: none; color: inherit }
@@ -42,12 +42,12 @@ li { width: 1.25rem; margin: 0; border-radius: 50%; background: #b9f0c8; color: 
 .legend { display: flex; flex-wrap: wrap; gap: 0 0.8rem; margin: 0; font-size: 0.8rem }
 .legend i { display: inline-block; width: 0.6rem; height: 0.6rem; margin-inline-end: 0.25rem; border-radius: 50%; background: var(--stage) }
 
-@media (width < 1100px) {
-  .send span { display: none }
+@media (width < 1200px) {
+  header button span { display: none }
 }
 
-@media (width < 600px) {
-  .close-up { flex-direction: column; align-items: stretch; gap: 0.3rem; height: 18.5rem }
+@media (width < 680px) {
+  .close-up { flex-direction: column; align-items: stretch; gap: 0.3rem; height: 18.5rem; padding-inline: 0.75rem }
   .sheets { flex: none; max-width: none; height: 7.2rem }
   .report { align-content: start }
 }

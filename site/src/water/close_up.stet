@@ -36,8 +36,8 @@ view Report(flower: Floater) {
       <button class="ghost small send" aria-label="Send a copy" on.click={post.send(flower.design)}>
         <Icon name={icons.send}/><span>"Send"</span>
       </button>
-      <button class="ghost small" on.click={scene.lift_out(flower.id)}>
-        <Icon name={icons.arrow_up_from_line}/>"Lift out"
+      <button class="ghost small" aria-label="Lift out" on.click={scene.lift_out(flower.id)}>
+        <Icon name={icons.arrow_up_from_line}/><span>"Lift out"</span>
       </button>
     </header>
     // While the petals are moving, the news changes too often to be read aloud.

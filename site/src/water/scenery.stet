@@ -6,7 +6,7 @@ import ./scene
 
 // The net of light on the bed is noise that's kept only along its valleys.
 pub view Bed() {
-  <svg class="bed" aria-hidden="true">
+  <svg class="bed" viewBox="0 0 1000 800" preserveAspectRatio="xMidYMid slice" aria-hidden="true">
     <filter id="light" x="0" y="0" width="1" height="1">
       <feTurbulence type="turbulence" baseFrequency="0.006 0.011" numOctaves="1" seed="4"/>
       <feColorMatrix values="0 0 0 0 0.75  0 0 0 0 1  0 0 0 0 0.95  -7 0 0 0 1"/>

@@ -1,5 +1,6 @@
 .line { display: flex; flex-wrap: wrap; align-items: center; gap: 0.4rem }
-.line > span { color: var(--muted-foreground); font-size: 0.85rem }
+.count { display: flex; align-items: center; gap: 0.4rem }
+.line > span, .count > span { color: var(--muted-foreground); font-size: 0.85rem }
 .end { margin-inline-start: auto }
 .segmented :global(button) { min-width: 1.9rem; padding-inline: 0.4rem; font-size: 0.85rem; text-transform: capitalize }
 .papers { flex: 1 }

@@ -20,28 +20,32 @@ pub view CutStep() {
   live dye = craft.draft.sheets[craft.sheet].dye
 
   <div class="line">
-    <span>"Petals"</span>
-    <Choice
-      class="segmented"
-      label="Petals"
-      options={side_counts}
-      chosen={@folding.sides}
-      name={count => "{count} petals"}
-      on.choose={craft.resize(value, @folding.sheets)}
-    >
-      view face(count) { "{count}" }
-    </Choice>
-    <span class="end">"Layers"</span>
-    <Choice
-      class="segmented"
-      label="Layers"
-      options={sheet_counts}
-      chosen={@folding.sheets}
-      name={count => count.with_noun("layer", "layers")}
-      on.choose={craft.resize(@folding.sides, value)}
-    >
-      view face(count) { "{count}" }
-    </Choice>
+    <div class="count">
+      <span>"Petals"</span>
+      <Choice
+        class="segmented"
+        label="Petals"
+        options={side_counts}
+        chosen={@folding.sides}
+        name={count => "{count} petals"}
+        on.choose={craft.resize(value, @folding.sheets)}
+      >
+        view face(count) { "{count}" }
+      </Choice>
+    </div>
+    <div class="count end">
+      <span>"Layers"</span>
+      <Choice
+        class="segmented"
+        label="Layers"
+        options={sheet_counts}
+        chosen={@folding.sheets}
+        name={count => count.with_noun("layer", "layers")}
+        on.choose={craft.resize(@folding.sides, value)}
+      >
+        view face(count) { "{count}" }
+      </Choice>
+    </div>
   </div>
   <div class="sheet">
     <div class="line">

@@ -28,7 +28,7 @@ footer { display: flex; gap: 0.5rem }
 footer button { height: 2.9rem }
 footer .primary { flex: 1; font-size: 1.1rem }
 
-@media (width < 820px) {
-  .workshop { max-width: 32rem; width: 100%; margin-inline: auto; padding-top: 1.25rem }
+@media (width < 1000px) or (height < 520px) {
+  .workshop { max-width: 32rem; width: 100%; margin-inline: auto; padding: 1rem 0.6rem }
   .mat { flex: none; height: min(82vw, 22rem) }
 }
