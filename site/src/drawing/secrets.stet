@@ -1,4 +1,5 @@
 // What's drawn in the middle of a flower. Each drawing fits a circle of radius 100.
+import unicode
 import ../rules/supplies { Secret }
 
 pub view SecretDrawing(secret: Secret, message: Str) {
@@ -50,8 +51,8 @@ view Ladybug() {
 // A blank note gets a heart.
 view Note(message: Str) {
   live lines = wrap(message)
-  live widest = @lines.map(it => it.char_count()).max() else 1
-  live size = min(min(290.0 / F64(@widest), 115.0 / F64(max(@lines.size, 1))), 70.0)
+  live widest = @lines.map(width_of).max() else 1.0
+  live size = min(min(160.0 / @widest, 115.0 / F64(max(@lines.size, 1))), 70.0)
 
   if @lines.is_empty() {
     <path class="shell" d="M 0 58 C -110 -14 -40 -86 0 -30 C 40 -86 110 -14 0 58 Z"/>
@@ -61,19 +62,41 @@ view Note(message: Str) {
   }
 }
 
-// Breaks a message between words, into lines of about this length.
-pub fn wrap(message: Str, line_length: Int = 13) -> List<Text> {
+const line_length = 13
+
+// Breaks a message between its words, and within any word that's longer than a line.
+fn wrap(message: Str) -> List<Text> {
   var lines = List<Text>()
   for word in message.words() {
-    if edit lines.last() is some(line) and line.char_count() + word.char_count() < line_length {
-      line.add(" {word}")
-    } else {
-      lines.push(word)
+    for letters in unicode.graphemes(word).list().chunks(line_length) {
+      piece = letters.join("")
+      if edit lines.last() is some(line) and line.char_count() + letters.size < line_length {
+        line.add(" {piece}")
+      } else {
+        lines.push(piece)
+      }
     }
   }
 
   lines
 }
 
+// About how wide a line is, as a multiple of its font's size.
+fn width_of(line: Str) -> F64 {
+  var width = 0.0
+  for letter in line.chars {
+    width += match letter {
+      'M' | 'W' | 'm' | 'w' => 0.95
+      'A'..='Z' => 0.72
+      ' '..='ӿ' => 0.52
+      else => 1.1
+    }
+  }
+
+  width
+}
+
 expect wrap("  You are my   sunshine ") == ["You are my", "sunshine"]
+expect wrap("I loooooooooooooove you") == ["I", "loooooooooooo", "oove you"]
 expect wrap(" ").is_empty()
+expect width_of("hello") < width_of("HELLO") < width_of("こんにちは")

@@ -2,14 +2,21 @@
 .focus { fill: none }
 .afloat:focus-visible .focus { stroke: #fff; stroke-width: 5 }
 
-.caption { pointer-events: none; animation: appear 1s both 0.5s }
-.caption rect { fill: #fffaf0; fill-opacity: 0.95 }
-
-.caption text {
-  fill: #4a2f45;
-  font: italic 600 18px var(--font-heading);
-  text-anchor: middle;
-  dominant-baseline: central;
+.caption {
+  position: absolute;
+  width: max-content;
+  max-width: min(16rem, 60%);
+  margin: 0;
+  padding: 0.4rem 0.9rem;
+  border-radius: 0.9rem;
+  background: #fffaf0f2;
+  box-shadow: 0 3px 10px #06222b55;
+  color: #4a2f45;
+  font: italic 600 1.1rem / 1.25 var(--font-heading);
+  text-align: center;
+  overflow-wrap: anywhere;
+  pointer-events: none;
+  animation: appear 1s both 0.5s;
 }
 
 @keyframes appear { from { opacity: 0 } }

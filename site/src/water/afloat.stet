@@ -2,7 +2,6 @@
 import ../drawing/flower { Flower }
 import ../drawing/paths
 import ../drawing/paper { Blots, Damp, crumple_stages }
-import ../drawing/secrets
 import ../rules/floater { Floater }
 import ../rules/frame { in_picture, tilt }
 import ../rules/petal { full }
@@ -79,23 +78,19 @@ pub view Bleed(flower: Floater) {
   />
 }
 
-// The writing in a flower is tiny, so it's repeated beside it, at a size that suits any screen.
+// The writing in a flower is tiny, so it's repeated just below. The nearer the flower is to an edge,
+// the more the caption slides the other way, which keeps all of it in view.
 pub view Caption(flower: Floater) {
-  live message = flower.design.message
-  live lines = secrets.wrap(@message, line_length: 25)
-  live width = 28.0 + 9.5 * F64(@lines.map(it => it.char_count()).max() else 0)
-  live height = 14.0 + 22.0 * F64(@lines.size)
-  live scale = 1.0 / scene.box.pixels_per_unit()
-  live half = point(@width, @height) * (@scale / 2.0)
-  live below = in_picture(flower.position) + point(0.0, 120.0 + @half.y)
+  live corner = scene.box.corner()
+  live below = in_picture(flower.position) + point(0.0, 190.0)
+  live percent = (plane.within(@below, @corner) + @corner).over(@corner) * 50.0
 
-  <g
+  <p
     class="caption"
-    transform="{paths.translate(plane.within(@below, scene.box.corner() - @half))} scale({@scale})"
+    style.left="{@percent.x}%"
+    style.top="{@percent.y}%"
+    style.translate="{-@percent.x}% {-@percent.y}%"
   >
-    <rect x={-@width / 2.0} y={-@height / 2.0} width={@width} height={@height} rx="14"/>
-    for i, line in @lines key i {
-      <text y={18.0 + 22.0 * F64(i) - @height / 2.0}>{line}</text>
-    }
-  </g>
+    {flower.design.message}
+  </p>
 }

@@ -32,11 +32,11 @@ pub view Water() {
       for ripple in scene.pond.ripples { <Rings ripple={ripple}/> }
       <LilyPads/>
       for flower in scene.pond.flowers { <Afloat flower={flower}/> }
-      for flower in scene.pond.flowers if flower.shows_message() { <Caption flower={flower}/> }
       for ripple in scene.pond.ripples if ripple.is_splash and ripple.age < flight_seconds {
         <Drops ripple={ripple}/>
       }
     </svg>
+    for flower in scene.pond.flowers if flower.shows_message() { <Caption flower={flower}/> }
     <Tools/>
   </div>
 }

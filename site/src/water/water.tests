@@ -1,5 +1,5 @@
 import test_tabs { css, wait }
-import ../reading { newest, open_page, shut_sides }
+import ../reading { newest, open_page, position, shut_sides }
 
 with test_tabs
 
@@ -56,7 +56,17 @@ test "a message is written out on the water, but only once its flower is open" {
   wait(5s)
   expect tab.count(css(".afloat")) == 4 and tab.count(css(".caption")) == 0
   wait(12s)
-  expect tab.texts(css(".caption text")) == ["Good night, little frog,", "and sleep well"]
+  expect tab.texts(css(".caption")) == ["Good night, little frog, and sleep well"]
+
+  // It stays in view when its flower is dragged into a corner.
+  (x, y) = position(tab, newest(tab))
+  tab.point_at(css("#water"), x, y)
+  tab.pointer_down()
+  tab.point_at(css("#water"), 895.0, 790.0)
+  wait(3s)
+  (caption, water) = (tab.bounding_box(css(".caption")), tab.bounding_box(css("#water")))
+  expect -150.0 < caption.x + caption.width - (water.x + water.width) < 1.0
+  expect -150.0 < caption.y + caption.height - (water.y + water.height) < 1.0
 }
 
 test "the sound is off until it's asked for, and the pond goes on with it" {
