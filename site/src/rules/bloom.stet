@@ -16,7 +16,7 @@ pub type Bloom {
   pub readonly free_count: Int = 0,
   pub readonly sogginess: Amount = 0,
 }
-  claim @petals.size == @pile.folds.size
+  claim @petals.size == @pile.folds.size and @wetness.sides == @pile.sides
   // A petal never opens through one that's folded over it.
   claim every lower, uppers in @pile.covers {
     every upper in uppers { @petals[lower].lift <= room_under(@petals[upper].lift) }
@@ -52,6 +52,9 @@ pub proof fn never_pokes_through(bloom: Bloom, lower: Int, upper: Int) {
 }
 
 pub fn Bloom.new(design: Design) -> Bloom {
+  claim result.pile.folds.map(it => it.place) == design.folding.order
+  claim every place: layout.Place { not result.wetness.has_reached(place) }
+
   pile = Pile(design)
   petals = List.filled(pile.folds.size, Petal {})
   Bloom { paper: design.paper, wetness: Wetness(pile.sides), pile, petals }
@@ -61,15 +64,23 @@ pub fn Bloom.is_open(self) -> Bool { @free_count == @petals.size }
 
 pub fn Bloom.is_limp(self) -> Bool { @sogginess == full }
 
-pub fn Bloom.touch_water(edit self, at: Point, sheet: Level) { @wetness.touch(at, sheet) }
+pub fn Bloom.touch_water(edit self, at: Point, sheet: Level) {
+  claim identical(self, Bloom { ..old self, wetness: @wetness })
+
+  @wetness.touch(at, sheet)
+}
 
 // Floating does a flower no harm. It's water from above that makes it soggy.
 pub fn Bloom.drench(edit self, amount: Amount) {
+  claim identical(self, Bloom { ..old self, wetness: @wetness, sogginess: @sogginess })
+
   @sogginess = min(@sogginess + amount, full)
   @wetness.creep(amount / 4)
 }
 
 pub fn Bloom.advance(edit self, step: Step) {
+  claim identical(@pile, old @pile)
+
   // No petal ever closes again, and one that's wet and uncovered doesn't stop until it's free.
   claim every at, before in old @petals {
     before.lift <= @petals[at].lift

@@ -26,6 +26,8 @@ pub type Pile {
 
 pub fn Pile.new(design: Design) -> Pile {
   claim result.folds.map(it => it.place) == design.folding.order
+  claim result.sides == design.folding.sides
+  claim every fold in result.folds { fold.shape == design.shape_at(fold.place) }
 
   sides = design.folding.sides
   folds = design.folding.order.map(place => Fold { place, shape: design.shape_at(place) })

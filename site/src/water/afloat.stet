@@ -78,8 +78,8 @@ pub view Bleed(flower: Floater) {
   />
 }
 
-// The writing in a flower is tiny, so it's repeated just below. The nearer the flower is to an edge,
-// the more the caption slides the other way, which keeps all of it in view.
+// The writing in a flower is tiny, so it's repeated just below. The nearer the flower is to an
+// edge, the more the caption slides the other way, which keeps all of it in view.
 pub view Caption(flower: Floater) {
   live corner = scene.box.corner()
   live below = in_picture(flower.position) + point(0.0, 190.0)
