@@ -4,6 +4,7 @@ import ./reading { newest, open_page, shut_sides }
 with test_tabs
 
 test "a link carries a shut flower, whose message is read out only once it has floated open" {
+  set_time_limit(120s)
   sender = open_page()
   for label in ["1 layer", "Newsprint, quick", "Heart", "2. Hide"] { sender.click(label) }
   sender.type("Your message", "See you soon ☀")

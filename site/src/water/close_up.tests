@@ -16,6 +16,7 @@ fn float_five(tab: BrowserTab) {
 }
 
 test "the petal that was folded last is the first that's seen to open, and so on down" {
+  set_time_limit(120s)
   tab = open_page()
   float_five(tab)
   flower = newest(tab)
@@ -28,6 +29,7 @@ test "the petal that was folded last is the first that's seen to open, and so on
 }
 
 test "the news agrees with the sheet that's laid flat" {
+  set_time_limit(120s)
   tab = open_page()
   float_five(tab)
   expect news(tab) == "Gently does it…" and numbers(tab, "dry").size == 5

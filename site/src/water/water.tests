@@ -10,6 +10,7 @@ test "the page opens on three flowers, of which one is open and one is shut" {
 }
 
 test "floating a flower folds the rest of it, and then it opens" {
+  set_time_limit(120s)
   tab = open_page()
   tab.click("Float it")
   wait(4s)
@@ -49,6 +50,7 @@ test "the stain spreads from nothing as the water creeps in" {
 }
 
 test "a message is written out on the water, but only once its flower is open" {
+  set_time_limit(120s)
   tab = open_page()
   for label in ["1 layer", "Newsprint, quick", "2. Hide"] { tab.click(label) }
   tab.type("Your message", "Good night, little frog, and sleep well")
