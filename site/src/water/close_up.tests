@@ -62,3 +62,20 @@ test "flowers can be lifted out until the pond is empty, and then floated again"
   float_five(tab)
   expect tab.texts(css("h2")) == ["Rose flower"]
 }
+
+test "each number is on the petal that was folded in that turn" {
+  tab = open_page()
+  float_five(tab)
+  wait(1s)
+  sheet = tab.bounding_box(css(".sheets svg"))
+  middle = point(sheet.x + sheet.width / 2.0, sheet.y + sheet.height / 2.0)
+
+  // Petal 1 is at the top, and each of the others is 72 degrees further round.
+  petals = tab.bounding_boxes(css(".marker circle")).map(box => {
+    out = point(box.x + box.width / 2.0, box.y + box.height / 2.0) - middle
+    (out.x.atan2(-out.y).to_degrees() / 72.0).round().floor_mod(5.0) + 1.0
+  })
+
+  expect tab.texts(css(".marker text")) == ["1", "2", "3", "4", "5"]
+  expect petals == [2.0, 5.0, 3.0, 1.0, 4.0]
+}

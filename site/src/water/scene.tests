@@ -28,6 +28,8 @@ test "a flower follows a drag, and is left alone once it's let go" {
 
 test "a flower stays under while it's held, and comes up limp" {
   tab = open_page()
+  outline = css("{oldest} [data-place='0-0'] .paper")
+  crisp = tab.attribute(outline, "d")
   tab.click("Dunk")
   press_on(tab, oldest)
   wait(4s)
@@ -35,6 +37,26 @@ test "a flower stays under while it's held, and comes up limp" {
   tab.pointer_up()
   wait(3s)
   expect opacity(tab, oldest) == 0.75 and opacity(tab, newest(tab)) == 1.0
+  expect tab.attribute(outline, "d") != crisp
+}
+
+test "leaving the window lets go of a flower" {
+  tab = open_page()
+  tab.click("Dunk")
+  press_on(tab, oldest)
+  wait(600ms)
+  tab.hide()
+  tab.show()
+  wait(4s)
+  expect 0.85 < opacity(tab, oldest) < 0.95
+}
+
+test "a press between a flower's petals picks it for the close-up" {
+  tab = open_page()
+  (x, y) = position(tab, oldest)
+  tab.point_at(water, x + 118.0, y - 49.0)
+  tab.pointer_down()
+  expect tab.texts(css("h2")) == ["Rose-Ivory flower"]
 }
 
 test "two fingers dunk two flowers, which come up when the touches are interrupted" {

@@ -90,3 +90,17 @@ test "the fish keep still for someone who has asked for less motion" {
   wait(1s)
   expect (tab.attribute(css(".fish-0"), "transform") == before) == is_reduced
 }
+
+test "the inner sheet shows no stain until water has soaked through the outer one" {
+  tab = open_page()
+  for label in ["3. Fold", "Fold the rest"] { tab.click(label) }
+  wait(4s)
+  tab.click("Float it")
+  inner_blot = css("{newest(tab)} clipPath[id$='-1'] circle")
+
+  // It lands after 0.6 s, and soaking through takes 2.2 s more.
+  wait(2400ms)
+  expect tab.count(inner_blot) == 0
+  wait(800ms)
+  expect tab.count(inner_blot) == 1
+}
