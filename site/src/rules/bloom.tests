@@ -65,6 +65,14 @@ test "every flower opens within a minute, however it's cut, folded and soaked" (
   expect ms_to_open(bloom) < 60_000
 }
 
+test "so does the slowest: limp card, with every petal over all that came before" {
+  var design = Design { ..Design(), paper: :card }
+  design.resize(8, 3)
+  var bloom = floated(design.folded_shut())
+  bloom.drench(full)
+  expect ms_to_open(bloom) < 60_000
+}
+
 test "thicker paper takes longer to open" {
   design = plain_flower(:round, [0, 1, 2, 3, 4])
   times = Paper.all.map(paper => ms_to_open(floated(Design { ..design, paper })))
