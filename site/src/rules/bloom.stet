@@ -51,6 +51,15 @@ pub proof fn never_pokes_through(bloom: Bloom, lower: Int, upper: Int) {
   claim bloom.petals[lower].lift < 9 * degree or bloom.petals[upper].lift >= 120 * degree
 }
 
+// A flower opens layer by layer: a petal stays all but shut until every petal of the sheets round
+// it has come free, and it comes free after all of them. This says nothing of what overlaps what.
+pub proof fn opens_layer_by_layer(bloom: Bloom, inner: Int, outer: Int) {
+  require 0 <= inner < bloom.petals.size and 0 <= outer < bloom.petals.size
+  require bloom.pile.folds[outer].place.sheet < bloom.pile.folds[inner].place.sheet
+  claim bloom.petals[inner].lift < 9 * degree or bloom.petals[outer].turn is not none
+  claim came_free_in_order(bloom.petals[outer], bloom.petals[inner])
+}
+
 pub fn Bloom.new(design: Design) -> Bloom {
   claim result.pile.folds.map(it => it.place) == design.folding.order
   claim every place: layout.Place { not result.wetness.has_reached(place) }

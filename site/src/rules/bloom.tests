@@ -54,6 +54,17 @@ test "petals that don't overlap open as the water reaches them, whichever was fo
   expect sides_as_they_came_free(bloom)[0] == 0
 }
 
+test "the layers come free from the outside in, even if they're short and are wetted from inside" {
+  var design = Design()
+  design.resize(5, 3)
+  for sheet in 0..3 { design.cut_sheet(sheet, :stub) }
+  var bloom = Bloom(design.folded_shut())
+  bloom.touch_water(point(0.0, 0.0), 2)
+  run(edit bloom, 60_000)
+  expect bloom.free_order().map(at => bloom.pile.folds[at].place.sheet)
+    == [0, 0, 0, 0, 0, 1, 1, 1, 1, 1, 2, 2, 2, 2, 2]
+}
+
 test "every flower opens within a minute, however it's cut, folded and soaked" (
   sides: Sides,
   sheets: SheetCount,

@@ -5,6 +5,9 @@ import ./supplies { Dye, Message, Paper, Secret }
 
 pub type SheetCount = Int where 1 <= it <= most_sheets
 
+// Every other petal and then those between, which makes a tidy bud.
+const tidy_order = [0, 2, 4, 6, 1, 3, 5, 7]
+
 // The petals that are shut, from the bottom of the pile to the top.
 pub type Folding {
   pub readonly sides: Sides,
@@ -63,9 +66,50 @@ pub fn Folding.places(self) -> List<Place> {
   places
 }
 
-// Folds every other petal and then those between, which makes a tidy bud.
 pub fn Folding.fold_the_rest(edit self) {
-  for place in @places().sorted_by(it => (-it.sheet, it.side % 2)) { @fold(place) }
+  claim identical(self, Folding { ..old self, order: @order })
+  claim @order[..old @order.size] == old @order
+  claim every sheet in 0..@sheets { @has_folded_all(sheet) }
+
+  for sheet in reverse 0..@sheets { @finish_sheet(sheet) }
+}
+
+fn Folding.finish_sheet(edit self, sheet: Level) {
+  proved require sheet < @sheets
+  proved require sheet == @sheets - 1 or @has_folded_all(sheet + 1)
+  claim identical(self, Folding { ..old self, order: @order })
+  claim @order[..old @order.size] == old @order
+  claim @has_folded_all(sheet)
+
+  proof if sheet < @sheets - 1 { counts_folds(self, sheet + 1) }
+  for at, side in tidy_order {
+    invariant @order.size >= (@sheets - 1 - sheet) * @sides
+    invariant every done in tidy_order[..at] {
+      done >= @sides or @order.has(Place { sheet, side: done })
+    }
+
+    proof counts_folds(self, sheet)
+    @fold(Place { sheet, side })
+  }
+}
+
+spec fn Folding.has_folded_all(self, sheet: Level) -> Bool {
+  every side in 0..@sides { @order.has(Place { sheet, side }) }
+}
+
+// The code tells that a sheet is shut by counting the folds, which comes to the same thing.
+proof fn counts_folds(folding: Folding, sheet: Level) {
+  require sheet < folding.sheets
+  claim folding.has_folded_all(sheet)
+    == (folding.order.size >= (folding.sheets - sheet) * folding.sides)
+
+  (order, sides) = (folding.order, folding.sides)
+  start = (folding.sheets - 1 - sheet) * sides
+  if order.size >= start + sides {
+    pigeonhole_in_range(order[start..start + sides], it => it.side, 0, sides)
+  } else if folding.has_folded_all(sheet) {
+    pigeonhole(range_list(0, sides), side => Place { sheet, side }, order[start..])
+  }
 }
 
 // It has a shape for the most petals that a sheet can have, so none is lost when there are fewer.

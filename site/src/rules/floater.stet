@@ -36,6 +36,17 @@ pub data Floater {
 
 // Any petals that are still open are folded first.
 pub fn Floater.new(id: Int, unfinished: Design, position: Point, low_side: F64) -> Floater {
+  // The bloom's rules speak of the petals in its pile, so none may be left out of that.
+  claim every sheet in 0..unfinished.folding.sheets {
+    every side in 0..unfinished.folding.sides {
+      any fold in result.bloom.pile.folds { fold.place == layout.Place { sheet, side } }
+    }
+  }
+
+  claim every turn, place in unfinished.folding.order {
+    result.bloom.pile.folds[turn].place == place
+  }
+
   design = unfinished.folded_shut()
   Floater { id, bloom: Bloom(design), design, position, low_side }
 }

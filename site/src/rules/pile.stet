@@ -23,6 +23,12 @@ pub type Pile {
       @covers[lower].has(upper) == overlap(@sides, @folds[lower], @folds[upper])
     }
   }
+  // The inner sheets are at the bottom, and each is under all of every sheet that's round it.
+  claim every inner, fold in @folds {
+    every outer, other in @folds {
+      if other.place.sheet < fold.place.sheet { @covers[inner].has(outer) }
+    }
+  }
 
 pub fn Pile.new(design: Design) -> Pile {
   claim result.folds.map(it => it.place) == design.folding.order
