@@ -32,6 +32,9 @@ pub type Bloom {
       it.lift < free_lift
     }
   }
+  claim every it in @petals {
+    it.rested == 0 or (it.rested > 0 and it.lift >= 134 * degree)
+  }
   // A crease starts to push only when water has reached it.
   claim every at, it in @petals {
     @wetness.has_reached(@pile.folds[at].place)

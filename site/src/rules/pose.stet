@@ -7,7 +7,7 @@ import vectors { Vec3, vec3 }
 import ./bloom { Bloom }
 import ./design { Design }
 import ./layout { Crease, Level, Place, Sides }
-import ./petal { Lift, degree, full }
+import ./petal { Amount, Lift, degree, full }
 import ./plane { Point, heading, point }
 import ./shapes { Shape }
 
@@ -16,26 +16,68 @@ pub data Pose { place: Place, shape: Shape, lift: F64, shiver: F64 = 0.0, swelli
 
 pub fn radians(lift: Lift) -> F64 { F64(lift) / F64(180 * degree) * pi }
 
-// A straining petal shivers, and one that has just flopped down bounces a little.
 pub fn poses_of(bloom: Bloom, seconds: F64) -> List<Pose> {
-  List.filled_by(bloom.petals.size, at => {
-    (it, fold) = (bloom.petals[at], bloom.pile.folds[at])
-    rested = F64(it.rested) / 1000.0
-    bounce = if rested < 2.0 {
-      0.14 * (rested * 9.0).sin().abs() * (-rested * 3.0).exp()
-    } else {
-      0.0
-    }
+  claim result.size == bloom.petals.size
+  claim every at, it in result { is_true_picture(it, bloom, at) }
 
-    strain = if bloom.stage(at) == :straining { F64(it.strain) / F64(full) } else { 0.0 }
-    Pose {
-      place: fold.place,
-      shape: fold.shape,
-      lift: radians(it.lift) - bounce,
-      shiver: 0.022 * strain * (seconds * 21.0 + F64(at) * 2.4).sin(),
-      swelling: F64(it.swelling) / F64(full),
-    }
-  })
+  // A petal whose crease is dry is drawn shut, still and unswollen.
+  claim every it in result {
+    bloom.wetness.has_reached(it.place)
+      or (it.lift == 0.0 and it.shiver == 0.0 and it.swelling == 0.0)
+  }
+
+  // A covered petal is drawn within 9° of shut until the one over it is drawn past 120°, bounce
+  // and all.
+  claim every lower, uppers in bloom.pile.covers {
+    every upper in uppers { result[lower].lift < 0.1571 or result[upper].lift > 2.0943 }
+  }
+
+  List.filled_by(bloom.petals.size, at => pose_of(bloom, at, seconds))
+}
+
+// A pose adds nothing to its petal but a shiver while that's held down, and a bounce once it's
+// free.
+spec fn is_true_picture(pose: Pose, bloom: Bloom, at: Int) -> Bool {
+  require 0 <= at < bloom.petals.size
+
+  (it, fold) = (bloom.petals[at], bloom.pile.folds[at])
+  lift = F64(it.lift) / 180_000.0 * pi
+  pose.place == fold.place
+    and pose.shape == fold.shape
+    and pose.swelling == F64(it.swelling) / 100_000.0
+    and (if it.turn is none { pose.lift == lift } else { lift - 0.15 <= pose.lift <= lift })
+    and (pose.shiver == 0.0 or (it.turn is none and it.strain > 0))
+}
+
+fn pose_of(bloom: Bloom, at: Int, seconds: F64) -> Pose {
+  require 0 <= at < bloom.petals.size
+  claim is_true_picture(result, bloom, at)
+  claim if bloom.petals[at].lift < 9 * degree { result.lift < 0.1571 }
+  claim if bloom.petals[at].lift >= 120 * degree { result.lift > 2.0943 }
+
+  (it, fold) = (bloom.petals[at], bloom.pile.folds[at])
+  is_shivering = it.strain > 0 and bloom.stage(at) == :straining
+  Pose {
+    place: fold.place,
+    shape: fold.shape,
+    lift: radians(it.lift) - bounce(it.rested),
+    shiver: if is_shivering { shiver(it.strain, seconds * 21.0 + F64(at) * 2.4) } else { 0.0 },
+    swelling: F64(it.swelling) / F64(full),
+  }
+}
+
+fn shiver(strain: Amount, phase: F64) -> F64 { 0.022 * F64(strain) / F64(full) * phase.sin() }
+
+// How far a petal has sprung back up, this many milliseconds after it flopped down.
+fn bounce(rested: Int) -> F64 {
+  claim 0.0 <= result <= 0.14
+
+  if not 0 < rested < 2000 { return 0.0 }
+  seconds = F64(rested) / 1000.0
+
+  // The prover can't follow a sine, so its range is checked here.
+  share = (seconds * 9.0).sin().abs() * (-seconds * 3.0).exp()
+  if 0.0 <= share <= 1.0 { 0.14 * share } else { panic("a bounce only dies away") }
 }
 
 pub fn shut_poses(design: Design) -> List<Pose> {
