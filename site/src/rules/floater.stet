@@ -71,6 +71,11 @@ pub fn Floater.dunk(edit self) {
 
 // Drops land on the side that faces the splash, and run in between the sheets.
 pub fn Floater.sprinkle(edit self, from: Point, strength: F64) {
+  claim every sheet in 0..@design.folding.sheets { @bloom.wetness.is_on(sheet) }
+
+  // The water has to swell a crease before its petal moves.
+  claim @bloom.petals == old @bloom.petals
+
   toward = (from - @position).rotate(heading(-@spin))
   for sheet in 0..@design.folding.sheets {
     @bloom.touch_water(plane.limited(toward, layout.base_radius(sheet) * 0.9), sheet)

@@ -43,9 +43,16 @@ fn squared_gap(from: Point, sides: Sides, place: Place) -> Int {
 
 pub fn Wetness.is_wet_through(self) -> Bool { @blots.any(blot => blot.spread == widest_spread) }
 
+// Whether there's water anywhere on a sheet, even if it's only a drop that has yet to spread.
+pub spec fn Wetness.is_on(self, sheet: Level) -> Bool {
+  any blot in @blots { blot.spread_on(sheet) >= 0 }
+}
+
 // Starts a blot, unless that spot is wet already.
 pub fn Wetness.touch(edit self, center: Point, sheet: Level) {
   claim every place: Place { @has_reached(place) == (old self).has_reached(place) }
+  claim @is_on(sheet)
+  claim identical(@blots, old @blots) or identical(@blots, old @blots + [Blot { center, sheet }])
 
   is_wet = @blots.any(it => F64(it.spread_on(sheet)) >= (it.center - center).length_squared())
   if not is_wet { @blots.push(Blot { center, sheet }) }
