@@ -28,13 +28,7 @@ pub view Dyes() {
   </svg>
 }
 
-pub view Flower(
-  design: Design,
-  poses: List<Pose>,
-  camera: Camera,
-  damp: Damp = :dry,
-  crumple: Int = 0,
-) {
+pub view Flower(design: Design, poses: List<Pose>, camera: Camera, damp: Damp = :dry) {
   live sides = design.folding.sides
   live sheets = design.folding.sheets
   live level = paths.matrix(at => camera.picture(vec3(at.x, at.y, 0.0)))
@@ -60,7 +54,6 @@ pub view Flower(
         camera={camera}
         dye={design.sheets[pose.place.sheet].dye}
         damp={damp}
-        crumple={crumple}
       />
     }
   }

@@ -1,4 +1,5 @@
 // Draws one petal, and the stain that water leaves on paper.
+import ../rules/crumple { crumpled }
 import ../rules/layout { Crease, Level, Place, Sides }
 import ../rules/plane { Point, point }
 import ../rules/pose { Camera, Pose }
@@ -9,9 +10,6 @@ import ./paths
 
 // While a flower is partly wet, its stains are clipped to the `Blots` that have this id.
 pub type Damp = dry | partly(id: Int) | wet_through
-
-// Soggy paper crumples in this many stages, so that its outline is seldom worked out again.
-pub const crumple_stages = 8
 
 pub view Blots(id: Int, sheet: Level, wetness: Wetness) {
   <clipPath id="blots-{id}-{sheet}">
@@ -37,7 +35,7 @@ pub view Stain(outline: Str, damp: Damp, sheet: Level, ...path) {
   }
 }
 
-pub view Petal(sides: Sides, pose: Pose, camera: Camera, dye: Dye, damp: Damp, crumple: Int) {
+pub view Petal(sides: Sides, pose: Pose, camera: Camera, dye: Dye, damp: Damp) {
   live place = pose.place
   live crease = layout.crease(sides, @place)
 
@@ -53,7 +51,7 @@ pub view Petal(sides: Sides, pose: Pose, camera: Camera, dye: Dye, damp: Damp, c
       shape={pose.shape}
       dye={dye}
       damp={damp}
-      crumple={crumple}
+      crumple={pose.crumple}
       shade={(camera.shade(pose, @crease) * 0.3).round_to(2)}
       swelling={pose.swelling.round_to(1)}
     />
@@ -87,14 +85,6 @@ view Cutout(
   if swelling > 0.0 {
     <path class="crease" d={@hinge} stroke={dye.ink} stroke-width={swelling * 7.0}/>
   }
-}
-
-// Bends and puckers a point of a petal's shape, and each petal in a way of its own.
-fn crumpled(at: Point, crumple: Int, side: Int) -> Point {
-  phase = F64(side) * 2.1
-  bend = 0.2 * at.y * (at.y * 2.2 + phase).sin()
-  pucker = point(0.1 * (at.y * 13.0 + at.x * 2.0 + phase).sin(), 0.05 * (at.x * 6.0 + phase).sin())
-  at + (point(bend, -0.07) + pucker) * (at.y * F64(crumple) / F64(crumple_stages))
 }
 
 // One half is tinted, as if the petal had been pinched along its middle.

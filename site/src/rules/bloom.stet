@@ -100,7 +100,10 @@ pub fn Bloom.advance(edit self, step: Step) {
   }
 
   @wetness.creep(step * @paper.pace / 16)
-  for at in 0..@petals.size { @advance_petal(at, step) }
+
+  // The top of the pile moves first. Otherwise, while a dunk lowers the place where petals rest, a
+  // covered one would stay a step short of it, and then land late and bounce through those inside.
+  for at in reverse 0..@petals.size { @advance_petal(at, step) }
 }
 
 spec fn Bloom.is_ready(self, at: Int) -> Bool {

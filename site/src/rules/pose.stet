@@ -5,6 +5,7 @@
 import math { pi }
 import vectors { Vec3, vec3 }
 import ./bloom { Bloom }
+import ./crumple
 import ./design { Design }
 import ./layout { Crease, Level, Place, Sides }
 import ./petal { Amount, Lift, degree, full }
@@ -12,7 +13,14 @@ import ./plane { Point, heading, point }
 import ./shapes { Shape }
 
 // `lift` is in radians. `shiver` leans the petal sideways, and `swelling` is from 0 to 1.
-pub data Pose { place: Place, shape: Shape, lift: F64, shiver: F64 = 0.0, swelling: F64 = 0.0 }
+pub data Pose {
+  place: Place,
+  shape: Shape,
+  lift: F64,
+  shiver: F64 = 0.0,
+  swelling: F64 = 0.0,
+  crumple: Int = 0,
+}
 
 pub fn radians(lift: Lift) -> F64 { F64(lift) / F64(180 * degree) * pi }
 
@@ -23,7 +31,7 @@ pub fn poses_of(bloom: Bloom, seconds: F64) -> List<Pose> {
   // A petal whose crease is dry is drawn shut, still and unswollen.
   claim every it in result {
     bloom.wetness.has_reached(it.place)
-      or (it.lift == 0.0 and it.shiver == 0.0 and it.swelling == 0.0)
+      or (it.lift == 0.0 and it.shiver == 0.0 and it.swelling == 0.0 and it.crumple == 0)
   }
 
   // A covered petal is drawn within 9° of shut until the one over it is drawn past 120°, bounce
@@ -35,8 +43,8 @@ pub fn poses_of(bloom: Bloom, seconds: F64) -> List<Pose> {
   List.filled_by(bloom.petals.size, at => pose_of(bloom, at, seconds))
 }
 
-// A pose adds nothing to its petal but a shiver while that's held down, and a bounce once it's
-// free.
+// A pose adds nothing to its petal but a shiver while that's held down, and a bounce and a
+// crumple once it's free.
 spec fn is_true_picture(pose: Pose, bloom: Bloom, at: Int) -> Bool {
   require 0 <= at < bloom.petals.size
 
@@ -47,6 +55,7 @@ spec fn is_true_picture(pose: Pose, bloom: Bloom, at: Int) -> Bool {
     and pose.swelling == F64(it.swelling) / 100_000.0
     and (if it.turn is none { pose.lift == lift } else { lift - 0.15 <= pose.lift <= lift })
     and (pose.shiver == 0.0 or (it.turn is none and it.strain > 0))
+    and (pose.crumple == 0 or (it.turn is not none and bloom.sogginess > 0))
 }
 
 fn pose_of(bloom: Bloom, at: Int, seconds: F64) -> Pose {
@@ -63,6 +72,7 @@ fn pose_of(bloom: Bloom, at: Int, seconds: F64) -> Pose {
     lift: radians(it.lift) - bounce(it.rested),
     shiver: if is_shivering { shiver(it.strain, seconds * 21.0 + F64(at) * 2.4) } else { 0.0 },
     swelling: F64(it.swelling) / F64(full),
+    crumple: crumple.stage_at(bloom.sogginess, it.lift),
   }
 }
 

@@ -1,7 +1,8 @@
-// Folded flowers for the tests.
+// Folded flowers for the tests, and a plain way to tell what's on a petal.
 import random
 import ./design { Design, SheetCount }
 import ./layout { Place, Sides }
+import ./plane { Point }
 import ./shapes { Shape }
 import ./supplies { Paper }
 
@@ -27,4 +28,16 @@ pub fn jumbled_flower(sides: Sides, sheets: SheetCount, seed: u16) -> Design {
   }
 
   design
+}
+
+pub fn is_inside(at: Point, outline: [Point]) -> Bool {
+  var crossings = 0
+  for i, a in outline {
+    b = outline[(i + 1) % outline.size]
+    if (a.y > at.y) != (b.y > at.y) and at.x < a.x + (at.y - a.y) * (b.x - a.x) / (b.y - a.y) {
+      crossings += 1
+    }
+  }
+
+  crossings % 2 == 1
 }

@@ -1,7 +1,7 @@
 // A flower as it looks on the water.
 import ../drawing/flower { Flower }
 import ../drawing/paths
-import ../drawing/paper { Blots, Damp, crumple_stages }
+import ../drawing/paper { Blots, Damp }
 import ../rules/floater { Floater }
 import ../rules/frame { in_picture, tilt }
 import ../rules/petal { full }
@@ -54,7 +54,6 @@ pub view Afloat(flower: Floater) {
       poses={pose.poses_of(flower.bloom, scene.idle_seconds)}
       camera={@camera}
       damp={damp_of(flower)}
-      crumple={flower.bloom.sogginess * crumple_stages / full}
     />
   </g>
 }
