@@ -66,17 +66,27 @@ fn pose_of(bloom: Bloom, at: Int, seconds: F64) -> Pose {
 
   (it, fold) = (bloom.petals[at], bloom.pile.folds[at])
   is_shivering = it.strain > 0 and bloom.stage(at) == :straining
+  phase = seconds * 21.0 + F64(at) * 2.4
   Pose {
     place: fold.place,
     shape: fold.shape,
     lift: radians(it.lift) - bounce(it.rested),
-    shiver: if is_shivering { shiver(it.strain, seconds * 21.0 + F64(at) * 2.4) } else { 0.0 },
+    shiver: if is_shivering { shiver(fold.shape, it.strain, phase) } else { 0.0 },
     swelling: F64(it.swelling) / F64(full),
     crumple: crumple.stage_at(bloom.sogginess, it.lift),
   }
 }
 
-fn shiver(strain: Amount, phase: F64) -> F64 { 0.022 * F64(strain) / F64(full) * phase.sin() }
+fn shiver(shape: Shape, strain: Amount, phase: F64) -> F64 {
+  widest_shiver(shape) * F64(strain) / F64(full) * phase.sin()
+}
+
+// A spike's tip can lie just clear of a stub. They don't wait for each other, so they mustn't
+// touch.
+pub table widest_shiver(shape: Shape) -> F64 {
+  :spike => 0.011
+  else   => 0.022
+}
 
 // How far a petal has sprung back up, this many milliseconds after it flopped down.
 fn bounce(rested: Int) -> F64 {

@@ -223,3 +223,8 @@ test "nor when a heart gets soggy while it's shut against its neighbor's crease"
   outing.wait(1920, is_held_under: true)
   outing.finish()
 }
+
+test "nor when a spike shivers beside a stub that's lifting" {
+  var outing = Outing(jumbled_flower(8, 2, 18464), 104.0, [2])
+  outing.finish()
+}
