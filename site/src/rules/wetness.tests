@@ -1,4 +1,4 @@
-import ./plane { point }
+import ./plane { heading, point }
 import ./shapes { Shape }
 
 fn wet_sides(wetness: Wetness, sheet: Level) -> List<Int> {
@@ -48,4 +48,70 @@ test "the widest blot covers every tip" (sides: Sides, shape: Shape, from: Level
   ).sqrt()
   outline = layout.crease(sides, Place { sheet, side: 0 }).open_outline(shape)
   expect outline.all(it => it.length() + off_center < radius)
+}
+
+type Percent = Int where 0 <= it <= 100
+data Drop { bearing: u8, percent_out: Percent, sheet: Level, then_creep: Percent }
+
+// The model keeps every drop, and walks along each crease in search of a wet spot. It finds the
+// creases from the corners of the base. A blot that stops within 1 of a crease can count either
+// way.
+test "a crease is wet just when some drop has spread over a part of it" (
+  sides: Sides,
+  drops: List<Drop>,
+) {
+  var wetness = Wetness(sides), model = List<Blot>()
+  for drop in drops {
+    out = layout.base_radius(drop.sheet) * F64(drop.percent_out) / 100.0
+    center = heading(F64(drop.bearing)) * out
+    wetness.touch(center, drop.sheet)
+    wetness.creep(drop.then_creep * 100)
+
+    // A drop that falls where it's wet already adds nothing.
+    if depth_in(model, center, drop.sheet) < 0.0 { model.push(Blot { center, sheet: drop.sheet }) }
+    for edit blot in model {
+      blot.spread = min(blot.spread + drop.then_creep * 100, 180_000)
+    }
+
+    for sheet in 0..3 {
+      corners = layout.base_outline(sides, sheet)
+      for side in 0..sides {
+        (start, end) = (corners[(side + sides - 1) % sides], corners[side])
+        spots = List.filled_by(97, i => start.mix(end, F64(i + 2) / 100.0))
+        deepest = spots.map(it => depth_in(model, it, sheet)).max() else 0.0
+        if deepest.abs() > 1.0 {
+          expect wetness.has_reached(Place { sheet, side }) == (deepest > 0.0)
+        }
+      }
+    }
+  }
+}
+
+// How far a spot is inside the water's edge, which is negative if it's dry.
+fn depth_in(blots: [Blot], spot: Point, sheet: Level) -> F64 {
+  var deepest = -1000.0
+  for blot in blots {
+    area = blot.spread - 14_000 * (sheet - blot.sheet).abs()
+    if area >= 0 {
+      deepest = max(deepest, F64(area).sqrt() - (spot - blot.center).length())
+    }
+  }
+
+  deepest
+}
+
+test "a flower counts as wet through only once the water has got to every tip" (
+  sides: Sides,
+  from: Level,
+  bearing: u8,
+) {
+  var wetness = Wetness(sides)
+  wetness.touch(heading(F64(bearing)) * layout.base_radius(from), from)
+  while not wetness.is_wet_through() { wetness.creep(1000) }
+  for sheet in 0..3 {
+    for side in 0..sides {
+      outline = layout.crease(sides, Place { sheet, side }).open_outline(:spike)
+      expect outline.all(it => depth_in(wetness.blots, it, sheet) > 0.0)
+    }
+  }
 }
