@@ -1,5 +1,6 @@
 // Reads the drawings back, for the page tests.
 import test_tabs { BrowserTab, css, open_tab }
+import ./rules/plane { Point, point }
 
 // The tests draw few frames, which saves time and doesn't slow the pond.
 pub fn open_page(address: Str = "/") -> BrowserTab {
@@ -8,13 +9,36 @@ pub fn open_page(address: Str = "/") -> BrowserTab {
   tab
 }
 
+// Puts a flower on an empty pond, from the text of its link.
+pub fn open_with_gift(code: Str) -> BrowserTab {
+  tab = open_page("/#flower={code}")
+  tab.click("Set it on the water")
+  tab
+}
+
+// The numbers in an attribute, such as a path or a transform.
+pub fn numbers_in(tab: BrowserTab, target: Str, name: Str) -> List<F64> {
+  text = tab.attribute(css(target), name) else panic("{target} has no {name}")
+  text.replace("(", " ").replace(")", " ").words().list().filter_map(it => it.to_float())
+}
+
+pub fn corners_of(tab: BrowserTab, path: Str) -> List<Point> {
+  numbers_in(tab, path, "d").chunks(2).map(it => point(it[0], it[1]))
+}
+
+pub data Matrix { across: Point, down: Point, origin: Point }
+
+pub fn matrix_of(tab: BrowserTab, target: Str) -> Matrix {
+  [a, b, c, d, x, y] = numbers_in(tab, target, "transform") else panic("not a matrix")
+  Matrix { across: point(a, b), down: point(c, d), origin: point(x, y) }
+}
+
+pub fn Matrix.move(self, at: Point) -> Point { @origin + @across * at.x + @down * at.y }
+
 // Whether a petal such as "0-3" has turned over, which mirrors its outline.
 pub fn shows_outer_face(tab: BrowserTab, within: Str, place: Str) -> Bool {
-  target = css("{within} .petal[data-place='{place}']")
-  transform = tab.attribute(target, "transform") else panic("no transform")
-  numbers = transform.replace("matrix(", "").replace(")", "").split(' ').list()
-  [a, b, c, d, _, _] = numbers.filter_map(it => it.to_float()) else panic("not a matrix")
-  a * d - b * c < 0.0
+  matrix = matrix_of(tab, "{within} .petal[data-place='{place}']")
+  matrix.across.cross(matrix.down) < 0.0
 }
 
 // The sides of one sheet whose petals are drawn folded over.
