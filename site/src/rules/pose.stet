@@ -8,7 +8,7 @@ import ./bloom { Bloom }
 import ./crumple
 import ./design { Design }
 import ./layout { Crease, Level, Place, Sides }
-import ./petal { Amount, Lift, degree, full }
+import ./petal { Amount, Lift, degree, free_lift, full }
 import ./plane { Point, heading, point }
 import ./shapes { Shape }
 
@@ -158,10 +158,12 @@ pub type Part = base(Level) | secret | petal(Pose)
 // All that was folded before a petal stays on its inner side. So the petal hides all of that if
 // the viewer sees its outer face, and is hidden by it otherwise.
 pub fn Camera.back_to_front(self, sides: Sides, sheets: Int, poses: [Pose]) -> List<Part> {
+  // A petal that doesn't have to wait for a later one can rise above it.
+  layered = poses.sorted_by(it => min(it.lift, radians(free_lift)))
   var behind = List<Part>(), in_front = List<Part>()
   for sheet in 0..sheets {
     behind.push(:base(sheet))
-    for pose in reverse poses {
+    for pose in reverse layered {
       if pose.place.sheet != sheet { continue }
       if @sees_inner_face(pose, layout.crease(sides, pose.place)) {
         behind.push(:petal(pose))

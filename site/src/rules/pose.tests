@@ -51,3 +51,11 @@ test "a limp petal keeps its shape in the bud, and is fully crumpled once it's d
   while bloom.petals[4].rested == 0 { bloom.advance(50) }
   expect poses_of(bloom, 0.0).map(it => it.crumple) == [0, 0, 0, 0, 8]
 }
+
+test "a stub that rises beside a later spike is painted over it" {
+  var design = plain_flower(:stub, [1, 3, 0, 2, 4, 5, 6])
+  design.sheets[0].shapes[3] = :spike
+  var poses = shut_poses(design)
+  poses[0].lift = 0.3
+  expect names(Camera { spin: 3.0, tilt: 0.5 }.back_to_front(7, 1, poses[..2])) == "base secret 3 1"
+}

@@ -1,15 +1,17 @@
 // Checks the first rule in space, on the outlines and poses that are drawn. It knows nothing of
 // which petals were thought to overlap, or of how much room they were given.
 import vectors { Vec3, vec3 }
+import ./bloom { Bloom }
 import ./crumple { crumpled }
 import ./design { Design, SheetCount }
 import ./floater { Floater }
 import ./layout { Crease, Place, Sides }
 import ./petal { Step }
 import ./plane { Point, heading, point }
-import ./pose { Pose, poses_of }
+import ./pose { Camera, Pose, poses_of }
 import ./samples { is_inside, jumbled_flower, plain_flower }
 import ./shapes { Shape }
+import ./frame
 
 // A petal at one moment. `outline` is on the flat sheet, and `edge` is the same in space.
 data Solid {
@@ -227,4 +229,52 @@ test "nor when a heart gets soggy while it's shut against its neighbor's crease"
 test "nor when a spike shivers beside a stub that's lifting" {
   var outing = Outing(jumbled_flower(8, 2, 18464), 104.0, [2])
   outing.finish()
+}
+
+// Whether `front` hides some of the edge of `back`, from someone who's looking along `-to_viewer`.
+fn hides(front: Solid, back: Solid, to_viewer: Vec3<F64>) -> Bool {
+  back.edge.any(corner => {
+    distance = -front.height_of(corner) / to_viewer.dot(front.normal)
+    distance > 0.0 and is_inside(front.spot_under(corner + to_viewer * distance), front.outline)
+  })
+}
+
+// A petal that was painted over a nearer one would seem to have come through it.
+test "a petal is never painted over one that's in front of it" (
+  sides: Sides,
+  sheets: SheetCount,
+  seed: u16,
+  turned: u8,
+) {
+  set_time_limit(120s)
+  camera = Camera { spin: F64(turned), tilt: frame.tilt }
+  toward = point(0.0, camera.tilt.sin()).rotate(heading(-camera.spin))
+  to_viewer = vec3(toward.x, toward.y, camera.tilt.cos())
+  expect camera.picture(to_viewer).length() < 0.001
+
+  var flower = Floater(0, jumbled_flower(sides, sheets, seed), point(0.0, 0.0), 0.0)
+  while flower.bloom.petals.any(it => it.rested == 0) {
+    for _ in 0..5 { flower.advance(50) }
+    poses = poses_of(flower.bloom, 0.0)
+    painted = camera.back_to_front(sides, sheets, poses).filter_map(part => {
+      :petal(pose) = part else return none
+      solid(sides, try poses.find(pose), pose)
+    })
+
+    expect painted.size == poses.size
+    for at, later in painted {
+      for earlier in painted[..at] {
+        if are_rising_apart(flower.bloom, poses, earlier.pose, later.pose) { continue }
+        expect not hides(earlier, later, to_viewer)
+      }
+    }
+  }
+}
+
+// Two petals that don't overlap can be on their way up together. Their tips may then meet in the
+// picture for a moment, where the one that's lifted further is painted on top.
+fn are_rising_apart(bloom: Bloom, poses: [Pose], first: Pose, second: Pose) -> Bool {
+  (some(a), some(b)) = (poses.find(first), poses.find(second)) else panic("not its poses")
+  not bloom.pile.covers[min(a, b)].has(max(a, b))
+    and [a, b].all(at => 0 < bloom.petals[at].lift < petal.free_lift)
 }
