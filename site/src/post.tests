@@ -1,5 +1,5 @@
 import test_tabs { becomes_true, css, wait }
-import ./reading { newest, open_page, shut_sides }
+import ./reading { is_drawn_over, newest, open_page, shut_sides }
 
 with test_tabs
 
@@ -40,6 +40,14 @@ test "Escape doesn't lose a gift, and nor does a gift empty a pond that's in use
   tab.visit("/#flower=15123.422222.14203.SGk")
   tab.press("escape")
   expect tab.count(css(".afloat")) == 5 and tab.texts(css("h2")) == ["Sky flower"]
+}
+
+test "a gift is drawn with its petals piled as they were folded, before and after it's floated" {
+  tab = open_page("/#flower=15220.422222022222.1420330142.")
+  pile = ["1-1", "1-4", "1-2", "1-0", "1-3", "0-3", "0-0", "0-1", "0-4", "0-2"]
+  for at in 1..pile.size { expect is_drawn_over(tab, "dialog", pile[at], pile[at - 1]) }
+  tab.click("Set it on the water")
+  for at in 1..pile.size { expect is_drawn_over(tab, ".afloat", pile[at], pile[at - 1]) }
 }
 
 test "a damaged link is explained" {

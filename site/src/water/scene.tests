@@ -1,5 +1,5 @@
 import test_tabs { BrowserTab, css, open_blank_tab, wait }
-import ../reading { newest, opacity, open_page, position }
+import ../reading { newest, opacity, open_page, open_with_gift, position }
 
 with test_tabs
 
@@ -59,7 +59,8 @@ test "a press between a flower's petals picks it for the close-up" {
   expect tab.texts(css("h2")) == ["Rose-Ivory flower"]
 }
 
-test "two fingers dunk two flowers, which come up when the touches are interrupted" {
+// Puts finger 1 on the oldest flower, and finger 2 on the newest.
+fn dunk_with_two_fingers() -> (BrowserTab, List<Text>) {
   tab = open_blank_tab()
   tab.add_touch_screen()
   tab.visit("/")
@@ -72,11 +73,37 @@ test "two fingers dunk two flowers, which come up when the touches are interrupt
     tab.finger_down(water, x, y, finger: at + 1)
   }
 
+  (tab, flowers)
+}
+
+test "two fingers dunk two flowers, which come up when the touches are interrupted" {
+  (tab, flowers) = dunk_with_two_fingers()
   wait(1s)
   expect flowers.all(it => opacity(tab, it) < 0.5)
   tab.cancel_touch()
   wait(3s)
   expect flowers.all(it => 0.8 < opacity(tab, it) < 0.95)
+}
+
+test "lifting one of the fingers lets go of its flower alone" {
+  (tab, flowers) = dunk_with_two_fingers()
+  wait(600ms)
+  tab.finger_up(finger: 1)
+  wait(2s)
+  expect opacity(tab, flowers[0]) > 0.85 and opacity(tab, flowers[1]) < 0.5
+}
+
+test "a ripple spreads from the spot that was pressed, but not by the right button" {
+  tab = open_page()
+  for _ in 0..3 { tab.click("Lift out") }
+  wait(3s)
+  tab.right_click(css(".surface"))
+  expect tab.count(css(".ripple")) == 0
+  tab.point_at(water, 700.0, 150.0)
+  tab.pointer_down()
+  (ring, surface) = (tab.bounding_box(css(".ripple")), tab.bounding_box(water))
+  expect (ring.x + ring.width / 2.0 - surface.x).is_near(700.0, 1.0)
+  expect (ring.y + ring.height / 2.0 - surface.y).is_near(150.0, 1.0)
 }
 
 test "a splash throws drops, and makes the flower that it hits soggier" {
@@ -101,4 +128,22 @@ test "the keys nudge and dunk the flower that has the focus" {
   tab.press_in("Rose-Ivory flower", "enter")
   wait(400ms)
   expect opacity(tab, oldest) < 0.8
+}
+
+test "each arrow nudges a flower its own way, and Space uses the tool as Enter does" {
+  tab = open_with_gift("15120.422222..")
+  wait(3s)
+  for (key, right, down) in [
+    ("left", -1.0, 0.0), ("right", 1.0, 0.0), ("up", 0.0, -1.0), ("down", 0.0, 1.0),
+  ] {
+    (x, y) = position(tab, ".afloat")
+    tab.press_in("Sky flower", key)
+    wait(3s)
+    (to_x, to_y) = position(tab, ".afloat")
+    expect (to_x - x).is_near(right * 95.0, 30.0) and (to_y - y).is_near(down * 85.0, 30.0)
+  }
+
+  tab.click("Splash")
+  tab.press_in("Sky flower", "space")
+  expect tab.texts(css(".sogginess")) == ["damp"]
 }

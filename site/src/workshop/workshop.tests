@@ -1,5 +1,5 @@
 import test_tabs { BrowserTab, css, wait }
-import ../reading { is_drawn_over, open_page, shut_sides }
+import ../reading { corners_of, is_drawn_over, matrix_of, open_page, shut_sides }
 
 with test_tabs
 
@@ -28,6 +28,18 @@ test "a tap reshapes one petal" {
   tab.click("Reshape inner petal 3")
   expect tab.attribute(css(".mat [data-shape=round]"), "data-place") == "1-2"
   expect is_pressed(tab, "inner layer") and not is_pressed(tab, "Lotus")
+}
+
+test "the outline that takes a petal's presses lies just over that petal" {
+  tab = open_page()
+  for (name, place) in [("outer petal 2", "0-1"), ("inner petal 5", "1-4")] {
+    petal = ".mat [data-place='{place}']"
+    matrix = matrix_of(tab, petal)
+    handle = corners_of(tab, ".handle[aria-label='Reshape {name}'] path")
+    for at, corner in corners_of(tab, "{petal} .paper") {
+      expect (matrix.move(corner) - handle[at]).length() < 0.5
+    }
+  }
 }
 
 test "when the chosen layer is taken away, the choices go to one that's left" {
