@@ -93,6 +93,9 @@ pub fn Bloom.drench(edit self, amount: Amount) {
 pub fn Bloom.advance(edit self, step: Step) {
   claim identical(@pile, old @pile)
 
+  // Time alone brings no water from above, and none where there wasn't any.
+  claim @sogginess == old @sogginess and @wetness.blots.size == old @wetness.blots.size
+
   // No petal ever closes again, and one that's wet and uncovered doesn't stop until it's free.
   claim every at, before in old @petals {
     before.lift <= @petals[at].lift
@@ -106,7 +109,7 @@ pub fn Bloom.advance(edit self, step: Step) {
   for at in reverse 0..@petals.size { @advance_petal(at, step) }
 }
 
-spec fn Bloom.is_ready(self, at: Int) -> Bool {
+pub spec fn Bloom.is_ready(self, at: Int) -> Bool {
   require 0 <= at < @petals.size
 
   @wetness.has_reached(@pile.folds[at].place)

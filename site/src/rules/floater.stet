@@ -90,7 +90,22 @@ pub fn Floater.push(edit self, impulse: Point, at: Point = point(0.0, 0.0)) {
   @spin_speed = (@spin_speed + at.cross(impulse) / 60_000.0).clamp(-2.0, 2.0)
 }
 
+// What a step of time does to a flower. No petal closes, one that's wet and uncovered moves if the
+// flower is on the water, and the paper gets no soggier unless it's being dunked.
+pub spec fn Floater.follows(self, before: Floater) -> Bool {
+  (was, now) = (before.bloom, @bloom)
+  @id == before.id
+    and identical(now.pile, was.pile)
+    and (before.dunk_left > 0 or now.sogginess == was.sogginess)
+    and every at, it in was.petals {
+      it.lift <= now.petals[at].lift
+        and (if before.has_landed and was.is_ready(at) { it.lift < now.petals[at].lift })
+    }
+}
+
 pub fn Floater.advance(edit self, step: Step) {
+  claim @follows(old self)
+
   seconds = F64(step) / 1000.0
   if not @has_landed { return @lower(seconds) }
 

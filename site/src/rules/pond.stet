@@ -40,6 +40,8 @@ pub fn Pond.flower(self, id: Int) -> edit Floater? { @flowers.first_where(it => 
 // Sets a flower down where there's most room, and returns its id. In a full pond, it replaces the
 // oldest limp flower, or else the oldest.
 pub fn Pond.float(edit self, design: Design, low_side: F64) -> Int {
+  claim if old @flowers.size <= most_flowers { @flowers.size <= most_flowers }
+
   if @flowers.size >= most_flowers {
     @lift_out((@flowers.first_where(it => it.bloom.is_limp()) else @flowers[0]).id)
   }
@@ -111,19 +113,40 @@ pub fn Pond.dunk(edit self, id: Int) {
 }
 
 pub fn Pond.advance(edit self, step: Step) {
+  claim @flowers.size == old @flowers.size
+  claim every at, flower in @flowers { flower.follows((old @flowers)[at]) }
+
   seconds = F64(step) / 1000.0
   @seconds += seconds
   for edit ripple in @ripples { ripple.age += seconds }
   @ripples.retain(it => it.age < ripple_seconds)
   @draw_together(seconds)
+  spec before = @flowers
   for at in 0..@flowers.size {
+    invariant @flowers.size == before.size
+    invariant every done in 0..at { @flowers[done].follows(before[done]) }
+    invariant every left in at..before.size { has_only_drifted(before[left], @flowers[left]) }
+
     @advance_flower(at, step)
     @ride_the_water(at, seconds)
   }
 }
 
+spec fn has_only_drifted(before: Floater, after: Floater) -> Bool {
+  identical(after.bloom, before.bloom)
+    and (after.id, after.has_landed, after.dunk_left)
+      == (before.id, before.has_landed, before.dunk_left)
+}
+
+spec fn have_only_drifted(before: [Floater], after: [Floater]) -> Bool {
+  after.size == before.size and every at, it in before { has_only_drifted(it, after[at]) }
+}
+
 // A flower makes a ripple when it lands, and a smaller one as each outer petal flops down.
 fn Pond.advance_flower(edit self, at: Int, step: Step) {
+  claim identical(@flowers, (old @flowers).with_item_at(at, @flowers[at]))
+  claim @flowers[at].follows((old @flowers)[at])
+
   had_landed = @flowers[at].has_landed
   @flowers[at].advance(step)
   center = @flowers[at].position
@@ -135,6 +158,8 @@ fn Pond.advance_flower(edit self, at: Int, step: Step) {
 
 // Things that float dent the water, and slide into each other's dents until they touch.
 fn Pond.draw_together(edit self, seconds: F64) {
+  claim have_only_drifted(old @flowers, @flowers)
+
   radii = @flowers.map(it => it.radius())
   for a in 0..@flowers.size {
     for b in 0..a {
@@ -156,6 +181,8 @@ fn Pond.draw_together(edit self, seconds: F64) {
 
 // A breeze, the ripples and the banks.
 fn Pond.ride_the_water(edit self, at: Int, seconds: F64) {
+  claim have_only_drifted(old @flowers, @flowers)
+
   edit flower = @flowers[at]
   breeze = heading(@seconds * 0.11 + F64(flower.id) * 2.4) * 7.0 - flower.position * 0.008
   flower.push(breeze * seconds, at: point(0.0, 150.0))
