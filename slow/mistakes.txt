@@ -1,0 +1,242 @@
+Mistakes for plant_mistakes.py. Each has a title; a file under site/src, and the proof or the tests
+that should catch it; the text that's there; and the text to plant in its place.
+
+every crease is drawn swollen
+rules/pose.stet, caught by proof
+- swelling: F64(it.swelling) / F64(full),
++ swelling: 1.0,
+
+dry petals shiver
+rules/pose.stet, caught by proof
+- phase) } else { 0.0 },
++ phase) } else { shiver(fold.shape, full, phase) },
+
+the stain is mirrored left to right
+drawing/paper.stet, caught by drawing/paper.tests
+- cx={blot.center.x}
++ cx={-blot.center.x}
+
+the stain is mirrored top to bottom
+drawing/paper.stet, caught by drawing/paper.tests
+- cy={blot.center.y}
++ cy={-blot.center.y}
+
+a splash wets only the outer sheet
+rules/floater.stet, caught by proof
+- for sheet in 0..@design.folding.sheets {
++ for sheet in 0..1 {
+
+the close-up's numbers are on the wrong petals
+water/close_up.stet, caught by water/close_up.tests
+- @crease.locate(point(0.0, 0.68))
++ @crease.locate(point(0.0, -2.68))
+
+soggy paper doesn't crumple
+drawing/paper.stet, caught by water/scene.tests
+- crumple={pose.crumple}
++ crumple={0}
+
+leaving the window doesn't let go
+water/scene.stet, caught by water/scene.tests
+- Window.wait_for(["blur"])
++ Window.wait_for(["online"])
+
+a press doesn't pick a flower for the close-up
+water/scene.stet, caught by water/scene.tests
+- is some(flower) { watch(flower.id) }
++ is some(flower) { _ = flower.id }
+
+every sheet shows the outer one's stain
+water/afloat.stet, caught by drawing/paper.tests
+- <Blots id={id} sheet={sheet} wetness={flower.bloom.wetness}/>
++ <Blots id={id} sheet={0} wetness={flower.bloom.wetness}/>
+
+an inner stain is there from the start
+drawing/paper.stet, caught by water/water.tests
+- if blot.spread_on(sheet) > 0 key at
++ if blot.spread > 0 key at
+
+an inner stain is as wide as the outer one
+drawing/paper.stet, caught by drawing/paper.tests
+- r={F64(blot.spread_on(sheet))
++ r={F64(blot.spread)
+
+every stain is clipped to the outer sheet's blots
+drawing/paper.stet, caught by drawing/paper.tests
+- "url(#blots-{id}-{sheet})"
++ "url(#blots-{id}-{min(sheet, 0)})"
+
+a petal has the outer sheet's stain
+drawing/paper.stet, caught by drawing/paper.tests
+- damp={damp} sheet={place.sheet}
++ damp={damp} sheet={0}
+
+a base has the outer sheet's stain
+drawing/flower.stet, caught by drawing/paper.tests
+- <Stain outline={@outline} damp={damp} sheet={sheet}
++ <Stain outline={@outline} damp={damp} sheet={0}
+
+the close-up has the outer sheet's stain
+water/close_up.stet, caught by drawing/paper.tests
+- damp={damp_of(flower)} sheet={sheet}/>
++ damp={damp_of(flower)} sheet={0}/>
+
+a flower is drawn wet through too soon
+rules/wetness.stet, caught by rules/wetness.tests
+- blot.spread == widest_spread
++ blot.spread >= widest_spread / 6
+
+the drawing swells every crease
+drawing/paper.stet, caught by drawing/paper.tests
+- swelling={pose.swelling.round_to(1)}
++ swelling={1.0}
+
+the drawing swells no crease
+drawing/paper.stet, caught by drawing/paper.tests
+- swelling={pose.swelling.round_to(1)}
++ swelling={0.0}
+
+a flower is drawn turning the wrong way
+water/afloat.stet, caught by drawing/paper.tests
+- Camera { spin: flower.spin,
++ Camera { spin: -flower.spin,
+
+the bases don't turn with the petals
+drawing/flower.stet, caught by drawing/paper.tests
+- paths.matrix(at => camera.picture(vec3(at.x, at.y, 0.0)))
++ paths.matrix(at => Camera { ..camera, spin: 0.0 }.picture(vec3(at.x, at.y, 0.0)))
+
+the petals are drawn swinging down into the water
+rules/pose.stet, caught by rules/space.tests
+- turned.y * @tilt.cos() - turned.z * @tilt.sin()
++ turned.y * @tilt.cos() + turned.z * @tilt.sin()
+
+inner petals are drawn over the shut outer ones
+rules/pose.stet, caught by rules/space.tests
+- in_front.push(:petal(pose))
++ in_front.insert(if sheet > 0 { 0 } else { in_front.size }, :petal(pose))
+
+a gift is drawn in the wrong order
+rules/pose.stet, caught by post.tests
+- design.folding.order.map(place => Pose
++ design.folding.order.reversed().map(place => Pose
+
+a bounce never dies away
+rules/pose.stet, caught by rules/pose.tests
+- .abs() * (-seconds * 3.0).exp()
++ .abs()
+
+the right button uses the tool too
+water/scene.stet, caught by water/scene.tests
+- if event.button != 0 { return }
++ if event.button < 0 { return }
+
+lifting one finger lets go of both
+water/scene.stet, caught by water/scene.tests
+- { _ = @touches.swap_remove(event.id) }
++ { if event.id >= 0 { @touches = Map() } }
+
+a dragged flower jumps to be centered on the finger
+rules/touch.stet, caught by rules/touch.tests
+- :towing(id, at - center, at)
++ :towing(id, center - center, at)
+
+stirring leaves no ripples
+rules/touch.stet, caught by rules/touch.tests
+- pond.ripple(to, 10.0, 0.4)
++ _ = pond.seconds
+
+a nudge on the water splashes
+rules/touch.stet, caught by rules/touch.tests
+- (_, none) => pond.ripple(at, 10.0, 0.55)
++ (_, none) => pond.splash(at)
+
+a splash lands opposite the finger
+rules/touch.stet, caught by rules/touch.tests
+- (:splash, _) => pond.splash(at)
++ (:splash, _) => pond.splash(plane.point(-at.x, at.y))
+
+the left arrow nudges right
+water/scene.stet, caught by water/scene.tests
+- "ArrowLeft" => shove(id, point(-1.0, 0.0))
++ "ArrowLeft" => shove(id, point(1.0, 0.0))
+
+Space does nothing on a flower
+water/scene.stet, caught by water/scene.tests
+- "Enter" | " " => use_tool_on(id)
++ "Enter" => use_tool_on(id)
+
+a ripple is drawn away from the finger
+water/water.stet, caught by water/scene.tests
+- paths.translate(in_picture(ripple.center))
++ paths.translate(in_picture(-ripple.center))
+
+a petal's handle is over the next petal
+workshop/mat.stet, caught by workshop/workshop.tests
+- crease = layout.crease(craft.draft.folding.sides, place)
++ crease = layout.crease(craft.draft.folding.sides, Place { ..place, side: place.side + 1 })
+
+a flower always lands on the same side
+rules/floater.stet, caught by rules/floater.tests
+- heading(@low_side) * 75.0
++ heading(0.0) * 75.0
+
+a far splash soaks as much as a near one
+rules/pond.stet, caught by rules/touch.tests
+- flower.sprinkle(at, 1.0 - gap / splash_reach)
++ flower.sprinkle(at, 1.0)
+
+a dunk spreads no water
+rules/bloom.stet, caught by rules/floater.tests
+- @wetness.creep(amount / 4)
++ @wetness.creep(amount / 400)
+
+only the middle of a crease takes up water
+rules/wetness.stet, caught by rules/wetness.tests
+- plane.nearest_on_segment(from, start, end) - from
++ (start + end) / 2.0 - from
+
+hearts are taken for stubs
+rules/pile.stet, caught by rules/pile.tests
+- layout.crease(sides, b.place).shut_outline(b.shape),
++ layout.crease(sides, b.place).shut_outline(if b.shape == :heart { :stub } else { b.shape }),
+
+a spike waits as a lotus would
+rules/pile.stet, caught by rules/pile.tests
+- layout.crease(sides, a.place).shut_outline(a.shape),
++ layout.crease(sides, a.place).shut_outline(if a.shape == :spike { :lotus } else { a.shape }),
+
+the innermost sheet doesn't wait for the middle one
+rules/pile.stet, caught by proof
+- a.place.sheet != b.place.sheet
++ (a.place.sheet != b.place.sheet and min(a.place.sheet, b.place.sheet) == 0)
+
+a covered petal lands late during a dunk, and bounces through those inside it
+rules/bloom.stet, caught by rules/space.tests
+- for at in reverse 0..@petals.size
++ for at in 0..@petals.size
+
+a petal crumples in the bud
+rules/pose.stet, caught by proof
+- stage_at(bloom.sogginess, it.lift)
++ stage_at(bloom.sogginess, 180 * degree)
+
+a spike shivers into a stub
+rules/pose.stet, caught by rules/pile.tests
+- :spike => 0.011
++ :spike => 0.022
+
+a rising stub is painted under a later spike
+rules/pose.stet, caught by rules/pose.tests
+- min(it.lift, radians(free_lift))
++ min(it.lift, radians(free_lift) * 0.0)
+
+one petal is left open when a flower is floated
+rules/design.stet, caught by proof
+- [0, 2, 4, 6, 1, 3, 5, 7]
++ [0, 2, 4, 6, 1, 3, 5, 5]
+
+a ripple makes a flower soggy
+rules/pond.stet, caught by proof
+- flower.rise_speed += crest * 520.0 * seconds
++ if crest > 0.99 { flower.bloom.drench(1) }
