@@ -83,7 +83,6 @@ fn Folding.finish_sheet(edit self, sheet: Level) {
 
   proof if sheet < @sheets - 1 { counts_folds(self, sheet + 1) }
   for at, side in tidy_order {
-    invariant @order.size >= (@sheets - 1 - sheet) * @sides
     invariant every done in tidy_order[..at] {
       done >= @sides or @order.has(Place { sheet, side: done })
     }

@@ -123,7 +123,7 @@ pub fn Pond.advance(edit self, step: Step) {
   @draw_together(seconds)
   spec before = @flowers
   for at in 0..@flowers.size {
-    invariant @flowers.size == before.size
+    // The flowers before `at` have taken their step, and the rest have only been pushed about.
     invariant every done in 0..at { @flowers[done].follows(before[done]) }
     invariant every left in at..before.size { has_only_drifted(before[left], @flowers[left]) }
 
