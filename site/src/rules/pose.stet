@@ -34,11 +34,13 @@ pub fn poses_of(bloom: Bloom, seconds: F64) -> List<Pose> {
       or (it.lift == 0.0 and it.shiver == 0.0 and it.swelling == 0.0 and it.crumple == 0)
   }
 
-  // A covered petal is drawn within 9° of shut until the one over it is drawn past 120°, bounce
-  // and all.
+  // A covered petal is drawn within 9° of shut until the one over it is drawn past 120°.
   claim every lower, uppers in bloom.pile.covers {
     every upper in uppers { result[lower].lift < 0.1571 or result[upper].lift > 2.0943 }
   }
+
+  // And no bounce takes a free petal back under 120°.
+  claim every at, it in result { bloom.petals[at].turn is none or it.lift > 2.0943 }
 
   List.filled_by(bloom.petals.size, at => pose_of(bloom, at, seconds))
 }
