@@ -51,8 +51,10 @@ pub spec fn Wetness.is_on(self, sheet: Level) -> Bool {
 // Starts a blot, unless that spot is wet already.
 pub fn Wetness.touch(edit self, center: Point, sheet: Level) {
   claim every place: Place { @has_reached(place) == (old self).has_reached(place) }
-  claim @is_on(sheet)
   claim identical(@blots, old @blots) or identical(@blots, old @blots + [Blot { center, sheet }])
+  claim every wet: Level {
+    if wet == sheet or (old self).is_on(wet) { @is_on(wet) }
+  }
 
   is_wet = @blots.any(it => F64(it.spread_on(sheet)) >= (it.center - center).length_squared())
   if not is_wet { @blots.push(Blot { center, sheet }) }
@@ -62,6 +64,10 @@ pub fn Wetness.creep(edit self, amount: Spread) {
   // A crease never dries.
   claim every place: Place {
     if (old self).has_reached(place) { @has_reached(place) }
+  }
+
+  claim every sheet: Level {
+    if (old self).is_on(sheet) { @is_on(sheet) }
   }
 
   for edit blot in @blots { blot.spread = min(blot.spread + amount, widest_spread) }
