@@ -56,19 +56,19 @@ data Drop { bearing: u8, percent_out: Percent, sheet: Level, then_creep: Percent
 // The model keeps every drop, and walks along each crease in search of a wet spot. It finds the
 // creases from the corners of the base. A blot that stops within 1 of a crease can count either
 // way.
-test "a crease is wet just when some drop has spread over a part of it" (
-  sides: Sides,
-  drops: List<Drop>,
-) {
+fn check_creases(sides: Sides, drops: [Drop]) {
   var wetness = Wetness(sides), model = List<Blot>()
   for drop in drops {
     out = layout.base_radius(drop.sheet) * F64(drop.percent_out) / 100.0
     center = heading(F64(drop.bearing)) * out
+    blots_before = wetness.blots.size
     wetness.touch(center, drop.sheet)
     wetness.creep(drop.then_creep * 100)
 
-    // A drop that falls where it's wet already adds nothing.
-    if depth_in(model, center, drop.sheet) < 0.0 { model.push(Blot { center, sheet: drop.sheet }) }
+    // A drop that falls where it's wet already adds nothing. On the very edge, rounding decides.
+    depth = depth_in(model, center, drop.sheet)
+    is_dry = if depth.abs() < 1e-9 { wetness.blots.size > blots_before } else { depth < 0.0 }
+    if is_dry { model.push(Blot { center, sheet: drop.sheet }) }
     for edit blot in model {
       blot.spread = min(blot.spread + drop.then_creep * 100, 180_000)
     }
@@ -85,6 +85,21 @@ test "a crease is wet just when some drop has spread over a part of it" (
       }
     }
   }
+}
+
+test "a crease is wet just when some drop has spread over a part of it" (
+  sides: Sides,
+  drops: List<Drop>,
+) {
+  check_creases(sides, drops)
+}
+
+test "and that's so when a drop lands on the very edge of the water" {
+  check_creases(5, [
+    Drop { bearing: 30, percent_out: 100, sheet: 1, then_creep: 64 },
+    Drop { bearing: 0, percent_out: 0, sheet: 1, then_creep: 25 },
+    Drop { bearing: 0, percent_out: 0, sheet: 0, then_creep: 39 },
+  ])
 }
 
 // How far a spot is inside the water's edge, which is negative if it's dry.
