@@ -22,6 +22,33 @@ test "a flower reads back as it was written, however far it's folded" (
   expect decode(encode(design)) == design
 }
 
+test "a text that's cut short or changed anywhere is never taken for another flower" (
+  sides: Sides,
+  sheets: SheetCount,
+  seed: u16,
+  secret: Secret,
+  message: Message,
+  stray: u8,
+) {
+  text = encode(Design { ..jumbled_flower(sides, sheets, seed), secret, message })
+  for at in 0..text.size {
+    (before, after) = (text[..at], text[at + 1..])
+    for damaged in [before + "", before + after, "{before}{stray % 10}{after}"] {
+      expect damaged == text or decode(damaged) is none
+    }
+  }
+}
+
+// Whatever finds a link in a chat leaves out any punctuation at its end.
+test "a text needs no escaping in a link, and ends in a letter or a digit" (
+  secret: Secret,
+  message: Message,
+) {
+  text = encode(Design { ..Design(), secret, message })
+  expect text.bytes.all(it => it is 'a'..='z' | 'A'..='Z' | '0'..='9' | '.' | '-' | '_')
+  expect text[text.size - 1] is not '.' | '-' | '_'
+}
+
 test "a message that isn't the secret is left out" {
   expect encode(Design { ..Design(), message: "private" }) == encode(Design())
 }
