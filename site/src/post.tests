@@ -14,7 +14,7 @@ test "a link carries a shut flower, whose message is read out only once it has f
   sender.close()
 
   // Petal 4 is side 3, and the rest were folded for the sender.
-  expect link.ends_with("/#flower=16103.0222222.302415.U2VlIHlvdSBzb29uIOKYgA")
+  expect link.ends_with("/#flower=26103.0222222.302415.U2VlIHlvdSBzb29uIOKYgA.fbd43f41")
   tab = open_page("/#{link.cut('#').1 else ""}")
   expect shut_sides(tab, "dialog", 0).size == 6
   tab.click("Set it on the water")
@@ -28,7 +28,7 @@ test "a link carries a shut flower, whose message is read out only once it has f
 test "a flower that's already afloat can be sent, and the one on the table stays as it was" {
   tab = open_page()
   tab.click("Send a copy")
-  expect tab.value("Link").ends_with("#flower=16112.2222222.024135.")
+  expect tab.value("Link").ends_with("#flower=26112.2222222.024135..47adf2a8")
   for label in ["Done", "Send it", "Done", "3. Fold"] { tab.click(label) }
   expect tab.is_visible("0 of 12 folded")
 }

@@ -1,20 +1,23 @@
 // A design as a short text, for a link or for the browser's storage.
 //
-// The text has four parts with dots between them:
+// The text has five parts with dots between them:
 // - the version, and a digit each for the sides, the sheets, the paper and the secret
 // - for each sheet that's in use, a digit for its dye and one for each petal's shape
 // - the sides of the folded petals, in order
 // - the message in base64, so that nobody reads it by glancing at the link
+// - a checksum of the rest. It shows up damage, and keeps the text from ending in punctuation,
+//   which a chat would leave out of the link. Version 1 has none.
 //
 // A digit is a position in a table, so new shapes, dyes, papers and secrets go at the ends of
 // theirs.
 import codec
+import crc
 import ./design { Design, SheetCount }
 import ./layout { Place, Sides }
 import ./shapes { Shape }
 import ./supplies { Dye, Message, Paper, Secret }
 
-const version = 1
+const version = 2
 
 pub fn encode(design: Design) -> Text {
   folding = design.folding
@@ -26,13 +29,21 @@ pub fn encode(design: Design) -> Text {
 
   // A message that was written and then swapped for a picture is nobody's business.
   message = if design.secret == :message { codec.base64_url(design.message) } else { "" }
-  "{to_digits(head)}.{to_digits(cuts)}.{to_digits(folds)}.{message}"
+  with_checksum("{to_digits(head)}.{to_digits(cuts)}.{to_digits(folds)}.{message}")
 }
 
+fn with_checksum(body: Str) -> Text { "{body}.{crc.crc32(0, body).hex(8)}" }
+
 pub fn decode(text: Str) -> Design? {
-  [head, cuts, folds, message] = text.split('.').list() else return none
+  if text.starts_with("1") { return from_body(text) }
+  (body, _) = text.cut_last('.')
+  if text == with_checksum(body) { from_body(body) } else { none }
+}
+
+fn from_body(body: Str) -> Design? {
+  [head, cuts, folds, message] = body.split('.').list() else return none
   [written_by, sides, sheets, paper, secret] = (try from_digits(head)) else return none
-  if written_by != version { return none }
+  if not 1 <= written_by <= version { return none }
 
   var design = Design()
   design.resize(try Sides.of(sides), try SheetCount.of(sheets))

@@ -6,8 +6,9 @@ test "links that have been sent go on meaning the same flower" {
   design.paper = :card
   design.secret = :message
   design.message = "Hi ☀"
-  expect encode(design) == "15123.422222.14203.SGkg4piA"
-  expect decode("15123.422222.14203.SGkg4piA").map(it => encode(it)) == encode(design)
+  expect encode(design) == "25123.422222.14203.SGkg4piA.bcd640fc"
+  sent = each("15123.422222.14203.SGkg4piA", "25123.422222.14203.SGkg4piA.bcd640fc")
+  expect decode(sent).map(it => encode(it)) == encode(design)
 }
 
 test "a flower reads back as it was written, however far it's folded" (
@@ -58,6 +59,7 @@ test "a damaged text is refused" {
     "",
     "15123.422222",
     "25123.422222.14203.",
+    "35123.422222.14203..7e4267c7",
     "14123.42222.1203.",
     "15423.422222.14203.",
     "15193.422222.14203.",
