@@ -124,3 +124,23 @@ test "the next flower doesn't give away the message of one that was floated" {
   tab.click("2. Hide")
   expect tab.value("Your message") == "" and is_pressed(tab, "Sun")
 }
+
+test "a reload keeps a message and a layer that were put aside" {
+  tab = open_page()
+  for label in ["3 layers", "inner layer", "Heart", "2 layers", "2. Hide"] { tab.click(label) }
+  tab.type("Your message", "Boo")
+  tab.click("Moon")
+  tab.reload()
+  tab.click("2. Hide")
+  expect tab.value("Your message") == "Boo" and is_pressed(tab, "Moon")
+  for label in ["1. Cut", "3 layers"] { tab.click(label) }
+  expect tab.count(css(".mat [data-shape=heart]")) == 6
+}
+
+test "a tab that was left open doesn't undo what's been made in another" {
+  (left_open, tab) = (open_page(), open_at("2. Hide"))
+  tab.type("Your message", "Boo")
+  left_open.click("Gold")
+  tab.reload()
+  expect tab.texts(css(".mat .secret text")) == ["Boo"]
+}
