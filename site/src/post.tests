@@ -1,5 +1,5 @@
-import test_tabs { BrowserTab, becomes_true, css, wait }
-import ./reading { is_drawn_over, newest, open_page, shut_sides }
+import test_tabs { becomes_true, css, wait }
+import ./reading { is_drawn_over, newest, open_page, send_from, shut_sides }
 
 with test_tabs
 
@@ -55,12 +55,6 @@ test "a damaged link is explained" {
   expect tab.is_visible("This flower was torn on its way")
   tab.click("Go to the pond")
   expect tab.count(css("dialog")) == 0 and tab.count(css(".afloat")) == 3
-}
-
-// Sends the flower that's on the table, and returns the part of its link from the # on.
-fn send_from(tab: BrowserTab) -> Text {
-  tab.click("Send it")
-  "/#{tab.value("Link").cut('#').1 else panic("the link has no flower")}"
 }
 
 test "a link still opens after a chat has taken any full stop at its end for punctuation" {

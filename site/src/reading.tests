@@ -16,6 +16,14 @@ pub fn open_with_gift(code: Str) -> BrowserTab {
   tab
 }
 
+// Sends the flower that's on the table, and returns its link without the site's name.
+pub fn send_from(tab: BrowserTab) -> Text {
+  tab.click("Send it")
+  link = tab.value("Link")
+  tab.click("Done")
+  "/#{link.cut('#').1 else panic("the link has no flower")}"
+}
+
 // The numbers in an attribute, such as a path or a transform.
 pub fn numbers_in(tab: BrowserTab, target: Str, name: Str) -> List<F64> {
   text = tab.attribute(css(target), name) else panic("{target} has no {name}")

@@ -1,0 +1,61 @@
+import random
+import test_tabs { BrowserTab, css, open_tab }
+import ../reading { open_page, send_from }
+
+with test_tabs
+
+type Craft =
+  | resize(Sides, SheetCount)
+  | cut(Dye, Shape)
+  | paper(Paper)
+  | hide(Secret)
+  | write(Int)
+  | fold
+
+fn do_in(tab: BrowserTab, craft: Craft) {
+  labels: List<Text> = match craft {
+    :resize(sides, sheets) => ["1. Cut", "{sides} petals", sheets.with_noun("layer", "layers")]
+    :cut(dye, shape) => ["1. Cut", "3 layers", "inner layer", dye.label, shape.label]
+    :paper(paper) => ["1. Cut", "{paper.label}, {paper.remark}"]
+    :hide(secret) => ["2. Hide", secret.label]
+    :write(_) => ["2. Hide"]
+    :fold => ["3. Fold"]
+  }
+
+  for label in labels { tab.click(label) }
+  if craft is :write(number) { tab.type("Your message", "{number}") }
+  if craft is :fold { tab.click("Fold the rest") }
+}
+
+// The flower as it stands, and then with all that was put aside brought back.
+fn take_stock(tab: BrowserTab) -> List<Text> {
+  tab.click("3. Fold")
+  as_it_stands = tab.texts(css(".tally span")) + [send_from(tab)]
+  do_in(tab, :resize(8, 3))
+  do_in(tab, :hide(:message))
+  as_it_stands + [send_from(tab)]
+}
+
+// Each run takes seconds in Chromium, so this draws a few sessions from fixed seeds.
+test "two tabs, however they're reloaded, make the same flower as one that's left open" {
+  set_time_limit(120s)
+  var rng = random.new(each(1..=6))
+  var crafts: List<Craft> = [
+    :resize(5 + rng.below(4), 1 + rng.below(3)),
+    :cut(Dye.all[rng.below(Dye.all.size)], Shape.all[rng.below(Shape.all.size)]),
+    :paper(Paper.all[rng.below(Paper.all.size)]),
+    :hide(Secret.all[rng.below(Secret.all.size)]),
+    :write(rng.below(100)),
+    :fold,
+  ]
+  rng.shuffle(edit crafts)
+
+  (tabs, alone) = ([open_page(), open_page()], open_tab("/", browser: "another"))
+  for craft in crafts {
+    do_in(tabs[rng.below(2)], craft)
+    do_in(alone, craft)
+    if rng.below(3) == 0 { tabs[rng.below(2)].reload() }
+  }
+
+  expect take_stock(tabs[0]) == take_stock(alone)
+}
