@@ -2,7 +2,8 @@
 //
 // The text has five parts with dots between them:
 // - the version, and a digit each for the sides, the sheets, the paper and the secret
-// - for each sheet that's in use, a digit for its dye and one for each petal's shape
+// - for each sheet, a digit for its dye and one for each petal's shape. A link has only the sheets
+//   and petals that are in use.
 // - the sides of the folded petals, in order
 // - the message in base64, so that nobody reads it by glancing at the link
 // - a checksum of the rest. It shows up damage, and keeps the text from ending in punctuation,
@@ -13,22 +14,29 @@
 import codec
 import crc
 import ./design { Design, SheetCount }
-import ./layout { Place, Sides }
+import ./layout { Place, Sides, most_sheets, most_sides }
 import ./shapes { Shape }
 import ./supplies { Dye, Message, Paper, Secret }
 
 const version = 2
 
+// This is for a link, and leaves out a message that was written and then swapped for a picture.
 pub fn encode(design: Design) -> Text {
+  message = if design.secret == :message { design.message } else { "" }
+  write(Design { ..design, message }, design.folding.sheets, design.folding.sides)
+}
+
+// This is for storage, and keeps what's been put aside too.
+pub fn encode_whole(design: Design) -> Text { write(design, most_sheets, most_sides) }
+
+fn write(design: Design, sheets: SheetCount, sides: Sides) -> Text {
   folding = design.folding
   head = [version, folding.sides, folding.sheets, Int(design.paper), Int(design.secret)]
-  cuts = design.sheets[..folding.sheets].flat_map(
-    sheet => [Int(sheet.dye)] + sheet.shapes[..folding.sides].map(shape => Int(shape))
+  cuts = design.sheets[..sheets].flat_map(
+    sheet => [Int(sheet.dye)] + sheet.shapes[..sides].map(shape => Int(shape))
   )
   folds = folding.order.map(place => place.side)
-
-  // A message that was written and then swapped for a picture is nobody's business.
-  message = if design.secret == :message { codec.base64_url(design.message) } else { "" }
+  message = codec.base64_url(design.message)
   with_checksum("{to_digits(head)}.{to_digits(cuts)}.{to_digits(folds)}.{message}")
 }
 
@@ -55,9 +63,11 @@ fn from_body(body: Str) -> Design? {
 }
 
 fn with_cuts(take design: Design, digits: [Int]) -> Design? {
-  sides = design.folding.sides
-  if digits.size != design.folding.sheets * (sides + 1) { return none }
-  for sheet in 0..design.folding.sheets {
+  is_whole = digits.size == most_sheets * (most_sides + 1)
+  sheets = if is_whole { most_sheets } else { design.folding.sheets }
+  sides = if is_whole { most_sides } else { design.folding.sides }
+  if digits.size != sheets * (sides + 1) { return none }
+  for sheet in 0..sheets {
     start = sheet * (sides + 1)
     design.sheets[sheet].dye = try Dye.all.get(digits[start])
     for side in 0..sides {

@@ -23,6 +23,20 @@ test "a flower reads back as it was written, however far it's folded" (
   expect decode(encode(design)) == design
 }
 
+test "a flower that's written whole reads back with all that was put aside" (
+  sides: Sides,
+  sheets: SheetCount,
+  seed: u16,
+  dyes: (Dye, Dye, Dye),
+  secret: Secret,
+  message: Message,
+) {
+  var design = Design { ..jumbled_flower(8, 3, seed), secret, message }
+  for sheet, dye in [dyes.0, dyes.1, dyes.2] { design.sheets[sheet].dye = dye }
+  design.folding = jumbled_flower(sides, sheets, seed).folding
+  expect decode(encode_whole(design)) == design
+}
+
 test "a text that's cut short or changed anywhere is never taken for another flower" (
   sides: Sides,
   sheets: SheetCount,

@@ -14,9 +14,17 @@ pub table Step | label: Str {
   fold         | "Fold"
 }
 
-live saved = storage.slot<Text>("paper-lotuses.draft", "", shows_notice: false)
+// Every tab has the same flower on its table.
+live saved = storage.slot<Text>(
+  "paper-lotuses.draft",
+  "",
+  shows_notice: false,
+  on.outside_change: take_up_saved(),
+)
 
-pub var draft = code.decode(@saved.value) else Design()
+live saved_draft = code.decode(@saved.value) else Design()
+
+pub var draft = @saved_draft
 pub var step = Step.cut
 pub var hands = Hands()
 
@@ -34,7 +42,14 @@ pub live shown_order: List<Place> = if @step == :fold { @draft.folding.order } e
 task save_draft {
   restart on @draft
 
-  @saved.set(code.encode(@draft))
+  // To save what came from another tab could undo a newer change there.
+  if @draft != @saved_draft { @saved.set(code.encode_whole(@draft)) }
+}
+
+fn take_up_saved() {
+  @draft = @saved_draft
+  @hands = Hands()
+  @is_too_soon = false
 }
 
 task move_hands {

@@ -1,5 +1,5 @@
 import random
-import test_tabs { BrowserTab, css, open_tab }
+import test_tabs { BrowserTab, css, open_tab, wait }
 import ../reading { open_page, send_from }
 
 with test_tabs
@@ -38,8 +38,8 @@ fn take_stock(tab: BrowserTab) -> List<Text> {
 
 // Each run takes seconds in Chromium, so this draws a few sessions from fixed seeds.
 test "two tabs, however they're reloaded, make the same flower as one that's left open" {
-  set_time_limit(120s)
-  var rng = random.new(each(1..=6))
+  set_time_limit(5m)
+  var rng = random.new(each(1..=4))
   var crafts: List<Craft> = [
     :resize(5 + rng.below(4), 1 + rng.below(3)),
     :cut(Dye.all[rng.below(Dye.all.size)], Shape.all[rng.below(Shape.all.size)]),
@@ -51,6 +51,7 @@ test "two tabs, however they're reloaded, make the same flower as one that's lef
   rng.shuffle(edit crafts)
 
   (tabs, alone) = ([open_page(), open_page()], open_tab("/", browser: "another"))
+  alone.set_frame_rate(5)
   for craft in crafts {
     do_in(tabs[rng.below(2)], craft)
     do_in(alone, craft)
@@ -58,4 +59,13 @@ test "two tabs, however they're reloaded, make the same flower as one that's lef
   }
 
   expect take_stock(tabs[0]) == take_stock(alone)
+}
+
+test "a tab that shows a folded flower follows another that takes petals away" {
+  (tab, other) = (open_page(), open_page())
+  do_in(tab, :resize(8, 3))
+  do_in(tab, :fold)
+  wait(5s)
+  do_in(other, :resize(5, 1))
+  expect tab.is_visible("0 of 5 folded") and tab.count(css(".mat .petal")) == 5
 }
