@@ -1,4 +1,4 @@
-import test_tabs { BrowserTab, css, wait }
+import test_tabs { BrowserTab, css, role, wait }
 import ../reading { corners_of, is_drawn_over, matrix_of, open_page, shut_sides }
 
 with test_tabs
@@ -143,4 +143,13 @@ test "a tab that was left open doesn't undo what's been made in another" {
   left_open.click("Gold")
   tab.reload()
   expect tab.texts(css(".mat .secret text")) == ["Boo"]
+}
+
+test "the page says so if the flower can't be saved, and it can still be made" {
+  tab = open_page()
+  tab.set_storage_full(true)
+  expect tab.texts(role(:alert)).is_empty()
+  tab.click("Heart")
+  expect tab.count(css(".mat [data-shape=heart]")) == 6
+  expect tab.texts(role(:alert)).any(it => it.contains("save"))
 }
