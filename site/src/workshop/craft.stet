@@ -15,12 +15,7 @@ pub table Step | label: Str {
 }
 
 // Every tab has the same flower on its table.
-live saved = storage.slot<Text>(
-  "paper-lotuses.draft",
-  "",
-  shows_notice: false,
-  on.outside_change: take_up_saved(),
-)
+live saved = storage.slot<Text>("paper-lotuses.draft", "", on.outside_change: take_up_saved())
 
 live saved_draft = code.decode(@saved.value) else Design()
 
