@@ -39,6 +39,18 @@ test "a full pond gives up a limp flower before its oldest" {
   expect pond.flower(ids[0]) is none and pond.flowers.size == most_flowers
 }
 
+test "a flower that's dunked limp while it's shut gets to open, though the pond is full" {
+  var pond = pond_of(most_flowers - 1)
+  run(edit pond, 60)
+  oldest = pond.flowers[0].id
+  unread = pond.float(Design { ..Design(), secret: :message, message: "Boo" }, 0.0)
+  pond.flowers[most_flowers - 1].bloom.drench(petal.full)
+  _ = pond.float(Design(), 0.0)
+  run(edit pond, 60)
+  expect pond.flower(unread)?.shows_message() == true
+  expect pond.flower(oldest) is none
+}
+
 test "a splash wets and pushes a flower that's near it, but leaves a far one dry" {
   var pond = pond_of(1)
   run(edit pond, 1)
