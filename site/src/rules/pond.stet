@@ -41,6 +41,17 @@ pub fn Pond.flower(self, id: Int) -> edit Floater? { @flowers.first_where(it => 
 // oldest limp flower, or else the oldest.
 pub fn Pond.float(edit self, design: Design, low_side: F64) -> Int {
   claim if old @flowers.size <= most_flowers { @flowers.size <= most_flowers }
+  claim @flowers.size > 0 and @flowers[@flowers.size - 1].id == result
+
+  // A flower leaves only a full pond, and one that's still shut stays if an open one could go.
+  claim every it in old @flowers {
+    (any kept in @flowers { identical(kept, it) })
+      or (old @flowers.size >= most_flowers
+        and (it.bloom.is_open() or every other in old @flowers { not other.bloom.is_open() }))
+  }
+
+  // At most one leaves.
+  claim @flowers.size >= old @flowers.size
 
   if @flowers.size >= most_flowers {
     @lift_out((@flowers.first_where(it => it.bloom.is_limp()) else @flowers[0]).id)
