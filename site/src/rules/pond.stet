@@ -37,8 +37,7 @@ pub data Pond {
 
 pub fn Pond.flower(self, id: Int) -> edit Floater? { @flowers.first_where(it => it.id == id) }
 
-// Sets a flower down where there's most room, and returns its id. In a full pond, it replaces the
-// oldest limp flower, or else the oldest.
+// Sets a flower down where there's most room, and returns its id. In a full pond, it replaces one.
 pub fn Pond.float(edit self, design: Design, low_side: F64) -> Int {
   claim if old @flowers.size <= most_flowers { @flowers.size <= most_flowers }
   claim @flowers.size > 0 and @flowers[@flowers.size - 1].id == result
@@ -53,19 +52,28 @@ pub fn Pond.float(edit self, design: Design, low_side: F64) -> Int {
   // At most one leaves.
   claim @flowers.size >= old @flowers.size
 
-  if @flowers.size >= most_flowers {
-    @lift_out((@flowers.first_where(it => it.bloom.is_limp()) else @flowers[0]).id)
-  }
-
+  if @flowers.size >= most_flowers { @lift_out_at(@first_to_go()) }
   id = @new_id()
   @flowers.push(Floater(id, design, @clearest_spot(), low_side))
   id
 }
 
+// A flower that hasn't opened has yet to show its secret. So open ones go first, and then limp
+// ones, and then the oldest.
+fn Pond.first_to_go(self) -> Int {
+  @flowers.find_where(it => it.bloom.is_open() and it.bloom.is_limp())
+    else @flowers.find_where(it => it.bloom.is_open())
+    else @flowers.find_where(it => it.bloom.is_limp())
+    else 0
+}
+
 pub fn Pond.lift_out(edit self, id: Int) {
-  center = (@flower(id) else return).position
+  if @flowers.find_where(it => it.id == id) is some(at) { @lift_out_at(at) }
+}
+
+fn Pond.lift_out_at(edit self, at: Int) {
+  center = @flowers.remove(at).position
   @ripple(center, 90.0, 0.6)
-  @flowers.retain(it => it.id != id)
 }
 
 // The flowers keep their places between the banks.

@@ -29,8 +29,9 @@ test "a full pond has room for all of its flowers to open" {
   }
 }
 
-test "a full pond gives up a limp flower before its oldest" {
+test "a full pond gives up a limp flower before its oldest, whether they're shut or open" {
   var pond = pond_of(most_flowers)
+  run(edit pond, each(0, 60))
   ids = pond.flowers.map(it => it.id)
   pond.flowers[2].bloom.drench(petal.full)
   _ = pond.float(Design(), 0.0)
