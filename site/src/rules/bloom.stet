@@ -32,6 +32,7 @@ pub type Bloom {
       it.lift < free_lift
     }
   }
+  claim @free_count == @petals.count(it => it.turn is not none)
   claim every it in @petals {
     it.rested == 0 or (it.rested > 0 and it.lift >= 134 * degree)
   }
@@ -72,7 +73,12 @@ pub fn Bloom.new(design: Design) -> Bloom {
   Bloom { paper: design.paper, wetness: Wetness(pile.sides), pile, petals }
 }
 
-pub fn Bloom.is_open(self) -> Bool { @free_count == @petals.size }
+// The page reads out a flower's secret once this is true, and a full pond may let it go.
+pub fn Bloom.is_open(self) -> Bool {
+  claim result == @petals.all(it => it.lift >= 120 * degree)
+
+  @free_count == @petals.size
+}
 
 pub fn Bloom.is_limp(self) -> Bool { @sogginess == full }
 
