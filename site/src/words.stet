@@ -44,7 +44,10 @@ pub fn news(flower: Floater) -> Text {
   }
 
   match bloom.numbers_at(:opening) {
-    [] => "Water is creeping toward petal {bloom.numbers_at(:dry).last() else 0}.{below}"
+    [] => {
+      top = bloom.numbers_at(:dry).last() else panic("the top petal would lift if it were wet")
+      "Water is creeping toward petal {top}.{below}"
+    }
     [number] => "Petal {number} is lifting.{below}"
     numbers => "{numbers.size} petals are lifting.{below}"
   }

@@ -171,5 +171,5 @@ pub fn Bloom.numbers_at(self, stage: Stage) -> List<Int> {
 // The positions of the petals that are free, from the first that came free to the latest.
 pub fn Bloom.free_order(self) -> List<Int> {
   free = List.filled_by(@petals.size, at => at).filter(at => @petals[at].turn is not none)
-  free.sorted_by(at => @petals[at].turn else 0)
+  free.sorted_by(at => @petals[at].turn else panic("it's free"))
 }

@@ -59,4 +59,6 @@ pub fn Shape.outline(self) -> List<Point> {
   half + half[..half.size - 1].reversed().map(it => point(-it.x, it.y))
 }
 
-pub fn Shape.length(self) -> F64 { @half_outline().map(it => it.y).max() else 0.0 }
+pub fn Shape.length(self) -> F64 {
+  @half_outline().map(it => it.y).max() else panic("an outline has points")
+}
