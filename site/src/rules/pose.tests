@@ -59,3 +59,13 @@ test "a stub that rises beside a later spike is painted over it" {
   poses[0].lift = 0.3
   expect names(Camera { spin: 3.0, tilt: 0.5 }.back_to_front(7, 1, poses[..2])) == "base secret 3 1"
 }
+
+test "a spike whose tip is over a rising stub is painted over it, though it has lifted less" {
+  var design = plain_flower(:stub, [0, 3, 1, 2, 4, 5, 6, 7])
+  design.sheets[0].shapes[3] = :spike
+  var poses = shut_poses(design)
+  poses[0].lift = 0.58
+  poses[1].lift = 0.4
+  expect names(Camera { spin: 5.76, tilt: 0.5 }.back_to_front(8, 1, poses[..2]))
+    == "base secret 0 3"
+}
