@@ -240,41 +240,74 @@ fn hides(front: Solid, back: Solid, to_viewer: Vec3<F64>) -> Bool {
 }
 
 // A petal that was painted over a nearer one would seem to have come through it.
+fn check_painting(camera: Camera, sides: Sides, sheets: SheetCount, solids: [Solid]) {
+  toward = point(0.0, camera.tilt.sin()).rotate(heading(-camera.spin))
+  to_viewer = vec3(toward.x, toward.y, camera.tilt.cos())
+  expect camera.picture(to_viewer).length() < 0.001
+
+  painted = camera.back_to_front(sides, sheets, solids.map(it => it.pose)).filter_map(part => {
+    :petal(pose) = part else return none
+    solids.find_where(it => it.pose == pose)
+  })
+
+  expect painted.size == solids.size
+  for at, later in painted {
+    for earlier in painted[..at] {
+      expect not hides(solids[earlier], solids[later], to_viewer)
+      expect not hides(solids[later], solids[earlier], -to_viewer)
+    }
+  }
+}
+
+// A flower that's bobbing is seen from up to this much higher or lower.
+const most_bob = 0.3
+
 test "a petal is never painted over one that's in front of it" (
   sides: Sides,
   sheets: SheetCount,
   seed: u16,
   turned: u8,
+  bob: Tenths,
 ) {
   set_time_limit(120s)
-  camera = Camera { spin: F64(turned), tilt: frame.tilt }
-  toward = point(0.0, camera.tilt.sin()).rotate(heading(-camera.spin))
-  to_viewer = vec3(toward.x, toward.y, camera.tilt.cos())
-  expect camera.picture(to_viewer).length() < 0.001
-
+  camera = Camera { spin: F64(turned), tilt: frame.tilt + most_bob * F64(bob - 5) / 5.0 }
   var flower = Floater(0, jumbled_flower(sides, sheets, seed), point(0.0, 0.0), 0.0)
   while flower.bloom.petals.any(it => it.rested == 0) {
     for _ in 0..5 { flower.advance(50) }
     poses = poses_of(flower.bloom, 0.0)
-    painted = camera.back_to_front(sides, sheets, poses).filter_map(part => {
-      :petal(pose) = part else return none
-      solid(sides, try poses.find(pose), pose)
-    })
-
-    expect painted.size == poses.size
-    for at, later in painted {
-      for earlier in painted[..at] {
-        if are_rising_apart(flower.bloom, poses, earlier.pose, later.pose) { continue }
-        expect not hides(earlier, later, to_viewer)
-      }
-    }
+    check_painting(
+      camera,
+      sides,
+      sheets,
+      List.filled_by(poses.size, at => solid(sides, at, poses[at])),
+    )
   }
 }
 
-// Two petals that don't overlap can be on their way up together. Their tips may then meet in the
-// picture for a moment, where the one that's lifted further is painted on top.
-fn are_rising_apart(bloom: Bloom, poses: [Pose], first: Pose, second: Pose) -> Bool {
-  (some(a), some(b)) = (poses.find(first), poses.find(second)) else panic("not its poses")
-  not bloom.pile.covers[min(a, b)].has(max(a, b))
-    and [a, b].all(at => 0 < bloom.petals[at].lift < petal.free_lift)
+// Few jumbled flowers have such a pair on the move at once, so this tries them all.
+test "nor is one of two that don't overlap, however far each has risen" {
+  set_time_limit(120s)
+  sides: Sides = each(5..=8)
+  (first, second) = (each(0..Shape.all.size), each(0..Shape.all.size))
+  for apart in 2..=sides / 2 {
+    others = List.filled_by(sides, side => side).filter(it => it != 0 and it != apart)
+    var design = plain_flower(Shape.all[first], [0, apart] + others)
+    design.sheets[0].shapes[apart] = Shape.all[second]
+    if Bloom(design).pile.covers[0].has(1) { continue }
+
+    shut = pose.shut_poses(design)
+    lifts = [0.0, 0.04, 0.1, 0.2, 0.3, 0.45, 0.6, 0.8, 1.1, 1.5, 2.0]
+    for a in lifts {
+      for b in lifts {
+        pair = [
+          solid(sides, 0, Pose { ..shut[0], lift: a }),
+          solid(sides, 1, Pose { ..shut[1], lift: b }),
+        ]
+        for hour in 0..12 {
+          camera = Camera { spin: F64(hour) * 0.524, tilt: frame.tilt + most_bob * F64(hour % 2) }
+          check_painting(camera, sides, 1, pair)
+        }
+      }
+    }
+  }
 }
