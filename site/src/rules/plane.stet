@@ -20,6 +20,14 @@ pub fn nearest_on_segment(to: Point, start: Point, end: Point) -> Point {
   start + run * ((to - start).dot(run) / run.length_squared()).clamp(0.0, 1.0)
 }
 
+// Where the segment from a to b crosses that from c to d, as a share of the way along each.
+pub fn crossing(a: Point, b: Point, c: Point, d: Point) -> (F64, F64)? {
+  turn = (b - a).cross(d - c)
+  if turn == 0.0 { return none }
+  (first, second) = ((c - a).cross(d - c) / turn, (c - a).cross(b - a) / turn)
+  if 0.0 <= first <= 1.0 and 0.0 <= second <= 1.0 { (first, second) } else { none }
+}
+
 // A notch in a polygon counts as filled in, so this errs on the side of overlapping.
 pub fn overlap(a: [Point], b: [Point]) -> Bool {
   not has_dividing_edge(a, b) and not has_dividing_edge(b, a)

@@ -24,3 +24,11 @@ test "the nearest point of a segment stops at its ends" {
   expect nearest_on_segment(point(1.0, 3.0), start, end) == point(1.0, 0.0)
   expect nearest_on_segment(point(9.0, 3.0), start, end) == end
 }
+
+test "segments cross only where both of them are" {
+  (start, end) = (point(0.0, 0.0), point(4.0, 0.0))
+  expect crossing(start, end, point(1.0, -1.0), point(1.0, 1.0)) == (0.25, 0.5)
+  expect crossing(start, end, point(5.0, -1.0), point(5.0, 1.0)) is none
+  expect crossing(start, end, point(1.0, 1.0), point(1.0, 2.0)) is none
+  expect crossing(start, end, point(0.0, 1.0), point(4.0, 1.0)) is none
+}

@@ -162,7 +162,7 @@ pub type Part = base(Level) | secret | petal(Pose)
 pub fn Camera.back_to_front(self, sides: Sides, sheets: Int, poses: [Pose]) -> List<Part> {
   // A petal that doesn't have to wait for a later one can rise above it.
   layered = poses.sorted_by(it => min(it.lift, radians(free_lift)))
-  var behind = List<Part>(), in_front = List<Part>()
+  var behind = List<Part>(), in_front = List<Pose>()
   for sheet in 0..sheets {
     behind.push(:base(sheet))
     for pose in reverse layered {
@@ -170,10 +170,52 @@ pub fn Camera.back_to_front(self, sides: Sides, sheets: Int, poses: [Pose]) -> L
       if @sees_inner_face(pose, layout.crease(sides, pose.place)) {
         behind.push(:petal(pose))
       } else {
-        in_front.push(:petal(pose))
+        in_front.push(pose)
       }
     }
   }
 
-  behind + [Part.secret] + in_front.reversed()
+  behind + [Part.secret] + @untangled(sides, in_front.reversed()).map(it => Part.petal(it))
+}
+
+// Keeps the petals in order, except that one waits for any later one that it reaches over.
+fn Camera.untangled(self, sides: Sides, take waiting: List<Pose>) -> List<Pose> {
+  var painted = List<Pose>()
+  while not waiting.is_empty() {
+    next = waiting.find_where(it => not waiting.any(other => @reaches_over(sides, it, other)))
+
+    // No order is right for petals that hide each other in a ring.
+    painted.push(waiting.remove(next else 0))
+  }
+
+  painted
+}
+
+// Whether a petal hides part of another of its sheet, where their edges cross in the picture.
+fn Camera.reaches_over(self, sides: Sides, petal: Pose, other: Pose) -> Bool {
+  // It can't make up for being lifted less if it has the same shape, or is a long way behind.
+  is_outdone = petal.lift <= other.lift
+    and (petal.shape == other.shape
+      or petal.lift * 4.0 <= other.lift
+      or other.lift >= radians(free_lift))
+  if petal.place.sheet != other.place.sheet or is_outdone { return false }
+
+  (ours, theirs) = (petal.edge(sides), other.edge(sides))
+  (our_line, their_line) = (ours.map(it => @picture(it)), theirs.map(it => @picture(it)))
+  for i in 1..ours.size {
+    for j in 1..theirs.size {
+      (along_ours, along_theirs) =
+        plane.crossing(our_line[i - 1], our_line[i], their_line[j - 1], their_line[j]) else continue
+
+      // Of two points on one line of sight, the higher is the nearer.
+      return ours[i - 1].mix(ours[i], along_ours).z > theirs[j - 1].mix(theirs[j], along_theirs).z
+    }
+  }
+
+  false
+}
+
+fn Pose.edge(self, sides: Sides) -> List<Vec3<F64>> {
+  crease = layout.crease(sides, @place)
+  crease.open_outline(@shape).map(it => @in_space(crease, it))
 }
