@@ -1,5 +1,7 @@
 import test_tabs { BrowserTab, css, open_blank_tab, wait }
-import ../reading { newest, opacity, open_page, open_with_gift, position }
+import ../reading {
+  corners_of, matrix_of, newest, numbers_in, opacity, open_page, open_with_gift, position,
+}
 
 with test_tabs
 
@@ -57,6 +59,26 @@ test "a press between a flower's petals picks it for the close-up" {
   tab.point_at(water, x + 118.0, y - 49.0)
   tab.pointer_down()
   expect tab.texts(css("h2")) == ["Rose-Ivory flower"]
+}
+
+// Presses just inside the tip of a petal such as "0-3", on the only flower, where it's drawn.
+fn press_on_tip(tab: BrowserTab, place: Str) {
+  petal = ".afloat [data-place='{place}']"
+  tip = corners_of(tab, "{petal} .paper").max_by(it => it.length()) else panic("no outline")
+  pixels_per_unit = tab.bounding_box(water).width / numbers_in(tab, ".surface", "viewBox")[2]
+  out = matrix_of(tab, petal).move(tip * 0.92) * pixels_per_unit
+  (x, y) = position(tab, ".afloat")
+  tab.point_at(water, x + out.x, y + out.y)
+  tab.pointer_down()
+}
+
+test "a flower can be dunked by a petal that's longer than the rest" {
+  tab = open_with_gift("18100.045555555..")
+  wait(20s)
+  tab.click("Dunk")
+  press_on_tip(tab, "0-0")
+  wait(1s)
+  expect opacity(tab, ".afloat") < 0.5
 }
 
 // Puts finger 1 on the oldest flower, and finger 2 on the newest.
