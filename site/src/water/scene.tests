@@ -81,6 +81,27 @@ test "a flower can be dunked by a petal that's longer than the rest" {
   expect opacity(tab, ".afloat") < 0.5
 }
 
+// A press that misses makes a ripple.
+test "every petal that's drawn can be taken hold of, whatever the flower's shapes" {
+  set_time_limit(120s)
+  (code, sides, sheets) = each(
+    ("16100.0012345..", 6, 1),
+    ("15200.055555004040..", 5, 2),
+    ("15300.055555055555044444..", 5, 3),
+  )
+  tab = open_with_gift(code)
+  wait(30s)
+  for at in 0..sides * sheets {
+    press_on_tip(tab, "{at / sides}-{at % sides}")
+    tab.pointer_up()
+    expect tab.count(css(".ripple")) == 0
+  }
+
+  tab.point_at(water, 20.0, 300.0)
+  tab.pointer_down()
+  expect tab.count(css(".ripple")) == 1
+}
+
 // Puts finger 1 on the oldest flower, and finger 2 on the newest.
 fn dunk_with_two_fingers() -> (BrowserTab, List<Text>) {
   tab = open_blank_tab()
