@@ -98,8 +98,10 @@ fn Pond.clearest_spot(self) -> Point {
   }) else panic("there are always spots")
 }
 
-// The flower that a finger at this spot would touch.
-pub fn Pond.flower_at(self, at: Point) -> read Floater? {
+// The flower that a finger at this spot would touch. That's the one whose paper is drawn there, or
+// else one that's close by.
+pub fn Pond.flower_at(self, at: Point, drawn: Int?) -> read Floater? {
+  if @flowers.first_where(it => it.id == drawn) is some(flower) { return flower }
   nearest = try @flowers.min_by(it => (it.position - at).length() / it.radius())
   if (nearest.position - at).length() < nearest.radius() + 25.0 { nearest } else { none }
 }

@@ -15,8 +15,9 @@ pub type Touch = towing(id: Int, grip: Point, to: Point) | dunking(id: Int) | st
 // A finger that's trailed through the water leaves ripples this far apart.
 const ripple_spacing = 110.0
 
-pub fn begin(edit pond: Pond, tool: Tool, at: Point) -> Touch {
-  match (tool, pond.flower_at(at).map(it => (it.id, it.position))) {
+// `drawn` is the flower whose paper is drawn at that spot.
+pub fn begin(edit pond: Pond, tool: Tool, at: Point, drawn: Int? = none) -> Touch {
+  match (tool, pond.flower_at(at, drawn).map(it => (it.id, it.position))) {
     (:splash, _) => pond.splash(at)
     (_, none) => pond.ripple(at, 10.0, 0.55)
     (:nudge, some((id, center))) => return :towing(id, at - center, at)

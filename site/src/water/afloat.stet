@@ -41,6 +41,7 @@ pub view Afloat(flower: Floater) {
     transform="{paths.translate(in_picture(flower.position, height: @height))} scale({@nearness})"
     opacity={opacity_of(flower).to_fixed(2)}
     on.focus={scene.watch(flower.id)}
+    on.pointerdown={scene.press_paper(flower.id)}
     on.keydown={scene.press_key(flower.id, event)}
   >
     if damp_of(flower) is :partly(id) {

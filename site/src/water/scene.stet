@@ -28,6 +28,7 @@ pub live watched = @pond.flowers.first_where(it => it.id == @touched_last) else 
 
 // These go by the pointer's id, so that two people can play at once.
 var touches = Map<Int, Touch>()
+var pressed_paper: Int? = none
 
 task fit_the_window {
   loop {
@@ -88,10 +89,14 @@ pub fn pick_tool(picked: Tool) { @tool = picked }
 
 fn spot_of(event: PointerEvent) -> Point { @box.on_pond(point(event.x, event.y)) }
 
+// A press that lands on a flower's paper comes here first, and then bubbles up to `press`.
+pub fn press_paper(id: Int) { @pressed_paper = id }
+
 pub fn press(event: PointerEvent) {
+  drawn = @pressed_paper.take()
   if event.button != 0 { return }
-  if @pond.flower_at(spot_of(event)) is some(flower) { watch(flower.id) }
-  @touches[event.id] = touch.begin(edit @pond, @tool, spot_of(event))
+  if @pond.flower_at(spot_of(event), drawn) is some(flower) { watch(flower.id) }
+  @touches[event.id] = touch.begin(edit @pond, @tool, spot_of(event), drawn: drawn)
 }
 
 pub fn move(event: PointerEvent) {
