@@ -96,3 +96,15 @@ test "the oldest flower can be lifted out with the keyboard" {
   tab.press("enter")
   expect not tab.is_visible("Rose-Ivory flower") and tab.is_visible("Gold flower")
 }
+
+test "whichever flower a key was used on stays in the close-up, all the way to its buttons" {
+  flower = each("Rose-Ivory flower", "Violet-Sky flower", "Gold flower")
+  tab = open_page()
+  tab.focus("Send it")
+  tab_to(tab, flower)
+  tab.press(each("enter", "left"))
+  for button in ["Send a copy", "Lift out"] {
+    tab_to(tab, button)
+    expect tab.texts(css("h2")) == [flower]
+  }
+}
