@@ -40,7 +40,6 @@ pub view Afloat(flower: Floater) {
     aria-label={words.flower_name(flower.design)}
     transform="{paths.translate(in_picture(flower.position, height: @height))} scale({@nearness})"
     opacity={opacity_of(flower).to_fixed(2)}
-    on.focus={scene.watch(flower.id)}
     on.pointerdown={scene.press_paper(flower.id)}
     on.keydown={scene.press_key(flower.id, event)}
   >

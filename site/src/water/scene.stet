@@ -81,7 +81,7 @@ pub fn float_gift(design: Design) {
   float(design)
 }
 
-pub fn watch(id: Int) { @touched_last = id }
+fn watch(id: Int) { @touched_last = id }
 
 pub fn lift_out(id: Int) { @pond.lift_out(id) }
 
@@ -124,6 +124,8 @@ pub fn press_key(id: Int, event: KeyEvent) {
     else => return
   }
 
+  // The focus alone doesn't pick a flower, since Tab passes over others on its way to the close-up.
+  watch(id)
   event.prevent_default()
 }
 
