@@ -20,6 +20,17 @@ test "on a phone, nothing sticks out, and the page goes to the table and back to
   expect tab.bounding_box(css("#water")).y >= -1.0
 }
 
+test "on a phone, the page goes to the pond for a gift too" {
+  tab = open_page()
+  tab.resize(340, 640)
+  tab.click("Make one")
+  wait(1s)
+  tab.visit("/#flower=15123.422222.14203.SGk")
+  tab.click("Set it on the water")
+  wait(1s)
+  expect tab.bounding_box(css("#water")).y >= -1.0
+}
+
 test "the fullest close-up fits its box, on any screen" {
   set_time_limit(120s)
   tab = open_page()
