@@ -73,6 +73,7 @@ fn advance(step: Step) {
 pub fn float(design: Design) {
   @touched_last = @pond.float(design, any_angle())
   @has_floated_any = true
+  Window.scroll_into_view("water")
 }
 
 // A gift has the pond to itself, if all that's there is the examples.

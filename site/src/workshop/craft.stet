@@ -119,7 +119,6 @@ pub action float() {
   // Someone who opens it again meanwhile has changed their mind.
   if @step != :fold or not @draft.folding.is_shut() { return }
   scene.float(@draft)
-  Window.scroll_into_view("water")
   start_another()
 
   // The second half of a double click shouldn't float the next flower.
