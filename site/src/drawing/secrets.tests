@@ -21,3 +21,16 @@ fn fits_the_base(tab: BrowserTab, message: Str) -> Bool {
 test "a message in Cyrillic capitals doesn't stick out of its flower" {
   expect fits_the_base(open_to_write(), "ЛЮБЛЮ МАМУ")
 }
+
+test "nor does a line of any Latin, Greek or Cyrillic letter, or of any sign" {
+  set_time_limit(5m)
+  tab = open_to_write()
+  letters = each(
+    "!\"#$%&'()*+,-./0123456789:;<=>?@[]^_\{|}~£©®×¼€—…",
+    "ABCDEFGHIJKLMNOPQRSTUVWXYZÅÆÐÑØŒŴ",
+    "abcdefghijklmnopqrstuvwxyzßåæñøœŵ",
+    "ΑΔΘΜΞΦΨΩαμφψωБДЖИЛМФЦШЩЫЮЉЊбджилмфцшщыюљњ日한☀",
+  )
+  too_wide = unicode.graphemes(letters).list().filter(it => not fits_the_base(tab, it.repeat(6)))
+  expect too_wide.join("") == ""
+}
