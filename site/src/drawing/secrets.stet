@@ -81,14 +81,16 @@ fn wrap(message: Str) -> List<Text> {
   lines
 }
 
-// About how wide a line is, as a multiple of its font's size.
+// About how wide a line is, as a multiple of its font's size. What isn't known to be narrow counts
+// as wide, since writing that stuck out of a shut flower would give its secret away.
 fn width_of(line: Str) -> F64 {
   var width = 0.0
   for letter in line.chars {
     width += match letter {
-      'M' | 'W' | 'm' | 'w' => 0.95
+      'M' | 'W' | 'm' | 'w' | '%' | '&' | '@' => 0.95
       'A'..='Z' => 0.72
-      ' '..='ӿ' => 0.52
+      ' '..='~' => 0.52
+      _ if unicode.is_lower(letter) => 0.85
       else => 1.1
     }
   }
