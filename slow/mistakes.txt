@@ -113,8 +113,8 @@ rules/pose.stet, caught by rules/space.tests
 
 inner petals are drawn over the shut outer ones
 rules/pose.stet, caught by rules/space.tests
-- in_front.push(:petal(pose))
-+ in_front.insert(if sheet > 0 { 0 } else { in_front.size }, :petal(pose))
+- in_front.push(pose)
++ in_front.insert(if sheet > 0 { 0 } else { in_front.size }, pose)
 
 a gift is drawn in the wrong order
 rules/pose.stet, caught by post.tests
@@ -240,3 +240,28 @@ a ripple makes a flower soggy
 rules/pond.stet, caught by proof
 - flower.rise_speed += crest * 520.0 * seconds
 + if crest > 0.99 { flower.bloom.drench(1) }
+
+a link's checksum isn't checked
+rules/code.stet, caught by rules/code.tests
+- if text == with_checksum(body) {
++ if text.size == with_checksum(body).size {
+
+what's put aside isn't saved
+workshop/craft.stet, caught by workshop/workshop.tests
+- code.encode_whole(@draft)
++ code.encode(@draft)
+
+a full pond gives up a limp flower that's still shut
+rules/pond.stet, caught by proof
+- it.bloom.is_open() and it.bloom.is_limp()
++ it.bloom.is_limp()
+
+a flower counts as open too soon
+rules/bloom.stet, caught by proof
+- @free_count += 1
++ @free_count += 2
+
+a stub is painted through a spike
+rules/pose.stet, caught by rules/space.tests
+- petal.lift * 4.0 <= other.lift
++ petal.lift <= other.lift
