@@ -40,7 +40,8 @@ pub fn Pond.flower(self, id: Int) -> edit Floater? { @flowers.first_where(it => 
 // Sets a flower down where there's most room, and returns its id. In a full pond, it replaces one.
 pub fn Pond.float(edit self, design: Design, low_side: F64) -> Int {
   claim if old @flowers.size <= most_flowers { @flowers.size <= most_flowers }
-  claim @flowers.size > 0 and @flowers[@flowers.size - 1].id == result
+  claim @flowers.last() is some(newest)
+    and identical(newest, Floater(result, design, newest.position, low_side))
 
   // A flower leaves only a full pond, and one that's still shut stays if an open one could go.
   claim every it in old @flowers {
@@ -49,8 +50,11 @@ pub fn Pond.float(edit self, design: Design, low_side: F64) -> Int {
         and (it.bloom.is_open() or every other in old @flowers { not other.bloom.is_open() }))
   }
 
-  // At most one leaves.
+  // At most one leaves, and the rest stay as they were.
   claim @flowers.size >= old @flowers.size
+  claim every at, it in @flowers[..@flowers.size - 1] {
+    identical(it, (old @flowers)[at]) or identical(it, (old @flowers)[at + 1])
+  }
 
   if @flowers.size >= most_flowers { @lift_out_at(@first_to_go()) }
   id = @new_id()
