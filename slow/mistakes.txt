@@ -226,11 +226,6 @@ rules/pose.stet, caught by rules/pile.tests
 - :spike => 0.011
 + :spike => 0.022
 
-a rising stub is painted under a later spike
-rules/pose.stet, caught by rules/pose.tests
-- min(it.lift, radians(free_lift))
-+ min(it.lift, radians(free_lift) * 0.0)
-
 one petal is left open when a flower is floated
 rules/design.stet, caught by proof
 - [0, 2, 4, 6, 1, 3, 5, 7]

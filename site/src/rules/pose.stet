@@ -160,7 +160,8 @@ pub type Part = base(Level) | secret | petal(Pose)
 // All that was folded before a petal stays on its inner side. So the petal hides all of that if
 // the viewer sees its outer face, and is hidden by it otherwise.
 pub fn Camera.back_to_front(self, sides: Sides, sheets: Int, poses: [Pose]) -> List<Part> {
-  // A petal that doesn't have to wait for a later one can rise above it.
+  // A petal that doesn't have to wait for a later one can rise above it. Going by lift gets nearly
+  // all of those right, and leaves `untangled` few edges to compare.
   layered = poses.sorted_by(it => min(it.lift, radians(free_lift)))
   var behind = List<Part>(), in_front = List<Pose>()
   for sheet in 0..sheets {
