@@ -1,0 +1,49 @@
+// Checks on the picture itself that a secret shows only once its flower has begun to open.
+import test_tabs { BrowserTab, becomes_true, css, wait }
+import ../reading { newest, open_page }
+
+with test_tabs
+
+fn has_secret(tab: BrowserTab, within: Str) -> Bool { tab.count(css("{within} .secret")) > 0 }
+
+fn is_in_text(tab: BrowserTab, word: Str) -> Bool {
+  tab.count(css("text", showing: word)) > 0 or tab.has_text(css("body"), word)
+}
+
+test "a gift of stubs is plain paper in the middle, until a petal has begun to lift" {
+  set_time_limit(120s)
+  tab = open_page("/#flower=16103.0555555.012345.V2UgZ290IGEgcHVwcHk")
+  expect not has_secret(tab, "dialog") and not is_in_text(tab, "puppy")
+  tab.click("Set it on the water")
+  while tab.count(css(".marker.opening")) == 0 {
+    wait(200ms)
+    expect not has_secret(tab, ".afloat") and not is_in_text(tab, "puppy")
+  }
+
+  expect becomes_true(20s, () => tab.texts(css(".caption")) == ["We got a puppy"])
+  expect tab.texts(css(".afloat .secret text")) == ["We got a", "puppy"]
+  expect is_in_text(tab, "puppy")
+}
+
+test "a sun under inner stubs stays hidden on the table, in Send, and as the outer petals open" {
+  set_time_limit(120s)
+  tab = open_page()
+  for label in ["inner layer", "Stub", "3. Fold"] { tab.click(label) }
+  expect has_secret(tab, ".mat")
+  tab.click("Fold the rest")
+  wait(4s)
+  tab.click("Send it")
+  expect not has_secret(tab, ".mat") and not has_secret(tab, "dialog")
+  for label in ["Done", "Float it"] { tab.click(label) }
+  wait(200ms)
+  flower = newest(tab)
+
+  // The inner petals are held under 9° until the last of the outer ones comes free.
+  while tab.count(css(".order li")) < 6 {
+    expect not has_secret(tab, flower)
+    wait(200ms)
+  }
+
+  expect becomes_true(20s, () => tab.is_visible("Wide open! There’s a sun inside."))
+  expect tab.count(css("{flower} .secret .sun")) == 1
+}
