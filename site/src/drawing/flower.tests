@@ -1,6 +1,6 @@
 // Checks on the picture itself that a secret shows only once its flower has begun to open.
 import test_tabs { BrowserTab, becomes_true, css, wait }
-import ../reading { newest, open_page }
+import ../reading { newest, open_page, send_from }
 
 with test_tabs
 
@@ -46,4 +46,27 @@ test "a sun under inner stubs stays hidden on the table, in Send, and as the out
 
   expect becomes_true(20s, () => tab.is_visible("Wide open! There’s a sun inside."))
   expect tab.count(css("{flower} .secret .sun")) == 1
+}
+
+test "no kind of secret is in a shut flower on the table, in Send, in a gift or on the pond" {
+  set_time_limit(120s)
+  (layers, shape, secret) = each(
+    ("1 layer", "Spike", "Moon"),
+    ("2 layers", "Stub", "Ladybug"),
+    ("3 layers", "Lotus", "Message"),
+  )
+  tab = open_page()
+  for label in [layers, shape, "2. Hide"] { tab.click(label) }
+  tab.type("Your message", "Boo")
+  for label in [secret, "3. Fold", "Fold the rest"] { tab.click(label) }
+  expect has_secret(tab, ".mat")
+  wait(6s)
+  tab.click("Send it")
+  expect not has_secret(tab, ".mat") and not has_secret(tab, "dialog")
+  tab.click("Done")
+  tab.visit(send_from(tab))
+  expect not has_secret(tab, "dialog") and not is_in_text(tab, "Boo")
+  tab.click("Set it on the water")
+  wait(1s)
+  expect not has_secret(tab, ".afloat") and not is_in_text(tab, "Boo")
 }

@@ -160,6 +160,9 @@ pub type Part = base(Level) | secret | petal(Pose)
 // All that was folded before a petal stays on its inner side. So the petal hides all of that if
 // the viewer sees its outer face, and is hidden by it otherwise.
 pub fn Camera.back_to_front(self, sides: Sides, sheets: Int, poses: [Pose]) -> List<Part> {
+  // The secret is there just when a petal of the innermost sheet has swung past 9°.
+  claim result.has(:secret) == poses.any(it => it.place.sheet == sheets - 1 and it.lift > pi / 20.0)
+
   // A petal that doesn't have to wait for a later one can rise above it. Going by lift gets nearly
   // all of those right, and leaves `untangled` few edges to compare.
   layered = poses.sorted_by(it => min(it.lift, radians(free_lift)))
@@ -177,6 +180,22 @@ pub fn Camera.back_to_front(self, sides: Sides, sheets: Int, poses: [Pose]) -> L
   }
 
   behind + [Part.secret] + @untangled(sides, in_front.reversed()).map(it => Part.petal(it))
+}
+
+// Nobody can see into a flower that's on the water while its innermost petals are all but shut,
+// whatever their shapes, and however far the others have opened.
+pub proof fn keeps_its_secret_afloat(bloom: Bloom, sheets: Int, camera: Camera, seconds: F64) {
+  require every at, fold in bloom.pile.folds {
+    fold.place.sheet != sheets - 1 or bloom.petals[at].lift <= 9 * degree
+  }
+
+  claim not camera.back_to_front(bloom.pile.sides, sheets, poses_of(bloom, seconds)).has(:secret)
+}
+
+// Nor into one that's being sent or offered.
+pub proof fn keeps_its_secret_in_the_post(design: Design, camera: Camera) {
+  claim not camera.back_to_front(design.folding.sides, design.folding.sheets, shut_poses(design))
+    .has(:secret)
 }
 
 // Keeps the petals in order, except that one waits for any later one that it reaches over.
