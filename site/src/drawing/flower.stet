@@ -45,7 +45,10 @@ pub view Flower(design: Design, poses: List<Pose>, camera: Camera, damp: Damp = 
         <Base sides={@sides} sheet={sheet} dye={design.sheets[sheet].dye} damp={damp}/>
       </g>
       // The secret doesn't turn with the flower, so that it can always be read.
-      :secret => <g transform={upright(camera, @sheets - 1)}>
+      :secret => <g
+        transform={upright(camera, @sheets - 1)}
+        opacity={pose.secret_opacity(@sheets, poses).to_fixed(2)}
+      >
         <SecretDrawing secret={design.secret} message={design.message}/>
       </g>
       :petal(pose) => <Petal

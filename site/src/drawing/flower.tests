@@ -1,6 +1,6 @@
 // Checks on the picture itself that a secret shows only once its flower has begun to open.
 import test_tabs { BrowserTab, becomes_true, css, wait }
-import ../reading { newest, open_page, send_from }
+import ../reading { newest, opacity, open_page, send_from }
 
 with test_tabs
 
@@ -20,7 +20,10 @@ test "a gift of stubs is plain paper in the middle, until a petal has begun to l
     expect not has_secret(tab, ".afloat") and not is_in_text(tab, "puppy")
   }
 
+  expect becomes_true(5s, () => has_secret(tab, ".afloat"))
+  expect opacity(tab, ".afloat g:has(> .secret)") < 0.2
   expect becomes_true(20s, () => tab.texts(css(".caption")) == ["We got a puppy"])
+  expect opacity(tab, ".afloat g:has(> .secret)") == 1.0
   expect tab.texts(css(".afloat .secret text")) == ["We got a", "puppy"]
   expect is_in_text(tab, "puppy")
 }

@@ -82,7 +82,7 @@ fn wrap(message: Str) -> List<Text> {
 }
 
 // About how wide a line is, as a multiple of its font's size. What isn't known to be narrow counts
-// as wide, since writing that stuck out of a shut flower would give its secret away.
+// as wide, so that the writing stays on the paper.
 fn width_of(line: Str) -> F64 {
   var width = 0.0
   for letter in line.chars {

@@ -6,7 +6,7 @@ import math { pi }
 import vectors { Vec3, vec3 }
 import ./bloom { Bloom }
 import ./crumple
-import ./design { Design }
+import ./design { Design, SheetCount }
 import ./layout { Crease, Level, Place, Sides }
 import ./petal { Amount, Lift, degree, free_lift, full }
 import ./plane { Point, heading, point }
@@ -168,8 +168,12 @@ pub fn Camera.back_to_front(self, sides: Sides, sheets: Int, poses: [Pose]) -> L
   layered = poses.sorted_by(it => min(it.lift, radians(free_lift)))
   var behind = List<Part>(), in_front = List<Pose>()
   for sheet in 0..sheets {
+    invariant not behind.has(:secret)
+
     behind.push(:base(sheet))
     for pose in reverse layered {
+      invariant not behind.has(:secret)
+
       if pose.place.sheet != sheet { continue }
       if @sees_inner_face(pose, layout.crease(sides, pose.place)) {
         behind.push(:petal(pose))
@@ -179,12 +183,31 @@ pub fn Camera.back_to_front(self, sides: Sides, sheets: Int, poses: [Pose]) -> L
     }
   }
 
-  behind + [Part.secret] + @untangled(sides, in_front.reversed()).map(it => Part.petal(it))
+  if poses.any(it => it.place.sheet == sheets - 1 and it.lift > peeping_lift) {
+    behind.push(:secret)
+  }
+
+  behind + @untangled(sides, in_front.reversed()).map(it => Part.petal(it))
+}
+
+// A petal that's held down can rise almost this far, which is 9°.
+const peeping_lift = pi / 20.0
+
+// A secret fades in from plain paper, and is all there once a petal over it stands upright.
+pub fn secret_opacity(sheets: Int, poses: [Pose]) -> F64 {
+  innermost = poses.filter(it => it.place.sheet == sheets - 1)
+  widest = innermost.map(it => it.lift).max() else 0.0
+  ((widest - peeping_lift) / (pi / 2.0 - peeping_lift)).clamp(0.0, 1.0)
 }
 
 // Nobody can see into a flower that's on the water while its innermost petals are all but shut,
 // whatever their shapes, and however far the others have opened.
-pub proof fn keeps_its_secret_afloat(bloom: Bloom, sheets: Int, camera: Camera, seconds: F64) {
+pub proof fn keeps_its_secret_afloat(
+  bloom: Bloom,
+  sheets: SheetCount,
+  camera: Camera,
+  seconds: F64,
+) {
   require every at, fold in bloom.pile.folds {
     fold.place.sheet != sheets - 1 or bloom.petals[at].lift <= 9 * degree
   }

@@ -1,4 +1,4 @@
-import ./samples { plain_flower }
+import ./samples { jumbled_flower, plain_flower }
 
 const top = Place { sheet: 0, side: 0 }
 const top_tip = point(0.0, -250.0)
@@ -36,10 +36,10 @@ fn names(parts: [Part]) -> Text {
     .join(" ")
 }
 
-test "shut petals are drawn over the secret as they were folded, and upright ones by nearness" {
+test "shut petals are drawn as they were folded, and upright ones round the secret by nearness" {
   camera = Camera { spin: 0.0, tilt: 0.5 }
   shut = poses_of(Bloom(plain_flower(:lotus, [1, 4, 2, 5, 3, 0])), 0.0)
-  expect names(camera.back_to_front(6, 1, shut)) == "base secret 1 4 2 5 3 0"
+  expect names(camera.back_to_front(6, 1, shut)) == "base 1 4 2 5 3 0"
   upright = shut.map(it => Pose { ..it, lift: pi / 2.0 })
   expect names(camera.back_to_front(6, 1, upright)) == "base 0 5 1 secret 4 2 3"
 }
@@ -68,4 +68,23 @@ test "a spike whose tip is over a rising stub is painted over it, though it has 
   poses[1].lift = 0.4
   expect names(Camera { spin: 5.76, tilt: 0.5 }.back_to_front(8, 1, poses[..2]))
     == "base secret 0 3"
+}
+
+test "a secret comes in gently, from when a petal over it passes 9° until one is upright" (
+  sides: Sides,
+  sheets: SheetCount,
+  seed: u16,
+) {
+  var bloom = Bloom(jumbled_flower(sides, sheets, seed)), before = 0.0
+  bloom.touch_water(point(0.0, -80.0), 0)
+  while not bloom.is_open() {
+    bloom.advance(16)
+
+    // The innermost petals are at the bottom of the pile.
+    lift = bloom.petals[..sides].map(it => it.lift).max() else panic("there are petals")
+    opacity = secret_opacity(sheets, poses_of(bloom, 0.0))
+    expect (opacity > 0.0) == (lift > 9 * degree) and (opacity == 1.0) == (lift >= 90 * degree)
+    expect before <= opacity < before + 0.05
+    before = opacity
+  }
 }
