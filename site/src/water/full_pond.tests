@@ -1,0 +1,84 @@
+import test_tabs { BrowserTab, becomes_true, css, wait }
+import ../reading { open_page, open_with_gift, shut_sides }
+
+with test_tabs
+
+const refusal = "The pond is full. Wait for a flower to open."
+
+fn ids_afloat(tab: BrowserTab) -> List<Text> {
+  var ids = List<Text>(), next = ".afloat:not(.afloat ~ *)"
+  while tab.count(css(next)) == 1 {
+    id = tab.attribute(css(next), "data-id") else panic("a flower has an id")
+    ids.push(id)
+    next = ".afloat[data-id='{id}'] + .afloat"
+  }
+
+  ids
+}
+
+fn write_and_float(tab: BrowserTab, message: Str) {
+  tab.click("2. Hide")
+  tab.type("Your message", message)
+  tab.click("Float it")
+}
+
+test "a seventh message stays on the table, until it's floated again once there's room" {
+  set_time_limit(5m)
+  tab = open_page()
+  tab.set_frame_rate(10)
+  tab.click("Card, slow")
+  for message in ["one", "two", "three", "four", "five", "six"] {
+    write_and_float(tab, message)
+    expect becomes_true(5s, () => tab.is_visible("Tap one petal to change its shape"))
+    wait(600ms)
+  }
+
+  six = ids_afloat(tab)
+  write_and_float(tab, "seven")
+  wait(2500ms)
+  expect ids_afloat(tab) == six and six.size == 6
+  expect tab.is_visible(refusal) and shut_sides(tab, ".mat", 0).size == 6
+
+  tab.set_frame_rate(4)
+  wait(1m)
+  expect tab.texts(css(".afloat .secret text")).join(" ") == "one two three four five six"
+  expect not tab.is_visible(refusal) and shut_sides(tab, ".mat", 0).size == 6
+  tab.click("Float it")
+  wait(25s)
+  expect tab.texts(css(".afloat .secret text")).join(" ") == "two three four five six seven"
+}
+
+// Six sky flowers, of five petals in card.
+fn open_with_six_shut() -> BrowserTab {
+  code = "15120.422222.."
+  tab = open_with_gift(code)
+  for _ in 0..5 {
+    tab.visit("/#flower={code}")
+    tab.click("Set it on the water")
+  }
+
+  tab
+}
+
+test "a gift's offer stays up while the pond is full, however it's closed" {
+  set_time_limit(120s)
+  tab = open_with_six_shut()
+  six = ids_afloat(tab)
+  tab.visit("/#flower=16103.0555555.012345.V2UgZ290IGEgcHVwcHk")
+  tab.click("Set it on the water")
+  expect ids_afloat(tab) == six and six.size == 6
+
+  // A browser lets a page ignore one Escape, and closes the dialog itself at the second.
+  for _ in 0..3 { tab.press("escape") }
+  tab.point_at(css("dialog"), -20.0, -20.0)
+  tab.pointer_down()
+  tab.pointer_up()
+  expect tab.has_text(css("dialog[open]"), refusal) and ids_afloat(tab) == six
+
+  expect becomes_true(30s, () => not tab.has_text(css("dialog[open]"), refusal))
+  wait(5s)
+  expect ids_afloat(tab) == six
+  tab.click("Set it on the water")
+  expect tab.count(css("dialog")) == 0 and tab.texts(css("h2")) == ["Rose flower"]
+  expect ids_afloat(tab)[..5] == six[1..]
+}
