@@ -43,11 +43,10 @@ pub fn Pond.float(edit self, design: Design, low_side: F64) -> Int {
   claim @flowers.last() is some(newest)
     and identical(newest, Floater(result, design, newest.position, low_side))
 
-  // A flower leaves only a full pond, and one that's still shut stays if an open one could go.
+  // A flower leaves only a full pond, and never before it has opened.
   claim every it in old @flowers {
     (any kept in @flowers { identical(kept, it) })
-      or (old @flowers.size >= most_flowers
-        and (it.bloom.is_open() or every other in old @flowers { not other.bloom.is_open() }))
+      or (old @flowers.size >= most_flowers and it.bloom.is_open())
   }
 
   // At most one leaves, and the rest stay as they were.
