@@ -7,6 +7,7 @@ import ./drawing/flower { Flower }
 import ./rules/code
 import ./rules/design { Design }
 import ./rules/pose { Camera }
+import ./water/refusal { Refusal }
 import ./water/scene
 
 const prefix = "flower="
@@ -50,12 +51,13 @@ view Sending(design: Design, link: Str) {
   </dialog.Dialog>
 }
 
-// However it's closed, the flower goes on the water, so that a stray tap can't lose it.
+// However it's closed, the flower goes on the water, so that a stray tap can't lose it. If the pond
+// has no room, the offer stays up.
 view Receiving(text: Str) {
   live gift = code.decode(text).map(it => it.folded_shut())
 
   fn finish() {
-    if @gift is some(design) { scene.float_gift(design) }
+    if @gift is some(design) and not scene.float_gift(design) { return }
     router.replace("/")
   }
 
@@ -64,6 +66,7 @@ view Receiving(text: Str) {
       <Bud design={design}/>
       <h2>"Someone folded this for you"</h2>
       <p>"There’s something hidden inside, and only water can open it."</p>
+      <Refusal/>
       <footer><button class="primary" on.click={finish()}>"Set it on the water"</button></footer>
     } else {
       <h2>"This flower was torn on its way"</h2>

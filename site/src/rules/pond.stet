@@ -37,11 +37,23 @@ pub data Pond {
 
 pub fn Pond.flower(self, id: Int) -> edit Floater? { @flowers.first_where(it => it.id == id) }
 
-// Sets a flower down where there's most room, and returns its id. In a full pond, it replaces one.
-pub fn Pond.float(edit self, design: Design, low_side: F64) -> Int {
+// Whether there's a place for another flower, or an open one that could give up its own.
+pub fn Pond.has_room(self) -> Bool {
+  @flowers.size < most_flowers or @flowers.any(it => it.bloom.is_open())
+}
+
+// Sets a flower down where there's most room, and returns its id. In a full pond, it replaces an
+// open one, or else is refused.
+pub fn Pond.float(edit self, design: Design, low_side: F64) -> Int? {
   claim if old @flowers.size <= most_flowers { @flowers.size <= most_flowers }
-  claim @flowers.last() is some(newest)
-    and identical(newest, Floater(result, design, newest.position, low_side))
+  claim (result is none)
+    == (old @flowers.size >= most_flowers and every it in old @flowers { not it.bloom.is_open() })
+  claim if result is some(id) {
+    @flowers.last() is some(newest)
+      and identical(newest, Floater(id, design, newest.position, low_side))
+  } else {
+    identical(self, old self)
+  }
 
   // A flower leaves only a full pond, and never before it has opened.
   claim every it in old @flowers {
@@ -55,19 +67,18 @@ pub fn Pond.float(edit self, design: Design, low_side: F64) -> Int {
     identical(it, (old @flowers)[at]) or identical(it, (old @flowers)[at + 1])
   }
 
+  if not @has_room() { return none }
   if @flowers.size >= most_flowers { @lift_out_at(@first_to_go()) }
   id = @new_id()
   @flowers.push(Floater(id, design, @clearest_spot(), low_side))
   id
 }
 
-// A flower that hasn't opened has yet to show its secret. So open ones go first, and then limp
-// ones, and then the oldest.
+// Of the open flowers, the oldest limp one goes first, or else the oldest.
 fn Pond.first_to_go(self) -> Int {
   @flowers.find_where(it => it.bloom.is_open() and it.bloom.is_limp())
     else @flowers.find_where(it => it.bloom.is_open())
-    else @flowers.find_where(it => it.bloom.is_limp())
-    else 0
+    else panic("a full pond has room only if a flower is open")
 }
 
 pub fn Pond.lift_out(edit self, id: Int) {

@@ -29,9 +29,18 @@ test "a full pond has room for all of its flowers to open" {
   }
 }
 
-test "a full pond gives up a limp flower before its oldest, whether they're shut or open" {
+test "a pond that's full of shut flowers refuses another, even if one of them is limp" {
   var pond = pond_of(most_flowers)
-  run(edit pond, each(0, 60))
+  pond.flowers[2].bloom.drench(each(0, petal.full))
+  before = copy pond
+  expect pond.float(Design(), 0.0) is none and pond == before
+  pond.lift_out(pond.flowers[3].id)
+  expect pond.float(Design(), 0.0) is not none
+}
+
+test "a pond that's full of open flowers gives up a limp one before its oldest" {
+  var pond = pond_of(most_flowers)
+  run(edit pond, 60)
   ids = pond.flowers.map(it => it.id)
   pond.flowers[2].bloom.drench(petal.full)
   _ = pond.float(Design(), 0.0)
@@ -45,6 +54,7 @@ test "a flower that's dunked limp while it's shut gets to open, though the pond 
   run(edit pond, 60)
   oldest = pond.flowers[0].id
   unread = pond.float(Design { ..Design(), secret: :message, message: "Boo" }, 0.0)
+    else panic("there's room")
   pond.flowers[most_flowers - 1].bloom.drench(petal.full)
   _ = pond.float(Design(), 0.0)
   run(edit pond, 60)

@@ -82,3 +82,16 @@ test "a gift's offer stays up while the pond is full, however it's closed" {
   expect tab.count(css("dialog")) == 0 and tab.texts(css("h2")) == ["Rose flower"]
   expect ids_afloat(tab)[..5] == six[1..]
 }
+
+test "the words go when a flower is lifted out, and don't come back when the pond fills again" {
+  set_time_limit(120s)
+  tab = open_with_six_shut()
+  expect not tab.is_visible(refusal)
+  for label in ["1 layer", "Float it"] { tab.click(label) }
+  expect becomes_true(3s, () => tab.is_visible(refusal))
+  tab.click("Lift out")
+  wait(1s)
+  expect not tab.is_visible(refusal) and ids_afloat(tab).size == 5
+  tab.click("Float it")
+  expect not tab.is_visible(refusal) and ids_afloat(tab).size == 6
+}

@@ -23,6 +23,11 @@ var heard_up_to = 0
 var has_floated_any = false
 var touched_last: Int? = none
 
+var was_refused = false
+
+// This lasts from when a flower is refused until there's room for it.
+pub live is_refusing = @was_refused and not @pond.has_room()
+
 // The flower that's in the close-up.
 pub live watched = @pond.flowers.first_where(it => it.id == @touched_last) else @pond.flowers.last()
 
@@ -70,14 +75,19 @@ fn advance(step: Step) {
   @heard_up_to = @pond.next_id
 }
 
-pub fn float(design: Design) {
-  @touched_last = @pond.float(design, any_angle())
+// Returns false if the pond has no room.
+pub fn float(design: Design) -> Bool {
+  id = @pond.float(design, any_angle())
+  @was_refused = id is none
+  if @was_refused { return false }
+  @touched_last = id
   @has_floated_any = true
   Window.scroll_into_view("water")
+  true
 }
 
 // A gift has the pond to itself, if all that's there is the examples.
-pub fn float_gift(design: Design) {
+pub fn float_gift(design: Design) -> Bool {
   if not @has_floated_any { @pond.flowers.clear() }
   float(design)
 }

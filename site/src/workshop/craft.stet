@@ -108,7 +108,7 @@ pub fn unfold_to(kept: Int) {
   @draft.folding.unfold_to(max(kept, 0))
 }
 
-// Finishes the folding, and carries the flower to the pond.
+// Finishes the folding, and carries the flower to the pond if there's room.
 pub action float() {
   skip if running
 
@@ -118,7 +118,7 @@ pub action float() {
 
   // Someone who opens it again meanwhile has changed their mind.
   if @step != :fold or not @draft.folding.is_shut() { return }
-  scene.float(@draft)
+  if not scene.float(@draft) { return }
   start_another()
 
   // The second half of a double click shouldn't float the next flower.

@@ -2,6 +2,7 @@
 import icons { Icon }
 import widgets/tabs
 import ../post
+import ../water/refusal { Refusal }
 import ./craft { Step }
 import ./mat { Mat }
 import ./steps { CutStep, FoldStep, HideStep }
@@ -28,6 +29,7 @@ pub view Workshop() {
         :fold => <FoldStep/>
       }
     </tabs.Panel>
+    <Refusal/>
     <footer>
       <button class="primary" on.click={craft.float()}><Icon name={icons.waves}/>"Float it"</button>
       <button on.click={post.send(craft.draft)}><Icon name={icons.send}/>"Send it"</button>

@@ -1,0 +1,6 @@
+// Says why a flower wasn't floated, beside the button that was pressed.
+import ./scene
+
+pub view Refusal() {
+  if scene.is_refusing { <p role="alert">"The pond is full. Wait for a flower to open."</p> }
+}
