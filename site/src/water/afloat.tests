@@ -1,5 +1,7 @@
+import codec
+import random
 import test_tabs { BrowserTab, css, wait }
-import ../reading { newest, open_page, position }
+import ../reading { newest, open_page, open_with_gift, position }
 
 with test_tabs
 
@@ -43,4 +45,65 @@ test "of three messages on a phone, the last that opened or was touched has the 
   tab.click("Lift out")
   wait(1s)
   expect captions(tab).is_empty()
+}
+
+// One layer of five stubs in newsprint, which opens in six seconds. With no message, it has a sun.
+fn quick_gift(message: Str) -> Text {
+  "1510{if message.is_empty() { 0 } else { 3 }}.055555..{codec.base64_url(message)}"
+}
+
+data Gift { flower: Text, message: Text }
+
+test "the caption follows each opening, touch and lifting out, in any order" {
+  set_time_limit(5m)
+  var rng = random.new(each(1..=3)), gifts = List<Gift>(), expected = List<Text>()
+  tab = open_page()
+  for turn in 0..14 {
+    if gifts.size < 3 {
+      message = if turn % 3 == 1 { "" } else { "No. {turn}" }
+      tab.visit("/#flower={quick_gift(message)}")
+      tab.click("Set it on the water")
+      gifts.push(Gift { flower: newest(tab), message })
+
+      // A touch does nothing for a flower that's still shut.
+      tab.press_in(css(newest(tab)), "up")
+      expect captions(tab) == expected
+      wait(8s)
+      if not message.is_empty() { expected = [message] }
+    } else {
+      at = rng.below(gifts.size)
+      Gift { flower, message } = copy gifts[at]
+      if rng.below(2) == 0 { touch(tab, flower) } else { tab.press_in(css(flower), "up") }
+      if not message.is_empty() { expected = [message] }
+      if rng.below(3) == 0 {
+        tab.click("Lift out")
+        _ = gifts.remove(at)
+        expected.retain(it => it != message)
+      }
+    }
+
+    expect captions(tab) == expected
+  }
+}
+
+test "a caption is all in view and off its flower's middle, wherever the flower is held" {
+  set_time_limit(5m)
+  (width, height) = each((340, 640), (844, 390), (1280, 800))
+  tab = open_with_gift(quick_gift(each("Hi", grandma)))
+  tab.resize(width, height)
+  wait(8s)
+  (x, y) = position(tab, ".afloat")
+  tab.point_at(css("#water"), x, y)
+  tab.pointer_down()
+  water = tab.bounding_box(css("#water"))
+  for (across, down) in [(0.0, 0.0), (1.0, 0.4), (0.5, 0.6), (0.5, 0.8), (0.0, 1.0), (1.0, 1.0)] {
+    tab.point_at(css("#water"), (water.width - 1.0) * across, (water.height - 1.0) * down)
+    for _ in 0..4 {
+      wait(400ms)
+      caption = tab.bounding_box(css(".caption"))
+      expect not caption.overlaps(tab.bounding_box(css(".afloat .base")))
+      expect water.x - 1.0 < caption.x < water.x + water.width - caption.width + 1.0
+      expect water.y - 1.0 < caption.y < water.y + water.height - caption.height + 1.0
+    }
+  }
 }
