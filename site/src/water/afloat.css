@@ -4,6 +4,9 @@
 
 .caption {
   position: absolute;
+  left: var(--across);
+  /* 100% is its own height. The factor makes it jump above its flower once that's more than the room. */
+  translate: calc(-1 * var(--across)) clamp(-100% - 2 * var(--gap), (var(--room) - 100%) * 100000, 0px);
   width: max-content;
   max-width: min(16rem, 60%);
   margin: 0;
@@ -16,7 +19,7 @@
   text-align: center;
   overflow-wrap: anywhere;
   pointer-events: none;
-  animation: appear 1s both 0.5s;
+  animation: appear 1s;
 }
 
 @keyframes appear { from { opacity: 0 } }

@@ -5,7 +5,6 @@ import ../drawing/paper { Blots, Damp }
 import ../rules/floater { Floater }
 import ../rules/frame { in_picture, tilt }
 import ../rules/petal { full }
-import ../rules/plane { point }
 import ../rules/pose { Camera }
 import ../words
 import ./scene
@@ -77,18 +76,24 @@ pub view Bleed(flower: Floater) {
   />
 }
 
-// The writing in a flower is tiny, so it's repeated just below. The nearer the flower is to an
-// edge, the more the caption slides the other way, which keeps all of it in view.
+// A caption keeps this far from the center of its flower, which clears the box round any base.
+const caption_gap = 165.0
+
+// The writing in a flower is tiny, so it's repeated just below, or above if there's no room there.
+// The nearer the flower is to a side, the more the caption slides the other way, which keeps all of
+// it in view.
 pub view Caption(flower: Floater) {
-  live corner = scene.box.corner()
-  live below = in_picture(flower.position) + point(0.0, 190.0)
-  live percent = (plane.within(@below, @corner) + @corner).over(@corner) * 50.0
+  live scale = scene.box.pixels_per_unit()
+  live middle = (in_picture(flower.position, height: flower.height) + scene.box.corner()) * @scale
+  live gap = caption_gap * @scale
+  live top = (@middle.y + @gap).round()
 
   <p
     class="caption"
-    style.left="{@percent.x}%"
-    style.top="{@percent.y}%"
-    style.translate="{-@percent.x}% {-@percent.y}%"
+    style.--across="{100.0 * @middle.x / scene.box.width}%"
+    style.--gap="{@gap}px"
+    style.--room="{(scene.box.height - @top).floor()}px"
+    style.top="{@top}px"
   >
     {flower.design.message}
   </p>

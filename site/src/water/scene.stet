@@ -31,6 +31,11 @@ pub live is_refusing = @was_refused and not @pond.has_room()
 // The flower that's in the close-up.
 pub live watched = @pond.flowers.first_where(it => it.id == @touched_last) else @pond.flowers.last()
 
+var captioned_last: Int? = none
+
+// The open flower whose message is written out on the water. No other takes over when it goes.
+pub live captioned = @pond.flowers.first_where(it => it.id == @captioned_last)
+
 // These go by the pointer's id, so that two people can play at once.
 var touches = Map<Int, Touch>()
 var pressed_paper: Int? = none
@@ -67,7 +72,9 @@ fn advance(step: Step) {
   free_before = @pond.flowers.map(it => it.bloom.free_count)
   @pond.advance(step)
   for at, flower in @pond.flowers {
-    if flower.bloom.free_count > free_before[at] { sound.chime(free_before[at]) }
+    if flower.bloom.free_count == free_before[at] { continue }
+    sound.chime(free_before[at])
+    if flower.shows_message() { @captioned_last = flower.id }
   }
 
   // A landing, a dunk and a splash make the strongest ripples.
@@ -92,7 +99,10 @@ pub fn float_gift(design: Design) -> Bool {
   float(design)
 }
 
-fn watch(id: Int) { @touched_last = id }
+fn watch(id: Int) {
+  @touched_last = id
+  if @pond.flower(id)?.shows_message() == true { @captioned_last = id }
+}
 
 pub fn lift_out(id: Int) { @pond.lift_out(id) }
 

@@ -36,7 +36,7 @@ pub view Water() {
         <Drops ripple={ripple}/>
       }
     </svg>
-    for flower in scene.pond.flowers if flower.shows_message() { <Caption flower={flower}/> }
+    if scene.captioned is some(flower) { <Caption key={flower.id} flower={flower}/> }
     <Tools/>
   </div>
 }
