@@ -1,5 +1,5 @@
 import test_tabs { BrowserTab, css, wait }
-import ./reading { open_page }
+import ./reading { open_page, send_from }
 
 with test_tabs
 
@@ -59,4 +59,28 @@ test "on a phone that's held sideways, the pond and its news are on the screen t
   tab.resize(844, 390)
   wait(1s)
   expect is_on_screen(tab, "#water", 844, 390) and is_on_screen(tab, ".news", 844, 390)
+}
+
+test "so are the pond, its buttons and the longest news, on any screen, once a flower is floated" {
+  set_time_limit(5m)
+  tab = open_page()
+  for label in ["3 layers", "Newsprint, quick", "2. Hide"] { tab.click(label) }
+  tab.type("Your message", "Happy birthday to the best grandma in the world")
+  gift = send_from(tab)
+  screens = [
+    (568, 320), (667, 375), (844, 390), (932, 430), (1280, 500), (900, 520),
+    (340, 640), (390, 800), (700, 900), (1000, 520), (1280, 720),
+  ]
+  for (width, height) in screens {
+    tab.resize(width, height)
+    tab.visit(gift)
+    tab.click("Set it on the water")
+
+    // The first stays, and is brought back to the close-up once it's open.
+    if width == 568 { wait(25s) } else { tab.click("Lift out") }
+    wait(1s)
+    expect tab.has_text(css(".news"), "in the world")
+    for part in ["#water", ".news"] { expect is_on_screen(tab, part, width, height) }
+    expect not tab.bounding_box(css(".sound")).overlaps(tab.bounding_box("What a touch does"))
+  }
 }
