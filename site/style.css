@@ -35,3 +35,8 @@ h1 em { color: #1c7480; font-weight: 400 }
   h1 { font-size: 1.3rem }
   main > header p { font-size: 0.8rem }
 }
+
+/* On a phone that's held sideways, the close-up is beside the pond, and both fit under the title if they can. */
+@media (height < 520px) and (orientation: landscape) {
+  .pond { grid-template: min(100svh, max(20rem, 100svh - 4.4rem)) / minmax(0, 1fr) clamp(15rem, 34%, 26rem) }
+}

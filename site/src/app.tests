@@ -81,6 +81,6 @@ test "so are the pond, its buttons and the longest news, on any screen, once a f
     wait(1s)
     expect tab.has_text(css(".news"), "in the world")
     for part in ["#water", ".news"] { expect is_on_screen(tab, part, width, height) }
-    expect not tab.bounding_box(css(".sound")).overlaps(tab.bounding_box("What a touch does"))
+    expect not tab.bounding_box(css(".sound")).overlaps(tab.bounding_box(css(".tools > div")))
   }
 }

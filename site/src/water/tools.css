@@ -15,6 +15,6 @@ p { margin: 0; color: #f0feff; font-size: 0.85rem; text-shadow: 0 1px 4px #04252
 
 .sound { position: absolute; inset: 1rem 1rem auto auto; width: 2.4rem; padding: 0; background: #08333fb8 }
 
-@media (width < 420px) {
+@container (width < 420px) {
   .sound { inset: auto 0.6rem 0.6rem auto }
 }

@@ -1,4 +1,5 @@
 #water {
+  container-type: inline-size;
   position: relative;
   overflow: hidden;
   background: radial-gradient(120% 110% at 30% 15%, #3aa0a4, #1b717f 45%, #0e4558);
