@@ -47,6 +47,22 @@ test "of three messages on a phone, the last that opened or was touched has the 
   expect captions(tab).is_empty()
 }
 
+test "those flowers settle clear of the tools and their hint, whichever way the phone is held" {
+  set_time_limit(5m)
+  tab = open_page()
+  _ = float_three(tab)
+  for (width, height) in [(390, 800), (844, 390)] {
+    tab.resize(width, height)
+    if width > height { wait(15s) }
+    flowers = tab.bounding_boxes(css(".afloat"))
+    expect flowers.size == 6
+    for part in [".tools > div", ".tools > p"] {
+      box = tab.bounding_box(css(part))
+      expect flowers.count(it => it.overlaps(box)) == 0
+    }
+  }
+}
+
 // One layer of five stubs in newsprint, which opens in six seconds. With no message, it has a sun.
 fn quick_gift(message: Str) -> Text {
   "1510{if message.is_empty() { 0 } else { 3 }}.055555..{codec.base64_url(message)}"
