@@ -1,6 +1,6 @@
 // The flowers that are on the pond when the page opens.
 import ./design { Design, Sheet }
-import ./plane { Point }
+import ./frame { Frame }
 import ./pond { Pond }
 import ./supplies { Secret }
 
@@ -12,8 +12,8 @@ fn example(sides: Int, sheets: [Sheet], secret: Secret) -> Design {
 }
 
 // One is open, one is partway, and the last is just being set down.
-pub fn welcoming_pond(reach: Point) -> Pond {
-  var pond = Pond { reach }
+pub fn welcoming_pond(box: Frame) -> Pond {
+  var pond = Pond { reach: box.reach(), covered: box.covered() }
   lotus = [Sheet(:rose, :lotus), Sheet(:rose, :lotus), Sheet(:ivory, :lotus)]
   _ = pond.float(example(8, lotus, :sun), 1.0)
   run(edit pond, 30)

@@ -32,6 +32,7 @@ pub data Floater {
   low_side: F64,
   has_landed: Bool = false,
   dunk_left: Int = 0,
+  seconds_since_nudge: F64 = F64.infinity(),
 }
 
 // Any petals that are still open are folded first.
@@ -90,6 +91,16 @@ pub fn Floater.push(edit self, impulse: Point, at: Point = point(0.0, 0.0)) {
   @spin_speed = (@spin_speed + at.cross(impulse) / 60_000.0).clamp(-2.0, 2.0)
 }
 
+// A push from someone's hand, and not from the water.
+pub fn Floater.nudge(edit self, impulse: Point, at: Point = point(0.0, 0.0)) {
+  @seconds_since_nudge = 0.0
+  @push(impulse, at: at)
+}
+
+// How far it counts as left alone: not at all for three seconds after a nudge, and fully after
+// seven.
+pub fn Floater.calm(self) -> F64 { ((@seconds_since_nudge - 3.0) / 4.0).clamp(0.0, 1.0) }
+
 // What a step of time does to a flower. No petal closes, one that's wet and uncovered moves if the
 // flower is on the water, and the paper gets no soggier unless it's being dunked.
 pub spec fn Floater.follows(self, before: Floater) -> Bool {
@@ -121,6 +132,7 @@ pub fn Floater.advance(edit self, step: Step) {
   @position += @velocity * seconds
   @spin_speed *= (-0.5 * seconds).exp()
   @spin += @spin_speed * seconds
+  @seconds_since_nudge += seconds
 }
 
 fn Floater.lower(edit self, seconds: F64) {

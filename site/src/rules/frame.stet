@@ -7,8 +7,8 @@ pub const tilt = 0.5
 // The picture has this area whatever its shape, so there's room for as many flowers on a phone.
 const area = 2_300_000.0
 
-// The size of the box, in pixels.
-pub data Frame { width: F64, height: F64 }
+// The size of the box, and how far down it the tools and their hint reach, in pixels.
+pub data Frame { width: F64, height: F64, tools_height: F64 = 0.0 }
 
 pub fn Frame.pixels_per_unit(self) -> F64 { (@width * @height / area).sqrt() }
 
@@ -16,6 +16,9 @@ pub fn Frame.pixels_per_unit(self) -> F64 { (@width * @height / area).sqrt() }
 pub fn Frame.corner(self) -> Point { point(@width, @height) / (2.0 * @pixels_per_unit()) }
 
 pub fn Frame.reach(self) -> Point { @on_pond(point(@width, @height)) }
+
+// How far the tools reach over the pond, from its far bank.
+pub fn Frame.covered(self) -> F64 { @tools_height / @pixels_per_unit() / tilt.cos() }
 
 // The spot on the pond that's under a pixel.
 pub fn Frame.on_pond(self, pixel: Point) -> Point {

@@ -13,6 +13,10 @@ const ripple_seconds = 2.2
 // Drops fly this far from a splash.
 const splash_reach = 300.0
 
+// A flower's middle keeps this far from the tools. That allows for the longest petal, drawn at its
+// height above the water, and for some jostling.
+const tools_clearance = 360.0
+
 pub data Ripple {
   key id: Int,
   center: Point,
@@ -26,9 +30,11 @@ pub fn Ripple.radius(self) -> F64 { @start_radius + ripple_speed * @age }
 
 pub fn Ripple.vigor(self) -> F64 { @strength * max(1.0 - @age / ripple_seconds, 0.0).powi(2) }
 
-// `reach` is how far it is from the middle to the right bank and to the near one.
+// `reach` is how far it is from the middle to the right bank and to the near one. `covered` is the
+// width of the strip along the far bank that's under the tools.
 pub data Pond {
   reach: Point,
+  covered: F64 = 0.0,
   flowers: List<Floater> = [],
   ripples: List<Ripple> = [],
   seconds: F64 = 0.0,
@@ -91,10 +97,14 @@ fn Pond.lift_out_at(edit self, at: Int) {
 }
 
 // The flowers keep their places between the banks.
-pub fn Pond.resize(edit self, reach: Point) {
+pub fn Pond.resize(edit self, reach: Point, covered: F64) {
   for edit flower in @flowers { flower.position = flower.position.times(reach.over(@reach)) }
   @reach = reach
+  @covered = covered
 }
+
+// The least y at which a flower's middle can rest, clear of the tools.
+fn Pond.farthest_rest(self) -> F64 { @covered + tools_clearance - @reach.y }
 
 fn Pond.new_id(edit self) -> Int {
   @next_id += 1
@@ -105,7 +115,11 @@ fn Pond.new_id(edit self) -> Int {
 // viewer's side of it.
 fn Pond.clearest_spot(self) -> Point {
   inner = (@reach - 300.0).max(point(0.0, 0.0))
-  spots = List.filled_by(49, i => point(F64(i % 7 - 3), F64(i / 7 - 3)).times(inner) / 3.0)
+  spots = List.filled_by(49, i => {
+    spot = point(F64(i % 7 - 3), F64(i / 7 - 3)).times(inner) / 3.0
+    point(spot.x, max(spot.y, @farthest_rest()))
+  })
+
   spots.min_by(spot => {
     gap = @flowers.map(it => (it.position - spot).length()).min() else 600.0
     (spot.length() - spot.y / 2.0) / 10.0 - min(gap, 600.0)
@@ -214,10 +228,11 @@ fn Pond.draw_together(edit self, seconds: F64) {
   }
 }
 
-// A breeze, the ripples and the banks.
+// A breeze, the ripples, the banks and the tools.
 fn Pond.ride_the_water(edit self, at: Int, seconds: F64) {
   claim have_only_drifted(old @flowers, @flowers)
 
+  too_far = @farthest_rest() - @flowers[at].position.y
   edit flower = @flowers[at]
   breeze = heading(@seconds * 0.11 + F64(flower.id) * 2.4) * 7.0 - flower.position * 0.008
   flower.push(breeze * seconds, at: point(0.0, 150.0))
@@ -227,6 +242,12 @@ fn Pond.ride_the_water(edit self, at: Int, seconds: F64) {
     crest = max(1.0 - (away.length() - ripple.radius()).abs() / 90.0, 0.0) * ripple.vigor()
     flower.push(away.normalize_or_zero() * (crest * 1000.0 * seconds))
     flower.rise_speed += crest * 520.0 * seconds
+  }
+
+  // A flower can be pushed under the tools, and eases out again once it's left alone.
+  if too_far > 0.0 {
+    current = (too_far * 14.0 - flower.velocity.y * 6.0) * flower.calm().powi(2)
+    flower.push(point(0.0, current * seconds))
   }
 
   room = (@reach - flower.radius()).max(point(0.0, 0.0))

@@ -6,6 +6,7 @@ import ./plane { point }
 import ./pond { Pond }
 import ./pose { Camera }
 import ./samples { jumbled_flower }
+import ./touch
 import ./layout
 
 const tools_height = 82.0
@@ -36,8 +37,8 @@ test "any flowers that are left alone settle below the tools, and leave each oth
     (900.0, 320.0),
     (900.0, 632.0),
   )
-  box = Frame { width, height }
-  var pond = Pond { reach: box.reach() }, rng = random.new(each(1..=4))
+  box = Frame { width, height, tools_height }
+  var pond = Pond { reach: box.reach(), covered: box.covered() }, rng = random.new(each(1..=4))
   is_largest = rng.below(2) == 0
   for _ in 0..each(3, 6) {
     var design = jumbled_flower(5 + rng.below(4), 1 + rng.below(3), u16(rng.below(60_000)))
@@ -58,4 +59,22 @@ test "any flowers that are left alone settle below the tools, and leave each oth
       )
     }
   }
+}
+
+test "a flower can still be held under the tools, and isn't flung across the pond when it's let go" {
+  box = Frame { width: 390.0, height: 464.0, tools_height }
+  var pond = Pond { reach: box.reach(), covered: box.covered() }
+  _ = pond.float(jumbled_flower(6, 1, 0), 0.0)
+  run(edit pond, 30)
+  var finger = touch.begin(edit pond, :nudge, pond.flowers[0].position)
+  spot = box.on_pond(point(195.0, 80.0))
+  finger.move(edit pond, spot)
+  for _ in 0..60 {
+    finger.hold(edit pond, 50)
+    pond.advance(50)
+  }
+
+  expect (pond.flowers[0].position - spot).length() < 5.0
+  run(edit pond, 10)
+  expect tools_height < top_of(pond.flowers[0], box) < tools_height + 80.0
 }

@@ -46,7 +46,7 @@ pub fn Touch.hold(self, edit pond: Pond, step: Step) {
   match self {
     :towing(id, grip, to) => if edit pond.flower(id) is some(flower) {
       pull = (to - grip - flower.position) * 30.0 - flower.velocity * 8.0
-      flower.push(pull * (F64(step) / 1000.0), at: grip * 0.5)
+      flower.nudge(pull * (F64(step) / 1000.0), at: grip * 0.5)
     }
     :dunking(id) => pond.dunk(id)
     :stirring(_) => {}

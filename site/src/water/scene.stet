@@ -9,8 +9,8 @@ import ../rules/plane { Point, point }
 import ../rules/touch { Tool, Touch }
 import ./sound
 
-pub var box = Frame { width: 900.0, height: 620.0 }
-pub var pond = examples.welcoming_pond(@box.reach())
+pub var box = Frame { width: 900.0, height: 620.0, tools_height: 82.0 }
+pub var pond = examples.welcoming_pond(@box)
 pub var tool = Tool.nudge
 
 var is_calm = Window.matches_media("(prefers-reduced-motion: reduce)")
@@ -43,9 +43,16 @@ var pressed_paper: Int? = none
 task fit_the_window {
   loop {
     await next_draw()
-    if page.rect("#water") is some(rect) and rect.width > 0.0 and rect.height > 0.0 {
-      @box = Frame { width: rect.width, height: rect.height }
-      @pond.resize(@box.reach())
+    if (page.rect("#water"), page.rect(".tools")) is (some(rect), some(tools))
+        and rect.width > 0.0
+        and rect.height > 0.0 {
+      @box = Frame {
+        width: rect.width,
+        height: rect.height,
+        tools_height: tools.y + tools.height - rect.y,
+      }
+
+      @pond.resize(@box.reach(), @box.covered())
     }
 
     await Window.wait_for(["resize"])
@@ -151,7 +158,7 @@ pub fn press_key(id: Int, event: KeyEvent) {
 }
 
 fn shove(id: Int, direction: Point) {
-  if edit @pond.flower(id) is some(flower) { flower.push(direction * 170.0) }
+  if edit @pond.flower(id) is some(flower) { flower.nudge(direction * 170.0) }
 }
 
 fn use_tool_on(id: Int) {
