@@ -108,3 +108,15 @@ test "whichever flower a key was used on stays in the close-up, all the way to i
     expect tab.texts(css("h2")) == [flower]
   }
 }
+
+test "a flower is dry until it lands, damp while it has only floated, and wet once it's splashed" {
+  tab = open_page()
+  expect tab.texts(css(".sogginess")) == ["dry"]
+  wait(1s)
+  expect tab.texts(css(".sogginess")) == ["damp"]
+  wait(12s)
+  expect tab.texts(css(".sogginess")) == ["damp"]
+  tab.click("Splash")
+  tab.press_in("Gold flower", "enter")
+  expect tab.texts(css(".sogginess")) == ["wet"]
+}
