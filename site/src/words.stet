@@ -22,6 +22,13 @@ pub fn flower_name(design: Design) -> Text {
 }
 
 pub fn condition(bloom: Bloom) -> Str {
+  // It's called dry just when no water has touched it, and damp when none has come from above.
+  claim (result == "dry") == (bloom.wetness.blots.is_empty() and bloom.sogginess == 0)
+  claim (result == "damp") == (not bloom.wetness.blots.is_empty() and bloom.sogginess == 0)
+
+  // So a flower that has begun to open is never called dry.
+  claim result != "dry" or bloom.petals.all(it => it.lift == 0 and it.swelling == 0)
+
   if bloom.is_limp() { return "limp" }
   if bloom.sogginess >= full / 2 { return "soggy" }
   if bloom.sogginess > 0 { "damp" } else { "crisp" }
