@@ -31,7 +31,8 @@ pub fn condition(bloom: Bloom) -> Str {
 
   if bloom.is_limp() { return "limp" }
   if bloom.sogginess >= full / 2 { return "soggy" }
-  if bloom.sogginess > 0 { "damp" } else { "crisp" }
+  if bloom.sogginess > 0 { return "wet" }
+  if bloom.wetness.blots.is_empty() { "dry" } else { "damp" }
 }
 
 // What's happening to a flower. Here a petal's number says when it was folded.

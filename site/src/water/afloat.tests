@@ -39,9 +39,12 @@ test "of three messages on a phone, the last that opened or was touched has the 
   set_time_limit(5m)
   tab = open_page()
   flowers = float_three(tab)
-  expect captions(tab) == [pillow]
+  expect captions(tab) == [pillow] and tab.texts(css(".sogginess")) == ["damp"]
   touch(tab, flowers[0])
   expect captions(tab) == [grandma]
+  tab.click("Splash")
+  touch(tab, flowers[0])
+  expect tab.texts(css(".sogginess")) == ["wet"]
   tab.click("Lift out")
   wait(1s)
   expect captions(tab).is_empty()

@@ -50,7 +50,7 @@ test "the close-up follows the flower that was touched, through its eight splash
   }
 
   expect tab.texts(css("h2")) == ["Rose-Ivory flower"] and tab.count(css(".sheets svg")) == 3
-  expect conditions.join(" ") == "damp damp damp soggy soggy soggy soggy limp"
+  expect conditions.join(" ") == "wet wet wet soggy soggy soggy soggy limp"
   expect news(tab) == "It has gone limp. There’s a sun inside."
 }
 

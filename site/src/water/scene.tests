@@ -188,5 +188,5 @@ test "each arrow nudges a flower its own way, and Space uses the tool as Enter d
 
   tab.click("Splash")
   tab.press_in("Sky flower", "space")
-  expect tab.texts(css(".sogginess")) == ["damp"]
+  expect tab.texts(css(".sogginess")) == ["wet"]
 }
