@@ -260,3 +260,13 @@ a stub is painted through a spike
 rules/pose.stet, caught by rules/space.tests
 - petal.lift * 4.0 <= other.lift
 + petal.lift <= other.lift
+
+a moon opens on a ladybug
+drawing/secrets.stet, caught by drawing/secrets.tests
+- :moon => <Moon/>
++ :moon => if message == "" { <Ladybug/> } else { <Moon/> }
+
+a note has only its first three lines
+drawing/secrets.stet, caught by drawing/secrets.tests
+- for i, line in @lines key i {
++ for i, line in @lines if i < 3 key i {

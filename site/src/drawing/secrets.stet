@@ -102,3 +102,7 @@ expect wrap("  You are my   sunshine ") == ["You are my", "sunshine"]
 expect wrap("I loooooooooooooove you") == ["I", "loooooooooooo", "oove you"]
 expect wrap(" ").is_empty()
 expect width_of("hello") < width_of("HELLO") < width_of("こんにちは")
+
+test "wrapping loses no letter, and keeps them in order" (message: Text) {
+  expect wrap(message).join("").replace(" ", "") == message.words().list().join("")
+}
