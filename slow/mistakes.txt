@@ -270,3 +270,8 @@ a note has only its first three lines
 drawing/secrets.stet, caught by drawing/secrets.tests
 - for i, line in @lines key i {
 + for i, line in @lines if i < 3 key i {
+
+the pond makes up the time that its tab was hidden
+water/scene.stet, caught by water/scene.tests
+- to_int_clamped(0, 250)
++ to_int_clamped(0, 250_000)
