@@ -275,3 +275,8 @@ the pond makes up the time that its tab was hidden
 water/scene.stet, caught by water/scene.tests
 - to_int_clamped(0, 250)
 + to_int_clamped(0, 250_000)
+
+the pond is heard with Sound off
+water/sound.stet, caught by water/sound.tests
+- if not @is_on { return }
++ // It always plays.

@@ -1,8 +1,11 @@
 import ./drawing/flower { Dyes }
 import ./post { Post }
 import ./water/close_up { CloseUp }
+import ./water/sound { Speaker, WebAudio }
 import ./water/water { Water }
 import ./workshop/workshop { Workshop }
+
+with Speaker = WebAudio {}
 
 view Page() {
   <main class="light">

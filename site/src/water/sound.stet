@@ -30,17 +30,30 @@ pub fn plop() {
 
 fn play(from: F64, to: F64, loudness: F64, seconds: F64) {
   if not @is_on { return }
-  context = @audio else return
-  now = context.current_time
-  tone = OscillatorNode(context, frequency: from)
-  tone.frequency.set_value_at_time(from, now)
-  tone.frequency.exponential_ramp_to_value_at_time(to, now + seconds)
-  volume = GainNode(context, gain: 0.0)
-  volume.gain.set_value_at_time(0.0, now)
-  volume.gain.linear_ramp_to_value_at_time(loudness, now + 0.01)
-  volume.gain.exponential_ramp_to_value_at_time(0.001, now + seconds)
-  tone.connect(volume)
-  volume.connect(context.destination)
-  tone.start(now)
-  tone.stop(now + seconds)
+  Speaker.play(from, to, loudness, seconds)
+}
+
+// All of the page's sound goes through this port, so that a test can listen to it.
+pub port Speaker {
+  play(from: F64, to: F64, loudness: F64, seconds: F64)
+}
+
+pub data WebAudio {}
+
+pub WebAudio is Speaker {
+  fn play(self, from: F64, to: F64, loudness: F64, seconds: F64) {
+    context = sound.audio else return
+    now = context.current_time
+    tone = OscillatorNode(context, frequency: from)
+    tone.frequency.set_value_at_time(from, now)
+    tone.frequency.exponential_ramp_to_value_at_time(to, now + seconds)
+    volume = GainNode(context, gain: 0.0)
+    volume.gain.set_value_at_time(0.0, now)
+    volume.gain.linear_ramp_to_value_at_time(loudness, now + 0.01)
+    volume.gain.exponential_ramp_to_value_at_time(0.001, now + seconds)
+    tone.connect(volume)
+    volume.connect(context.destination)
+    tone.start(now)
+    tone.stop(now + seconds)
+  }
 }
