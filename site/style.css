@@ -37,6 +37,6 @@ h1 em { color: #1c7480; font-weight: 400 }
 }
 
 /* On a phone that's held sideways, the close-up is beside the pond, and both fit under the title if they can. */
-@media (height < 520px) and (orientation: landscape) {
+@media (height < 520px) and (width >= 520px) {
   .pond { grid-template: min(100svh, max(20rem, 100svh - 4.4rem)) / minmax(0, 1fr) clamp(15rem, 34%, 26rem) }
 }

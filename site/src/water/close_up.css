@@ -53,7 +53,7 @@ li { width: 1.25rem; margin: 0; border-radius: 50%; background: #b9f0c8; color: 
 }
 
 /* Here it's beside the pond, and the sheets make do with the room that the report leaves. */
-@media (height < 520px) and (orientation: landscape) {
+@media (height < 520px) and (width >= 520px) {
   .close-up { flex-direction: column; align-items: stretch; gap: 0.3rem; height: auto; padding-inline: 0.75rem }
   .sheets { flex: 0 1 7.2rem; max-width: none; min-height: 4rem }
   .report { flex: none }
