@@ -280,3 +280,33 @@ the pond is heard with Sound off
 water/sound.stet, caught by water/sound.tests
 - if not @is_on { return }
 + // It always plays.
+
+an outer petal lets the secret show
+rules/pose.stet, caught by proof
+- it.place.sheet == sheets - 1 and it.lift > peeping_lift
++ it.lift > peeping_lift
+
+a secret appears all at once
+drawing/flower.stet, caught by drawing/flower.tests
+- pose.secret_opacity(@sheets, poses).to_fixed(2)
++ 1
+
+a refused flower is cleared from the table
+workshop/craft.stet, caught by water/full_pond.tests
+- if not scene.float(@draft) { return }
++ _ = scene.float(@draft)
+
+a refused gift's offer closes
+post.stet, caught by water/full_pond.tests
+- and not scene.float_gift(design) { return }
++ { _ = scene.float_gift(design) }
+
+a flower that's still shut takes the caption when it's touched
+water/scene.stet, caught by water/afloat.tests
+- @pond.flower(id)?.shows_message() == true
++ @pond.flower(id)?.design.secret == :message
+
+the pond isn't told where the tools are
+water/scene.stet, caught by water/afloat.tests
+- @pond.resize(@box.reach(), @box.covered())
++ @pond.resize(@box.reach(), 0.0)
