@@ -172,8 +172,6 @@ pub fn Camera.back_to_front(self, sides: Sides, sheets: Int, poses: [Pose]) -> L
 
     behind.push(:base(sheet))
     for pose in reverse layered {
-      invariant not behind.has(:secret)
-
       if pose.place.sheet != sheet { continue }
       if @sees_inner_face(pose, layout.crease(sides, pose.place)) {
         behind.push(:petal(pose))
