@@ -2,5 +2,7 @@
 import ./scene
 
 pub view Refusal() {
-  if scene.is_refusing { <p role="alert">"The pond is full. Wait for a flower to open."</p> }
+  if scene.is_refusing {
+    <p role="alert">"The pond is full. Wait for a flower to open."</p>
+  }
 }
