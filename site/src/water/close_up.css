@@ -26,11 +26,11 @@ svg[role=img] { flex: 0 1 auto; width: 9.2rem; min-width: 0; max-width: 9.2rem }
 .open { --stage: #b9f0c8 }
 
 .report { display: grid; grid-template-columns: minmax(0, 1fr); flex: 1; gap: 0.3rem; min-width: 0 }
-header { display: flex; align-items: center; gap: 0.6rem }
-h2 { margin: 0; overflow: hidden; font-size: 1.1rem; text-overflow: ellipsis; white-space: nowrap }
-header button { flex: none; color: inherit }
-.send { margin-inline: auto -0.6rem }
-.sogginess { padding: 0.05rem 0.55rem; border-radius: 1rem; background: #ffffff1f; font-size: 0.8rem }
+header { display: flex; align-items: center }
+.name { flex: 1; line-height: 1.1 }
+h2 { display: inline; margin: 0 0.6rem 0 0; font-size: 1.1rem; line-height: inherit }
+header button { flex: none; padding-inline: 0.5rem; color: inherit }
+.sogginess { display: inline-block; padding: 0.15rem 0.55rem; border-radius: 1rem; background: #ffffff1f; font-size: 0.8rem }
 
 .news { margin: 0; font: italic 1.1rem / 1.3 var(--font-heading); overflow-wrap: anywhere }
 

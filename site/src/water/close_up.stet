@@ -31,9 +31,11 @@ view Report(flower: Floater) {
 
   <div class="report">
     <header>
-      <h2>{words.flower_name(flower.design)}</h2>
-      <span class="sogginess">{words.condition(@bloom)}</span>
-      <button class="ghost small send" aria-label="Send a copy" on.click={post.send(flower.design)}>
+      <div class="name">
+        <h2>{words.flower_name(flower.design)}</h2>
+        <span class="sogginess">{words.condition(@bloom)}</span>
+      </div>
+      <button class="ghost small" aria-label="Send a copy" on.click={post.send(flower.design)}>
         <Icon name={icons.send}/><span>"Send"</span>
       </button>
       <button class="ghost small" aria-label="Lift out" on.click={scene.lift_out(flower.id)}>

@@ -1,5 +1,5 @@
 import test_tabs { BrowserTab, becomes_true, css, wait }
-import ../reading { newest, open_page, shut_sides }
+import ../reading { newest, open_page, open_with_gift, shut_sides }
 
 with test_tabs
 
@@ -119,4 +119,16 @@ test "a flower is dry until it lands, damp while it has only floated, and wet on
   tab.click("Splash")
   tab.press_in("Gold flower", "enter")
   expect tab.texts(css(".sogginess")) == ["wet"]
+}
+
+test "the close-up shows the longest name whole, on any screen" {
+  set_time_limit(120s)
+  tab = open_with_gift("16320.500000030000001000000..")
+  expect tab.texts(css(".close-up h2")) == ["Violet-Ivory-Coral flower"]
+  for (width, height) in [
+    (844, 390), (568, 320), (340, 640), (700, 900), (1000, 520), (1280, 720),
+  ] {
+    tab.resize(width, height)
+    expect not tab.overflows_horizontally(css(".close-up, .close-up header, .close-up h2"))
+  }
 }
