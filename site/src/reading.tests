@@ -76,3 +76,9 @@ pub fn position(tab: BrowserTab, flower: Str) -> (F64, F64) {
 pub fn opacity(tab: BrowserTab, flower: Str) -> F64 {
   tab.attribute(css(flower), "opacity")?.to_float() else panic("no opacity")
 }
+
+// How much water darkens a flower's first petal, which is 0 if it's dry.
+pub fn stain_on(tab: BrowserTab, flower: Str) -> F64 {
+  stain = "{flower} [data-place='0-0'] .stain"
+  if tab.count(css(stain)) == 0 { 0.0 } else { numbers_in(tab, stain, "fill-opacity")[0] }
+}

@@ -1,9 +1,7 @@
 // What the page calls things.
-import ./rules/bloom { Bloom }
 import ./rules/design { Design }
 import ./rules/floater { Floater }
 import ./rules/layout { Level, Place }
-import ./rules/petal { full }
 
 pub table sheet_name(sheet: Level, sheets: Int) -> Str {
   0 | _ => "outer"
@@ -19,20 +17,6 @@ pub fn petal_name(place: Place, sheets: Int) -> Text {
 pub fn flower_name(design: Design) -> Text {
   colors = Set.of(design.sheets[..design.folding.sheets].map(it => it.dye.label))
   "{colors.keys().join("-")} flower"
-}
-
-pub fn condition(bloom: Bloom) -> Str {
-  // It's called dry just when no water has touched it, and damp when none has come from above.
-  claim (result == "dry") == (bloom.wetness.blots.is_empty() and bloom.sogginess == 0)
-  claim (result == "damp") == (not bloom.wetness.blots.is_empty() and bloom.sogginess == 0)
-
-  // So a flower that has begun to open is never called dry.
-  claim result != "dry" or bloom.petals.all(it => it.lift == 0 and it.swelling == 0)
-
-  if bloom.is_limp() { return "limp" }
-  if bloom.sogginess >= full / 2 { return "soggy" }
-  if bloom.sogginess > 0 { return "wet" }
-  if bloom.wetness.blots.is_empty() { "dry" } else { "damp" }
 }
 
 // What's happening to a flower. Here a petal's number says when it was folded.

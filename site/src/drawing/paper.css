@@ -7,6 +7,4 @@ path { stroke-linejoin: round; stroke-linecap: round }
 .shade { fill: #6b2450 }
 .crease { stroke-opacity: 0.4 }
 
-/* The tide mark is dark while it's moving, and evens out once the paper is wet through. */
-.stain { fill-opacity: 0.2; transition: fill-opacity 5s }
-.stain.settled { fill-opacity: 0.05 }
+.stain { transition: fill-opacity 1s linear }

@@ -8,8 +8,9 @@ import ../rules/supplies { Dye }
 import ../rules/wetness { Wetness }
 import ./paths
 
-// While a flower is partly wet, its stains are clipped to the `Blots` that have this id.
-pub type Damp = dry | partly(id: Int) | wet_through
+// While a flower is partly wet, its stains are clipped to the `Blots` that have this id. `stain` is
+// how dark they are, from 0 to 1.
+pub type Damp = dry | partly(id: Int, stain: F64) | wet_through(stain: F64)
 
 pub view Blots(id: Int, sheet: Level, wetness: Wetness) {
   <clipPath id="blots-{id}-{sheet}">
@@ -24,12 +25,12 @@ pub view Blots(id: Int, sheet: Level, wetness: Wetness) {
 }
 
 pub view Stain(outline: Str, damp: Damp, sheet: Level, ...path) {
-  if damp != :dry {
+  if damp is :partly(_, stain) | :wet_through(stain) {
     <path
       class="stain"
-      class.settled={damp == :wet_through}
       d={outline}
-      clip-path={if damp is :partly(id) { "url(#blots-{id}-{sheet})" }}
+      fill-opacity={stain.to_fixed(2)}
+      clip-path={if damp is :partly(id, _) { "url(#blots-{id}-{sheet})" }}
       ...
     />
   }

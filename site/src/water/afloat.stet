@@ -2,6 +2,7 @@
 import ../drawing/flower { Flower }
 import ../drawing/paths
 import ../drawing/paper { Blots, Damp }
+import ../rules/condition
 import ../rules/floater { Floater }
 import ../rules/frame { in_picture, tilt }
 import ../rules/petal { full }
@@ -12,7 +13,8 @@ import ./scene
 pub fn damp_of(flower: Floater) -> Damp {
   wetness = flower.bloom.wetness
   if wetness.blots.is_empty() { return :dry }
-  if wetness.is_wet_through() { :wet_through } else { :partly(flower.id) }
+  stain = condition.of(flower.bloom).stain
+  if wetness.is_wet_through() { :wet_through(stain) } else { :partly(flower.id, stain) }
 }
 
 fn sogginess_of(flower: Floater) -> F64 { F64(flower.bloom.sogginess) / F64(full) }
@@ -42,7 +44,7 @@ pub view Afloat(flower: Floater) {
     on.pointerdown={scene.press_paper(flower.id)}
     on.keydown={scene.press_key(flower.id, event)}
   >
-    if damp_of(flower) is :partly(id) {
+    if damp_of(flower) is :partly(id, _) {
       for sheet in 0..flower.design.folding.sheets {
         <Blots id={id} sheet={sheet} wetness={flower.bloom.wetness}/>
       }

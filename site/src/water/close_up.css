@@ -16,7 +16,7 @@
 .sheets { display: flex; flex: 0 1 auto; justify-content: center; min-width: 0; max-width: 41% }
 svg[role=img] { flex: 0 1 auto; width: 9.2rem; min-width: 0; max-width: 9.2rem }
 .paper { fill: #fffaf0; stroke-width: 4; stroke-linejoin: round }
-.sheets .water, .sheets .water.settled { fill: #3fb0e8; fill-opacity: 0.75 }
+.sheets .water { fill: #3fb0e8; fill-opacity: 0.75 }
 
 .marker circle { fill: var(--stage, transparent); transition: fill 0.3s }
 .marker text { fill: #10303a; font-size: 50px; font-weight: 700; text-anchor: middle; dominant-baseline: central }

@@ -5,6 +5,7 @@ import ../drawing/paper { Stain }
 import ../drawing/paths
 import ../post
 import ../rules/bloom { Stage }
+import ../rules/condition
 import ../rules/floater { Floater }
 import ../rules/layout { Level, Sides }
 import ../rules/pile { Fold, Pile }
@@ -33,7 +34,7 @@ view Report(flower: Floater) {
     <header>
       <div class="name">
         <h2>{words.flower_name(flower.design)}</h2>
-        <span class="sogginess">{words.condition(@bloom)}</span>
+        <span class="sogginess">{condition.of(@bloom).name}</span>
       </div>
       <button class="ghost small" aria-label="Send a copy" on.click={post.send(flower.design)}>
         <Icon name={icons.send}/><span>"Send"</span>

@@ -1,5 +1,5 @@
 import test_tabs { css, wait }
-import ../reading { newest, open_page, position, shut_sides }
+import ../reading { newest, open_page, position, shut_sides, stain_on }
 
 with test_tabs
 
@@ -103,4 +103,14 @@ test "the inner sheet shows no stain until water has soaked through the outer on
   expect tab.count(inner_blot) == 0
   wait(800ms)
   expect tab.count(inner_blot) == 1
+}
+
+test "a flower that's wet through is plainly darker than a dry one, and more so once it's splashed" {
+  tab = open_page()
+  oldest = ".afloat[data-id='1']"
+  expect tab.attribute(css("{oldest} [data-place='0-0'] .stain"), "clip-path") is none
+  expect stain_on(tab, newest(tab)) == 0.0 and stain_on(tab, oldest) == 0.38
+  tab.click("Splash")
+  tab.press_in("Rose-Ivory flower", "enter")
+  expect stain_on(tab, oldest) == 0.44
 }
