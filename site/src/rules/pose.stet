@@ -106,6 +106,10 @@ pub fn shut_poses(design: Design) -> List<Pose> {
   design.folding.order.map(place => Pose { place, shape: design.shape_at(place), lift: 0.0 })
 }
 
+pub fn open_poses(design: Design) -> List<Pose> {
+  shut_poses(design).map(it => Pose { ..it, lift: radians(petal.resting_lift(it.place.sheet, 0)) })
+}
+
 // Where a point of the flat petal has got to. The z axis points up.
 pub fn Pose.in_space(self, crease: Crease, flat: Point) -> Vec3<F64> {
   out = flat.dot(crease.outward) - crease.distance
