@@ -7,7 +7,7 @@
   --radius: 0.7rem;
 }
 
-/* The craft table is down the left, and the pond has the rest of the window. */
+/* The craft table is down the left with the shelf under it, and the pond has the rest of the window. */
 main {
   display: grid;
   grid-template:
@@ -25,10 +25,17 @@ h1 { margin: 0; font-size: 1.55rem; font-weight: 600 }
 h1 em { color: #1c7480; font-weight: 400 }
 .to-table { display: none }
 
-.workshop { grid-area: table; overflow-y: auto }
+.indoors { grid-area: table; overflow-y: auto; scrollbar-width: thin }
+.workshop { min-height: 100% }
 .pond { grid-area: pond; display: grid; grid-template: minmax(0, 1fr) auto / minmax(0, 1fr) }
 
+/* A toast keeps off the buttons: it's over the water, or on a small screen over the title. */
+.toasts { --toasts-inset: auto 1rem 11.5rem auto }
+
 @media (width < 1000px) or (height < 520px) {
+  .toasts { --toasts-inset: 0.5rem auto auto 0.5rem; width: 13rem }
+  .workshop { min-height: 0 }
+  main > header { padding-inline: 0.75rem }
   main { grid-template: "title" "pond" "table" / minmax(0, 1fr); height: auto }
   .pond { grid-template-rows: max(20rem, 58svh) auto }
   .to-table { display: inline-flex; flex: none }

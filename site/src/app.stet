@@ -1,5 +1,7 @@
+import widgets/toasts
 import ./drawing/flower { Dyes }
 import ./post { Post }
+import ./shelf/shelf { Shelf, ShelfButton }
 import ./water/close_up { CloseUp }
 import ./water/sound { Speaker, WebAudio }
 import ./water/water { Water }
@@ -15,12 +17,14 @@ view Page() {
         <h1>"Paper Lotuses " <em>"on Water"</em></h1>
         <p>"Fold one shut, and let the water open it."</p>
       </hgroup>
+      <ShelfButton/>
       <button class="primary to-table" on.click={Window.scroll_into_view("table")}>
         "Make one"
       </button>
     </header>
-    <Workshop/>
+    <div class="indoors"><Workshop/><Shelf/></div>
     <section class="pond" aria-label="Pond"><Water/><CloseUp/></section>
     <Post/>
+    <toasts.ToastList/>
   </main>
 }

@@ -39,7 +39,7 @@ test "Escape doesn't lose a gift, and nor does a gift empty a pond that's in use
   wait(4s)
   tab.visit("/#flower=15123.422222.14203.SGk")
   tab.press("escape")
-  expect tab.count(css(".afloat")) == 5 and tab.texts(css("h2")) == ["Sky flower"]
+  expect tab.count(css(".afloat")) == 5 and tab.texts(css(".close-up h2")) == ["Sky flower"]
 }
 
 test "a gift is drawn with its petals piled as they were folded, before and after it's floated" {

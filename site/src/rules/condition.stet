@@ -4,11 +4,11 @@ import ./petal { full }
 
 // `stain` is how much the water darkens the paper, from 0 to 1.
 pub table Condition | stain: F64 | seconds_to_dry: Int {
-  dry | 0.0 | 0
-  damp | 0.38 | 10
-  wet | 0.44 | 20
-  soggy | 0.5 | 30
-  limp | 0.56 | 40
+  dry               | 0.0        | 0
+  damp              | 0.38       | 10
+  wet               | 0.44       | 20
+  soggy             | 0.5        | 30
+  limp              | 0.56       | 40
 }
 
 pub fn of(bloom: Bloom) -> Condition {

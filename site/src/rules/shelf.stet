@@ -1,4 +1,5 @@
 // The flowers that have been kept, and how they dry.
+import json { Json }
 import ./bloom { Bloom }
 import ./code
 import ./condition { Condition }
@@ -10,6 +11,7 @@ pub const most_kept = 12
 // `turn` puts the flowers in order. A turn can come round again once its flower has been thrown
 // away, and two tabs can take the same one at once, so there's a random `token` too.
 pub data KeptId { turn: Int, token: Text }
+pub KeptId is Json
 
 // `came_as` is how wet it was when it was last put on the shelf, at the moment `since`.
 pub data Kept {

@@ -49,7 +49,8 @@ test "the close-up follows the flower that was touched, through its eight splash
     conditions.extend(tab.texts(css(".sogginess")))
   }
 
-  expect tab.texts(css("h2")) == ["Rose-Ivory flower"] and tab.count(css(".sheets svg")) == 3
+  expect tab.texts(css(".close-up h2")) == ["Rose-Ivory flower"]
+    and tab.count(css(".sheets svg")) == 3
   expect conditions.join(" ") == "wet wet wet soggy soggy soggy soggy limp"
   expect news(tab) == "It has gone limp. There’s a sun inside."
 }
@@ -60,7 +61,7 @@ test "flowers can be lifted out until the pond is empty, and then floated again"
   expect tab.count(css(".afloat")) == 0
   expect news(tab) == "The pond is empty. Fold a flower, and float it."
   float_five(tab)
-  expect tab.texts(css("h2")) == ["Rose flower"]
+  expect tab.texts(css(".close-up h2")) == ["Rose flower"]
 }
 
 test "each number is on the petal that was folded in that turn" {
@@ -105,7 +106,7 @@ test "whichever flower a key was used on stays in the close-up, all the way to i
   tab.press(each("enter", "left"))
   for button in ["Send a copy", "Lift out"] {
     tab_to(tab, button)
-    expect tab.texts(css("h2")) == [flower]
+    expect tab.texts(css(".close-up h2")) == [flower]
   }
 }
 

@@ -79,7 +79,7 @@ test "a gift's offer stays up while the pond is full, however it's closed" {
   wait(5s)
   expect ids_afloat(tab) == six
   tab.click("Set it on the water")
-  expect tab.count(css("dialog")) == 0 and tab.texts(css("h2")) == ["Rose flower"]
+  expect tab.count(css("dialog")) == 0 and tab.texts(css(".close-up h2")) == ["Rose flower"]
   expect ids_afloat(tab)[..5] == six[1..]
 }
 

@@ -59,7 +59,7 @@ test "a press between a flower's petals picks it for the close-up" {
   (x, y) = position(tab, oldest)
   tab.point_at(water, x + 118.0, y - 49.0)
   tab.pointer_down()
-  expect tab.texts(css("h2")) == ["Rose-Ivory flower"]
+  expect tab.texts(css(".close-up h2")) == ["Rose-Ivory flower"]
 }
 
 // Presses just inside the tip of a petal such as "0-3", on the only flower, where it's drawn.

@@ -6,6 +6,8 @@ import ../rules/hands { Hands }
 import ../rules/layout { Level, Place, Sides }
 import ../rules/shapes { Shape }
 import ../rules/supplies { Dye, Message, Paper, Secret }
+import ../shelf/notices
+import ../shelf/store { Refusal }
 import ../water/scene
 
 pub table Step | label: Str {
@@ -30,6 +32,9 @@ pub live sheet: Level = min(@picked_sheet, @draft.folding.sheets - 1)
 
 // Whether the last petal that was tried had to wait for an inner sheet.
 pub var is_too_soon = false
+
+// Why the shelf last refused the flower.
+pub var refusal: Refusal? = none
 
 // The flower lies open to be cut and drawn on, but remembers how it was folded.
 pub live shown_order: List<Place> = if @step == :fold { @draft.folding.order } else { [] }
@@ -108,22 +113,38 @@ pub fn unfold_to(kept: Int) {
   @draft.folding.unfold_to(max(kept, 0))
 }
 
-// Finishes the folding, and carries the flower to the pond if there's room.
-pub action float() {
+pub type Destination = pond | shelf
+
+// Finishes the folding, and carries the flower off if there's room for it.
+pub action carry_to(destination: Destination) {
   skip if running
 
+  @refusal = none
   go_to(:fold)
   fold_the_rest()
   while not @hands.has_caught_up(@shown_order) { _ = await Window.next_frame() }
 
   // Someone who opens it again meanwhile has changed their mind.
   if @step != :fold or not @draft.folding.is_shut() { return }
-  if not scene.float(@draft) { return }
+  is_taken = if destination == :pond { scene.float(@draft) } else { keep() }
+  if not is_taken { return }
   start_another()
 
-  // The second half of a double click shouldn't float the next flower.
+  // The second half of a double click shouldn't carry off the next flower.
   await sleep(600ms)
 }
+
+fn keep() -> Bool {
+  store.keep(@draft) catch why {
+    @refusal = why
+    return false
+  }
+
+  notices.say_kept()
+  true
+}
+
+pub fn forget_refusal() { @refusal = none }
 
 // The next flower is cut like the last, but mustn't give away its message.
 fn start_another() {

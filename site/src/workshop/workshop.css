@@ -25,7 +25,7 @@
 .choices { display: flex; flex: none; flex-direction: column; gap: 0.6rem; min-height: 13.5rem; padding: 0 }
 
 footer { display: flex; gap: 0.5rem }
-footer button { height: 2.9rem }
+footer button { height: 2.9rem; padding-inline: 0.6rem }
 footer .primary { flex: 1; font-size: 1.1rem }
 
 @media (width < 1000px) or (height < 520px) {

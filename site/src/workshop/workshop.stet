@@ -2,6 +2,7 @@
 import icons { Icon }
 import widgets/tabs
 import ../post
+import ../shelf/notices { ShelfRefusal }
 import ../water/refusal { Refusal }
 import ./craft { Step }
 import ./mat { Mat }
@@ -30,8 +31,12 @@ pub view Workshop() {
       }
     </tabs.Panel>
     <Refusal/>
+    <ShelfRefusal refusal={craft.refusal} on.forget={craft.forget_refusal()}/>
     <footer>
-      <button class="primary" on.click={craft.float()}><Icon name={icons.waves}/>"Float it"</button>
+      <button class="primary" on.click={craft.carry_to(:pond)}>
+        <Icon name={icons.waves}/>"Float it"
+      </button>
+      <button on.click={craft.carry_to(:shelf)}><Icon name={icons.bookmark}/>"Keep it"</button>
       <button on.click={post.send(craft.draft)}><Icon name={icons.send}/>"Send it"</button>
     </footer>
   </section>

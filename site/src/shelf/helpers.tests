@@ -1,0 +1,44 @@
+// Steps and questions for the shelf's page tests.
+import test_tabs { BrowserTab, becomes_true, css, wait }
+import ../reading { shut_sides }
+
+pub const full_shelf = "The shelf is full. Throw a flower away first."
+pub const unsaved = "It couldn’t be saved in this browser."
+
+// What each place says, such as "Rose flower damp 10 s left".
+pub fn places(tab: BrowserTab) -> List<Text> { tab.texts(css(".place")) }
+
+// A selector for a place, counting from 1.
+pub fn place(number: Int) -> Text { ".shelf li:nth-child({number})" }
+
+pub fn write(tab: BrowserTab, message: Str) {
+  tab.click("2. Hide")
+  tab.type("Your message", message)
+}
+
+pub fn message_on_table(tab: BrowserTab) -> Text {
+  tab.click("2. Hide")
+  tab.value("Your message")
+}
+
+// Presses Float it or Keep it, and waits until the table is ready for the next flower.
+pub fn finish(tab: BrowserTab, button: Str) {
+  for label in ["3. Fold", button] { tab.click(label) }
+  expect becomes_true(9s, () => tab.is_visible("Tap one petal to change its shape"))
+  wait(600ms)
+}
+
+// This finds a word that's in the page but isn't showing, too.
+pub fn mentions(tab: BrowserTab, word: Str) -> Bool {
+  tab.screen().contains(word) or tab.count(css("text", showing: word)) > 0
+    or tab.count(css("[aria-label*='{word}'], [title*='{word}']")) > 0
+}
+
+pub fn lies_shut(tab: BrowserTab, within: Str) -> Bool {
+  petals = tab.count(css("{within} .petal"))
+  petals > 0 and shut_petals(tab, within) == petals and tab.count(css("{within} .secret")) == 0
+}
+
+fn shut_petals(tab: BrowserTab, within: Str) -> Int {
+  [0, 1, 2].sum(sheet => shut_sides(tab, within, sheet).size)
+}

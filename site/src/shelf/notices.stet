@@ -1,0 +1,23 @@
+// Says whether a flower was kept, and if not, why.
+import widgets/toasts
+import ./store { Refusal }
+
+table words_for(refusal: Refusal) -> Str {
+  :full    => "The shelf is full. Throw a flower away first."
+  :unsaved => "It couldn’t be saved in this browser."
+}
+
+pub fn say_kept() {
+  toasts.show("Kept on the shelf.", kind: :success, duration: 3s)
+}
+
+// This goes beside the button that was pressed. One for a full shelf lasts until there's room.
+pub view ShelfRefusal(refusal: Refusal?, on.forget) {
+  task forget {
+    run while refusal == :full and not store.shelf.is_full()
+
+    on.forget()
+  }
+
+  if refusal is some(why) { <p role="alert">{words_for(why)}</p> }
+}

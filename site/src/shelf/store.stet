@@ -1,0 +1,62 @@
+// The shelf as the browser has it.
+//
+// Each flower is saved under a key of its own, so that two tabs which save at the same moment can't
+// lose each other's flowers. The page shows only what has been read back, so it never shows a
+// flower that a reload would lose.
+import json { Json }
+import page { StorageArea }
+import storage
+import ../rules/code
+import ../rules/condition { Condition }
+import ../rules/design { Design }
+import ../rules/shelf { Kept, KeptId, Shelf }
+
+// This area outlasts a browser that's killed.
+const area = StorageArea.unsent
+const prefix = "paper-lotuses.shelf/"
+
+// `flower` is the text that a link would carry.
+data Saved { id: KeptId, flower: Text, has_opened: Bool, came_as: Condition, since: Moment }
+Saved is Json { is_saved = true }
+
+pub type Refusal = full | unsaved
+
+pub var shelf = read_shelf()
+
+live other_tabs = storage.watch(prefix, on.outside_change: _ = look_again())
+
+fn key_of(id: KeptId) -> Text { "{prefix}{id.turn}/{id.token}" }
+
+fn read_shelf() -> Shelf {
+  keys = Storage.keys(area).filter(it => it.starts_with(prefix))
+  Shelf.oldest_first(keys.filter_map(it => read_kept(it)))
+}
+
+// What can't be read is left as it is, and takes no place.
+fn read_kept(key: Str) -> Kept? {
+  Saved { id, flower, has_opened, came_as, since } =
+    try json.try_decode<Saved>(try Storage.get(area, key))
+  if key != key_of(id) { return none }
+  Kept { id, design: (try code.decode(flower)).folded_shut(), has_opened, came_as, since }
+}
+
+// Every change starts from this, since the tab may not yet have heard of another's.
+fn look_again() -> Shelf {
+  fresh = read_shelf()
+  @shelf = fresh
+  fresh
+}
+
+fn save(kept: Kept) {
+  Kept { id, design, has_opened, came_as, since } = kept
+  saved = Saved { id, flower: code.encode(design), has_opened, came_as, since }
+  if not Storage.set(area, key_of(id), json.encode(saved)) { fail Refusal.unsaved }
+  _ = look_again()
+}
+
+// Puts a flower in the next place, shut and dry.
+pub fn keep(design: Design) -> ignorable KeptId {
+  kept = look_again().next_place(design, page.uuid(), Clock.now()) else fail Refusal.full
+  save(kept)
+  kept.id
+}
