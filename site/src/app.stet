@@ -1,3 +1,4 @@
+import widgets/dialog
 import widgets/toasts
 import ./drawing/flower { Dyes }
 import ./post { Post }
@@ -25,6 +26,7 @@ view Page() {
     <div class="indoors"><Workshop/><Shelf/></div>
     <section class="pond" aria-label="Pond"><Water/><CloseUp/></section>
     <Post/>
+    <dialog.ConfirmDialog/>
     <toasts.ToastList/>
   </main>
 }

@@ -11,6 +11,30 @@ pub fn places(tab: BrowserTab) -> List<Text> { tab.texts(css(".place")) }
 // A selector for a place, counting from 1.
 pub fn place(number: Int) -> Text { ".shelf li:nth-child({number})" }
 
+pub fn choose(tab: BrowserTab, number: Int) { tab.click(css("{place(number)} .place")) }
+
+// The buttons under the flower that's shown large.
+pub fn offers(tab: BrowserTab) -> List<Text> { tab.texts(css(".large .buttons button")) }
+
+// The code in the link that Send gives for a kept flower.
+pub fn link_of(tab: BrowserTab, number: Int) -> Text {
+  choose(tab, number)
+  tab.click(css(".large button", text: "Send"))
+  link = tab.value("Link")
+  for label in ["Done", "Close"] { tab.click(label) }
+  link.cut('=').1 else panic("the link has no flower")
+}
+
+pub fn throw_away(tab: BrowserTab, number: Int) {
+  choose(tab, number)
+  for label in ["Throw away", "Throw it away"] { tab.click(label) }
+}
+
+pub fn keep_in(tab: BrowserTab, dye: Str) {
+  for label in ["1 layer", dye] { tab.click(label) }
+  finish(tab, "Keep it")
+}
+
 pub fn write(tab: BrowserTab, message: Str) {
   tab.click("2. Hide")
   tab.type("Your message", message)

@@ -10,10 +10,9 @@ ol { display: grid; grid-template-columns: repeat(3, minmax(0, 1fr)); gap: 0.4re
 li { min-height: 3.5rem; margin: 0; padding: 0.2rem; border-bottom: 0.4rem solid #c99d62; background: #f3e6cd; box-shadow: 0 3px 3px -1px #6b441a40 }
 li:empty { background: radial-gradient(circle, #e8d6b3 0.8rem, transparent 0.85rem) #f3e6cd }
 
-.place { display: flex; flex-direction: column; align-items: center; font-size: 0.78rem; line-height: 1.2; text-align: center }
-svg { --shadow-color: #5a3410; width: 5rem; height: 5rem }
+.place { --picture-size: 5rem; display: flex; flex-direction: column; align-items: center; justify-content: end; gap: 0; width: 100%; height: 100%; border-radius: var(--radius); font-size: 0.78rem; line-height: 1.2; text-align: center; white-space: normal }
+.place:hover { background: #fdf8ee }
 .name { font-weight: 600 }
-.state { color: #5e4328 }
 
 .to-shelf { flex: none; gap: 0.35rem; margin-inline-start: auto; padding-inline: 0.7rem }
 .to-shelf small { color: var(--primary-text); font-size: inherit; font-weight: 700 }

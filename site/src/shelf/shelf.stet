@@ -1,11 +1,12 @@
 // The shelf, with a place for each flower that's been kept.
-import ../drawing/flower { Flower }
-import ../rules/pose { Camera }
-import ../rules/shelf { Kept, most_kept }
+import ../rules/shelf { KeptId, most_kept }
 import ../words
+import ./kept { Picture, State }
+import ./large { Large }
 import ./store
 
 pub view Shelf() {
+  var chosen: KeptId? = none
   live count = store.shelf.flowers.size
 
   <section id="shelf" class="shelf" aria-label="Your shelf" tabindex="-1">
@@ -18,14 +19,19 @@ pub view Shelf() {
     }
     <ol>
       for kept in store.shelf.flowers {
-        <li class="place">
-          <Picture kept={kept}/>
-          <span class="name">{words.flower_name(kept.design)}</span>
-          <span class="state">{kept.came_as.name}</span>
+        <li>
+          <button class="plain place" on.click={@chosen = kept.id}>
+            <Picture kept={kept}/>
+            <span class="name">{words.flower_name(kept.design)}</span>
+            <State kept={kept}/>
+          </button>
         </li>
       }
       for _ in @count..most_kept { <li aria-hidden="true"></li> }
     </ol>
+    if store.shelf.get(@chosen) is some(kept) {
+      <Large key={kept.id} kept={kept} on.close={@chosen = none}/>
+    }
   </section>
 }
 
@@ -42,13 +48,4 @@ pub view ShelfButton() {
     "Shelf"
     if not store.shelf.flowers.is_empty() { <small>"{store.shelf.flowers.size}"</small> }
   </button>
-}
-
-view Picture(kept: Kept) {
-  <svg
-    viewBox={if kept.has_opened { "-290 -290 580 580" } else { "-160 -165 320 320" }}
-    aria-hidden="true"
-  >
-    <Flower design={kept.design} poses={kept.poses()} camera={Camera { spin: 0.2, tilt: 0.3 }}/>
-  </svg>
 }

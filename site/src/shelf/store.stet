@@ -54,6 +54,11 @@ fn save(kept: Kept) {
   _ = look_again()
 }
 
+pub fn throw_away(id: KeptId) {
+  if not Storage.set(area, key_of(id), none) { fail Refusal.unsaved }
+  _ = look_again()
+}
+
 // Puts a flower in the next place, shut and dry.
 pub fn keep(design: Design) -> ignorable KeptId {
   kept = look_again().next_place(design, page.uuid(), Clock.now()) else fail Refusal.full

@@ -1,15 +1,10 @@
 import test_tabs { BrowserTab, becomes_true, css, wait }
 import ../reading { open_page }
 import ./helpers {
-  finish, full_shelf, lies_shut, mentions, message_on_table, place, places, unsaved, write,
+  finish, full_shelf, keep_in, lies_shut, mentions, message_on_table, place, places, unsaved, write,
 }
 
 with test_tabs
-
-fn keep_in(tab: BrowserTab, dye: Str) {
-  for label in ["1 layer", dye] { tab.click(label) }
-  finish(tab, "Keep it")
-}
 
 test "Keep it shelves a flower shut and dry, for a reload and for every tab" {
   (tab, open_already) = (open_page(), open_page())

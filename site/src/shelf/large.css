@@ -1,0 +1,12 @@
+.body { --picture-size: min(18rem, 70vw, 38dvh); display: grid; gap: 0.5rem }
+.words { display: grid; gap: 0.5rem; min-width: 0; text-align: center }
+h2 { margin: 0; padding-inline: 1.5rem; font: 600 1.5rem var(--font-heading) }
+
+.buttons { display: flex; flex-wrap: wrap; justify-content: center; gap: 0.5rem; margin-top: 0.25rem }
+.close { position: absolute; inset: 0.5rem 0.5rem auto auto }
+
+/* On a phone that's held sideways, the words are beside the picture. */
+@media (height < 520px) and (width >= 520px) {
+  .large { width: 42rem }
+  .body { --picture-size: min(18rem, 34vw, 70dvh); grid-template-columns: auto minmax(0, 1fr); align-items: center }
+}
