@@ -1,11 +1,11 @@
 // Steps and questions for the shelf's page tests.
 import test_tabs { BrowserTab, becomes_true, css, wait }
-import ../reading { shut_sides }
+import ../reading { newest, shut_sides }
 
 pub const full_shelf = "The shelf is full. Throw a flower away first."
 pub const unsaved = "It couldn’t be saved in this browser."
 
-// What each place says, such as "Rose flower damp 10 s left".
+// What each place says, such as "Rose flower damp, 10 s left".
 pub fn places(tab: BrowserTab) -> List<Text> { tab.texts(css(".place")) }
 
 // A selector for a place, counting from 1.
@@ -61,6 +61,21 @@ pub fn mentions(tab: BrowserTab, word: Str) -> Bool {
 pub fn lies_shut(tab: BrowserTab, within: Str) -> Bool {
   petals = tab.count(css("{within} .petal"))
   petals > 0 and shut_petals(tab, within) == petals and tab.count(css("{within} .secret")) == 0
+}
+
+pub fn lies_open(tab: BrowserTab, within: Str) -> Bool {
+  shut_petals(tab, within) == 0 and tab.count(css("{within} .secret")) == 1
+}
+
+// Dunks the flower that was floated last.
+pub fn dunk_until_limp(tab: BrowserTab) {
+  tab.click("Dunk")
+  for _ in 0..7 {
+    tab.press_in(css(newest(tab)), "enter")
+    wait(600ms)
+  }
+
+  expect tab.texts(css(".sogginess")) == ["limp"]
 }
 
 fn shut_petals(tab: BrowserTab, within: Str) -> Int {

@@ -1,20 +1,30 @@
 // How a kept flower looks, both in its place and when it's shown large.
 import ../drawing/flower { Flower }
+import ../drawing/paper { Damp }
 import ../rules/pose { Camera }
 import ../rules/shelf { Kept }
+import ./store
 
 const camera = Camera { spin: 0.2, tilt: 0.3 }
 
 pub view Picture(kept: Kept) {
+  live stain = kept.stain(store.now)
+  live damp: Damp = if @stain > 0.0 { :wet_through(@stain) } else { :dry }
+
   <svg
     class="picture"
     viewBox={if kept.has_opened { "-290 -290 580 580" } else { "-160 -165 320 320" }}
     aria-hidden="true"
   >
-    <Flower design={kept.design} poses={kept.poses()} camera={camera}/>
+    <Flower design={kept.design} poses={kept.poses()} camera={camera} damp={@damp}/>
   </svg>
 }
 
 pub view State(kept: Kept) {
-  <span class="state">{kept.came_as.name}</span>
+  live left = kept.seconds_left(store.now)
+
+  <span class="state" class.drying={@left > 0}>
+    {kept.condition(store.now).name}
+    if @left > 0 { ", {@left} s left" }
+  </span>
 }

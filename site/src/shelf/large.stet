@@ -33,6 +33,9 @@ pub view Large(kept: Kept, on.close) {
       <div class="words">
         <h2>{@name}</h2>
         <State kept={kept}/>
+        if kept.has_opened and kept.design.secret == :message and not kept.design.message.is_blank() {
+          <p class="message">{kept.design.message}</p>
+        }
         <ShelfRefusal refusal={@refusal} on.forget={@refusal = none}/>
         <div class="buttons">
           <button on.click={post.send(kept.design)}><Icon name={icons.send}/>"Send"</button>

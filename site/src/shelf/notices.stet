@@ -11,6 +11,9 @@ pub fn say_kept() {
   toasts.show("Kept on the shelf.", kind: :success, duration: 3s)
 }
 
+// This is for the pond, where there's no room beside the buttons.
+pub fn say_refused(why: Refusal) { toasts.show(words_for(why), kind: :warning, duration: 10s) }
+
 // This goes beside the button that was pressed. One for a full shelf lasts until there's room.
 pub view ShelfRefusal(refusal: Refusal?, on.forget) {
   task forget {

@@ -6,6 +6,7 @@
 import json { Json }
 import page { StorageArea }
 import storage
+import ../rules/bloom { Bloom }
 import ../rules/code
 import ../rules/condition { Condition }
 import ../rules/design { Design }
@@ -23,7 +24,19 @@ pub type Refusal = full | unsaved
 
 pub var shelf = read_shelf()
 
+// The time that drying goes by. It stands still while all the flowers are dry.
+pub var now = Clock.now()
+
 live other_tabs = storage.watch(prefix, on.outside_change: _ = look_again())
+
+task dry {
+  run while @shelf.flowers.any(it => it.seconds_left(@now) > 0)
+
+  loop {
+    await sleep(100ms)
+    @now = Clock.now()
+  }
+}
 
 fn key_of(id: KeptId) -> Text { "{prefix}{id.turn}/{id.token}" }
 
@@ -44,6 +57,7 @@ fn read_kept(key: Str) -> Kept? {
 fn look_again() -> Shelf {
   fresh = read_shelf()
   @shelf = fresh
+  @now = Clock.now()
   fresh
 }
 
@@ -64,4 +78,10 @@ pub fn keep(design: Design) -> ignorable KeptId {
   kept = look_again().next_place(design, page.uuid(), Clock.now()) else fail Refusal.full
   save(kept)
   kept.id
+}
+
+// Puts a flower from the pond in the next place, as wet as it is.
+pub fn keep_wet(design: Design, bloom: Bloom) {
+  kept = look_again().next_place(design, page.uuid(), Clock.now()) else fail Refusal.full
+  save(kept.back_from(bloom, Clock.now()))
 }

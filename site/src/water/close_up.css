@@ -43,7 +43,8 @@ li { width: 1.25rem; margin: 0; border-radius: 50%; background: #b9f0c8; color: 
 .legend i { display: inline-block; width: 0.6rem; height: 0.6rem; margin-inline-end: 0.25rem; border-radius: 50%; background: var(--stage) }
 
 @media (width < 1200px) {
-  header button span { display: none }
+  .sheets { max-width: 33% }
+  header button span, .keep :global(svg) { display: none }
 }
 
 @media (width < 680px) {

@@ -36,6 +36,9 @@ view Report(flower: Floater) {
         <h2>{words.flower_name(flower.design)}</h2>
         <span class="sogginess">{condition.of(@bloom).name}</span>
       </div>
+      <button class="ghost small keep" on.click={scene.keep(flower.id)}>
+        <Icon name={icons.bookmark}/>"Keep"
+      </button>
       <button class="ghost small" aria-label="Send a copy" on.click={post.send(flower.design)}>
         <Icon name={icons.send}/><span>"Send"</span>
       </button>

@@ -7,6 +7,8 @@ import ../rules/frame { Frame }
 import ../rules/petal { Step, longest_step }
 import ../rules/plane { Point, point }
 import ../rules/touch { Tool, Touch }
+import ../shelf/notices
+import ../shelf/store
 import ./sound
 
 pub var box = Frame { width: 900.0, height: 620.0, tools_height: 82.0 }
@@ -109,6 +111,14 @@ pub fn float_gift(design: Design) -> Bool {
 fn watch(id: Int) {
   @touched_last = id
   if @pond.flower(id)?.shows_message() == true { @captioned_last = id }
+}
+
+// Moves a flower to the shelf, or leaves it afloat if that refuses it.
+pub fn keep(id: Int) {
+  flower = @pond.flower(id) else return
+  store.keep_wet(flower.design, flower.bloom) catch why { return notices.say_refused(why) }
+  @pond.lift_out(id)
+  notices.say_kept()
 }
 
 pub fn lift_out(id: Int) { @pond.lift_out(id) }
