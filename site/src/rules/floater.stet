@@ -6,6 +6,7 @@ import ./petal { Step, full }
 import ./plane { Point, heading, point }
 import ./pose { radians }
 import ./shapes { Shape }
+import ./shelf { KeptId }
 
 const drop_height = 240.0
 const lowering_speed = 420.0
@@ -33,6 +34,8 @@ pub data Floater {
   has_landed: Bool = false,
   dunk_left: Int = 0,
   seconds_since_nudge: F64 = F64.infinity(),
+  // The place that it was given on the shelf, which may since have been thrown away.
+  kept_as: KeptId? = none,
 }
 
 // Any petals that are still open are folded first.

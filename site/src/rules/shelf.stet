@@ -107,6 +107,14 @@ pub fn Kept.poses(self) -> List<Pose> {
   if @has_opened { pose.open_poses(@design) } else { pose.shut_poses(@design) }
 }
 
+// What's written out beside the flower, when it's shown large.
+pub fn Kept.message(self) -> Text? {
+  claim @has_opened or result is none
+
+  is_written = @design.secret == :message and not @design.message.is_blank()
+  if @has_opened and is_written { @design.message } else { none }
+}
+
 // Nobody can see into a flower on the shelf unless it has finished opening.
 pub proof fn keeps_its_secret_on_the_shelf(kept: Kept, camera: Camera) {
   require not kept.has_opened

@@ -5,8 +5,10 @@ import ../reading { newest, shut_sides }
 pub const full_shelf = "The shelf is full. Throw a flower away first."
 pub const unsaved = "It couldn’t be saved in this browser."
 
-// What each place says, such as "Rose flower damp, 10 s left".
-pub fn places(tab: BrowserTab) -> List<Text> { tab.texts(css(".place")) }
+// What each place says under its picture, such as "Rose flower damp, 10 s left".
+pub fn places(tab: BrowserTab) -> List<Text> {
+  tab.texts(css(".place .name, .place .state")).chunks(2).map(it => it.join(" "))
+}
 
 // A selector for a place, counting from 1.
 pub fn place(number: Int) -> Text { ".shelf li:nth-child({number})" }
@@ -23,6 +25,16 @@ pub fn link_of(tab: BrowserTab, number: Int) -> Text {
   link = tab.value("Link")
   for label in ["Done", "Close"] { tab.click(label) }
   link.cut('=').1 else panic("the link has no flower")
+}
+
+pub fn float(tab: BrowserTab, number: Int) {
+  choose(tab, number)
+  tab.click("Float")
+}
+
+// Waits for the flower that's in the close-up to open.
+pub fn let_it_open(tab: BrowserTab) {
+  expect becomes_true(1m, () => tab.has_text(css(".news"), "Wide open!"))
 }
 
 pub fn throw_away(tab: BrowserTab, number: Int) {

@@ -3,28 +3,37 @@ import ../drawing/flower { Flower }
 import ../drawing/paper { Damp }
 import ../rules/pose { Camera }
 import ../rules/shelf { Kept }
+import ../water/scene
 import ./store
 
 const camera = Camera { spin: 0.2, tilt: 0.3 }
 
+// A flower that's afloat leaves a gap.
 pub view Picture(kept: Kept) {
   live stain = kept.stain(store.now)
   live damp: Damp = if @stain > 0.0 { :wet_through(@stain) } else { :dry }
 
-  <svg
-    class="picture"
-    viewBox={if kept.has_opened { "-290 -290 580 580" } else { "-160 -165 320 320" }}
-    aria-hidden="true"
-  >
-    <Flower design={kept.design} poses={kept.poses()} camera={camera} damp={@damp}/>
-  </svg>
+  if scene.kept_afloat.has(kept.id) {
+    <span class="picture"></span>
+  } else {
+    <svg
+      class="picture"
+      viewBox={if kept.has_opened { "-290 -290 580 580" } else { "-160 -165 320 320" }}
+      aria-hidden="true"
+    >
+      <Flower design={kept.design} poses={kept.poses()} camera={camera} damp={@damp}/>
+    </svg>
+  }
 }
 
 pub view State(kept: Kept) {
   live left = kept.seconds_left(store.now)
 
-  <span class="state" class.drying={@left > 0}>
-    {kept.condition(store.now).name}
-    if @left > 0 { ", {@left} s left" }
-  </span>
+  if scene.kept_afloat.has(kept.id) {
+    <span class="state">"On the pond"</span>
+  } else if @left > 0 {
+    <span class="state drying">"{kept.condition(store.now).name}, {@left} s left"</span>
+  } else {
+    <span class="state">"dry"</span>
+  }
 }

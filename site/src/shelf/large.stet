@@ -3,14 +3,17 @@ import icons { Icon }
 import widgets/dialog
 import ../post
 import ../rules/shelf { Kept }
+import ../water/refusal { Refusal }
+import ../water/scene
 import ../words
 import ./kept { Picture, State }
 import ./notices { ShelfRefusal }
-import ./store { Refusal }
+import ./store
 
 pub view Large(kept: Kept, on.close) {
-  var refusal: Refusal? = none
+  var refusal: store.Refusal? = none
   live name = words.flower_name(kept.design)
+  live is_afloat = scene.kept_afloat.has(kept.id)
 
   action throw_away() {
     skip if running
@@ -29,16 +32,26 @@ pub view Large(kept: Kept, on.close) {
 
   <dialog.Dialog class="large" aria-label={@name} on.close={on.close()}>
     <div class="body">
-      <Picture kept={kept}/>
+      if not @is_afloat { <Picture kept={kept}/> }
       <div class="words">
         <h2>{@name}</h2>
         <State kept={kept}/>
-        if kept.has_opened and kept.design.secret == :message and not kept.design.message.is_blank() {
-          <p class="message">{kept.design.message}</p>
+        if not @is_afloat {
+          if kept.message() is some(message) { <p class="message">{message}</p> }
+          <Refusal/>
         }
         <ShelfRefusal refusal={@refusal} on.forget={@refusal = none}/>
         <div class="buttons">
-          <button on.click={post.send(kept.design)}><Icon name={icons.send}/>"Send"</button>
+          if not @is_afloat {
+            <button
+              class="primary"
+              disabled={kept.seconds_left(store.now) > 0}
+              on.click={if scene.float_kept(kept.id) { on.close() }}
+            >
+              <Icon name={icons.waves}/>"Float"
+            </button>
+            <button on.click={post.send(kept.design)}><Icon name={icons.send}/>"Send"</button>
+          }
           <button on.click={throw_away()}><Icon name={icons.trash_2}/>"Throw away"</button>
         </div>
       </div>

@@ -14,6 +14,11 @@ pub fn say_kept() {
 // This is for the pond, where there's no room beside the buttons.
 pub fn say_refused(why: Refusal) { toasts.show(words_for(why), kind: :warning, duration: 10s) }
 
+// This is for what a kept flower does by itself, when it opens or makes way.
+pub fn say_out_of_date() {
+  toasts.show("A change to the shelf couldn’t be saved.", kind: :warning, duration: 10s)
+}
+
 // This goes beside the button that was pressed. One for a full shelf lasts until there's room.
 pub view ShelfRefusal(refusal: Refusal?, on.forget) {
   task forget {

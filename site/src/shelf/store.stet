@@ -6,10 +6,10 @@
 import json { Json }
 import page { StorageArea }
 import storage
-import ../rules/bloom { Bloom }
 import ../rules/code
 import ../rules/condition { Condition }
 import ../rules/design { Design }
+import ../rules/floater { Floater }
 import ../rules/shelf { Kept, KeptId, Shelf }
 
 // This area outlasts a browser that's killed.
@@ -75,13 +75,37 @@ pub fn throw_away(id: KeptId) {
 
 // Puts a flower in the next place, shut and dry.
 pub fn keep(design: Design) -> ignorable KeptId {
-  kept = look_again().next_place(design, page.uuid(), Clock.now()) else fail Refusal.full
+  kept = look_again().next_place(design, page.uuid(), @now) else fail Refusal.full
   save(kept)
   kept.id
 }
 
-// Puts a flower from the pond in the next place, as wet as it is.
-pub fn keep_wet(design: Design, bloom: Bloom) {
-  kept = look_again().next_place(design, page.uuid(), Clock.now()) else fail Refusal.full
-  save(kept.back_from(bloom, Clock.now()))
+// Puts a flower from the pond in its own place, or else in the next, as wet as it is.
+pub fn keep_from_pond(flower: Floater) {
+  fresh = look_again()
+  kept = fresh.get(flower.kept_as)
+    else fresh.next_place(flower.design, page.uuid(), @now)
+    else fail Refusal.full
+  save(kept.back_from(flower.bloom, @now))
+}
+
+// This and `note_opening` do nothing for a flower that has no place.
+pub fn put_back(flower: Floater) {
+  fresh = look_again()
+  if fresh.get(flower.kept_as) is some(kept) { save(kept.back_from(flower.bloom, @now)) }
+}
+
+// All that's saved of a flower while it's afloat is that it has opened, so a reload finds it dry.
+pub fn note_opening(flower: Floater) {
+  fresh = look_again()
+  if fresh.get(flower.kept_as) is some(kept) and not kept.has_opened {
+    save(Kept { ..kept, has_opened: true })
+  }
+}
+
+// A kept flower's design, if it's still there and is dry.
+pub fn ready_to_float(id: KeptId) -> Design? {
+  fresh = look_again()
+  kept = try fresh.get(id)
+  if kept.condition(@now) == :dry { kept.design } else { none }
 }

@@ -6,6 +6,7 @@ import ../rules/examples
 import ../rules/frame { Frame }
 import ../rules/petal { Step, longest_step }
 import ../rules/plane { Point, point }
+import ../rules/shelf { KeptId }
 import ../rules/touch { Tool, Touch }
 import ../shelf/notices
 import ../shelf/store
@@ -37,6 +38,9 @@ var captioned_last: Int? = none
 
 // The open flower whose message is written out on the water. No other takes over when it goes.
 pub live captioned = @pond.flowers.first_where(it => it.id == @captioned_last)
+
+// The kept flowers that are on this tab's pond.
+pub live kept_afloat: List<KeptId> = @pond.flowers.filter_map(it => it.kept_as)
 
 // These go by the pointer's id, so that two people can play at once.
 var touches = Map<Int, Touch>()
@@ -84,6 +88,7 @@ fn advance(step: Step) {
     if flower.bloom.free_count == free_before[at] { continue }
     sound.chime(free_before[at])
     if flower.shows_message() { @captioned_last = flower.id }
+    if flower.bloom.is_open() { store.note_opening(flower) catch _ { notices.say_out_of_date() } }
   }
 
   // A landing, a dunk and a splash make the strongest ripples.
@@ -93,14 +98,32 @@ fn advance(step: Step) {
 
 // Returns false if the pond has no room.
 pub fn float(design: Design) -> Bool {
+  before = copy @pond.flowers
   id = @pond.float(design, any_angle())
   @was_refused = id is none
   if @was_refused { return false }
+
+  // One may have made way.
+  for flower in before {
+    if @pond.flower(flower.id) is not none { continue }
+    store.put_back(flower) catch _ { notices.say_out_of_date() }
+  }
+
   @touched_last = id
   @has_floated_any = true
   Window.scroll_into_view("water")
   true
 }
+
+// Returns false if the flower isn't dry on the shelf, or the pond has no room.
+pub fn float_kept(id: KeptId) -> Bool {
+  design = store.ready_to_float(id) else return false
+  if @kept_afloat.has(id) or not float(design) { return false }
+  give_newest_a_place(id)
+  true
+}
+
+fn give_newest_a_place(id: KeptId) { @pond.flowers[@pond.flowers.size - 1].kept_as = id }
 
 // A gift has the pond to itself, if all that's there is the examples.
 pub fn float_gift(design: Design) -> Bool {
@@ -116,12 +139,16 @@ fn watch(id: Int) {
 // Moves a flower to the shelf, or leaves it afloat if that refuses it.
 pub fn keep(id: Int) {
   flower = @pond.flower(id) else return
-  store.keep_wet(flower.design, flower.bloom) catch why { return notices.say_refused(why) }
+  store.keep_from_pond(flower) catch why { return notices.say_refused(why) }
   @pond.lift_out(id)
   notices.say_kept()
 }
 
-pub fn lift_out(id: Int) { @pond.lift_out(id) }
+// A flower goes back to its place on the shelf, and is discarded if it has none.
+pub fn lift_out(id: Int) {
+  store.put_back(@pond.flower(id) else return) catch why { return notices.say_refused(why) }
+  @pond.lift_out(id)
+}
 
 pub fn pick_tool(picked: Tool) { @tool = picked }
 

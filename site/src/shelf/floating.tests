@@ -1,0 +1,136 @@
+import test_tabs { BrowserTab, becomes_true, css, wait }
+import ../reading { newest, open_page, shut_sides, stain_on }
+import ./helpers {
+  choose, dunk_until_limp, finish, float, keep_in, let_it_open, lies_open, lies_shut, mentions,
+  message_on_table, offers, place, places, throw_away, unsaved, write,
+}
+
+with test_tabs
+
+fn clear_the_pond(tab: BrowserTab) {
+  for _ in 0..tab.count(css(".afloat")) { tab.click("Lift out") }
+}
+
+test "case 1: a kept message is a surprise until it has been floated, and then lies open" {
+  set_time_limit(120s)
+  tab = open_page()
+  write(tab, "Look under your pillow")
+  finish(tab, "Keep it")
+  expect message_on_table(tab) == ""
+  tab.reload()
+  other = open_page()
+  for it in [tab, other] {
+    choose(it, 1)
+    expect places(it) == ["Rose-Ivory flower dry"] and lies_shut(it, place(1))
+    expect offers(it) == ["Float", "Send", "Throw away"] and not mentions(it, "pillow")
+  }
+
+  other.close()
+  tab.click("Float")
+  expect places(tab) == ["Rose-Ivory flower On the pond"] and tab.count(css(".shelf svg")) == 0
+  let_it_open(tab)
+  choose(tab, 1)
+  expect tab.texts(css(".large")) == ["Rose-Ivory flower On the pond Throw away"]
+  for label in ["Close", "Lift out"] { tab.click(label) }
+  expect places(tab) == ["Rose-Ivory flower damp, 10 s left"] and lies_open(tab, place(1))
+  choose(tab, 1)
+  expect tab.texts(css(".large .message")) == ["Look under your pillow"]
+}
+
+test "case 3: a limp flower dries while the page is closed, and opens again as a new one does" {
+  set_time_limit(5m)
+  first = open_page()
+  clear_the_pond(first)
+  first.click("1 layer")
+  finish(first, "Float it")
+  petal = css(".afloat [data-place='0-0'] .paper")
+  crisp = first.attribute(petal, "d")
+  let_it_open(first)
+  dunk_until_limp(first)
+  expect first.attribute(petal, "d") != crisp
+  first.click("Keep")
+  expect first.count(css(".afloat")) == 0 and places(first) == ["Rose flower limp, 40 s left"]
+  wait(30_500ms)
+  choose(first, 1)
+  expect places(first) == ["Rose flower limp, 10 s left"] and first.is_disabled("Float")
+  first.close()
+
+  wait(15s)
+  tab = open_page()
+  clear_the_pond(tab)
+  expect places(tab) == ["Rose flower dry"]
+  float(tab, 1)
+  expect tab.texts(css(".sogginess")) == ["dry"] and stain_on(tab, ".afloat") == 0.0
+  expect lies_shut(tab, ".afloat")
+  wait(1s)
+  expect tab.texts(css(".sogginess")) == ["damp"] and tab.count(css("clipPath circle")) == 1
+  expect tab.count(css(".marker.dry")) >= 3 and tab.count(css(".afloat .crease")) <= 3
+  let_it_open(tab)
+  expect tab.attribute(petal, "d") == crisp and tab.texts(css(".sogginess")) == ["damp"]
+}
+
+test "case 6: a full pond refuses a kept flower, and one that makes way goes back to its place" {
+  set_time_limit(5m)
+  tab = open_page()
+  tab.set_frame_rate(10)
+  tab.click("Card, slow")
+  for _ in 0..2 { finish(tab, "Keep it") }
+  clear_the_pond(tab)
+  float(tab, 1)
+  for _ in 0..5 { finish(tab, "Float it") }
+  float(tab, 2)
+  expect tab.has_text(css(".large"), "The pond is full. Wait for a flower to open.")
+  expect places(tab) == ["Rose-Ivory flower On the pond", "Rose-Ivory flower dry"]
+
+  tab.set_frame_rate(4)
+  let_it_open(tab)
+  tab.click("Float")
+  expect places(tab) == ["Rose-Ivory flower damp, 10 s left", "Rose-Ivory flower On the pond"]
+  expect lies_open(tab, place(1)) and tab.count(css(".afloat")) == 6
+}
+
+test "a flower that has ever opened lies open, though it's taken out shut the next time" {
+  tab = open_page()
+  for label in ["Lift out", "Lift out", "Keep"] { tab.click(label) }
+  wait(10_100ms)
+  float(tab, 1)
+  tab.click(each("Keep", "Lift out"))
+  expect places(tab) == ["Rose-Ivory flower dry"] and lies_open(tab, place(1))
+}
+
+test "two tabs can float one flower, and each has it on the pond until it takes it out" {
+  (tab, other) = (open_page(), open_page())
+  keep_in(tab, "Sky")
+  float(tab, 1)
+  expect places(other) == ["Sky flower dry"]
+  float(other, 1)
+  wait(1s)
+  other.click("Keep")
+  expect places(other) == ["Sky flower damp, 10 s left"]
+  expect places(tab) == ["Sky flower On the pond"]
+  tab.click("Keep")
+  expect places(tab) == ["Sky flower damp, 10 s left"]
+}
+
+test "a flower that's thrown away while it's afloat doesn't come back, unless it's kept again" {
+  set_time_limit(120s)
+  tab = open_page()
+  keep_in(tab, "Sky")
+  float(tab, 1)
+  throw_away(tab, 1)
+  keep_in(tab, "Gold")
+  let_it_open(tab)
+  expect places(tab) == ["Gold flower dry"] and lies_shut(tab, place(1))
+  tab.click("Keep")
+  expect places(tab) == ["Gold flower dry", "Sky flower damp, 10 s left"]
+}
+
+test "a kept flower stays afloat if its return can't be saved" {
+  tab = open_page()
+  keep_in(tab, "Sky")
+  float(tab, 1)
+  tab.set_storage_full(true)
+  wait(1s)
+  tab.click(each("Keep", "Lift out"))
+  expect tab.is_visible(unsaved) and places(tab) == ["Sky flower On the pond"]
+}
