@@ -7,6 +7,8 @@ import ./drawing/flower { Flower }
 import ./rules/code
 import ./rules/design { Design }
 import ./rules/pose { Camera }
+import ./shelf/notices { ShelfRefusal }
+import ./shelf/store
 import ./water/refusal { Refusal }
 import ./water/scene
 
@@ -51,13 +53,24 @@ view Sending(design: Design, link: Str) {
   </dialog.Dialog>
 }
 
-// However it's closed, the flower goes on the water, so that a stray tap can't lose it. If the pond
-// has no room, the offer stays up.
+// Unless it's kept for later, the flower goes on the water however this is closed, so that a stray
+// tap can't lose it. If the pond or the shelf refuses it, the offer stays up.
 view Receiving(text: Str) {
+  var refusal: store.Refusal? = none
   live gift = code.decode(text).map(it => it.folded_shut())
 
   fn finish() {
     if @gift is some(design) and not scene.float_gift(design) { return }
+    router.replace("/")
+  }
+
+  fn keep_for_later(design: Design) {
+    _ = store.keep_gift(design) catch why {
+      @refusal = why
+      return
+    }
+
+    notices.say_kept()
     router.replace("/")
   }
 
@@ -67,7 +80,11 @@ view Receiving(text: Str) {
       <h2>"Someone folded this for you"</h2>
       <p>"There’s something hidden inside, and only water can open it."</p>
       <Refusal/>
-      <footer><button class="primary" on.click={finish()}>"Set it on the water"</button></footer>
+      <ShelfRefusal refusal={@refusal} on.forget={@refusal = none}/>
+      <footer>
+        <button class="primary" on.click={finish()}>"Set it on the water"</button>
+        <button on.click={keep_for_later(design)}>"Keep for later"</button>
+      </footer>
     } else {
       <h2>"This flower was torn on its way"</h2>
       <p>"Part of the link is missing or has changed. Ask for it again."</p>

@@ -2,6 +2,9 @@
 import test_tabs { BrowserTab, becomes_true, css, wait }
 import ../reading { newest, shut_sides }
 
+// Six rose lotus petals over "We got a puppy".
+pub const gift = "16103.0000000.012345.V2UgZ290IGEgcHVwcHk"
+
 pub const full_shelf = "The shelf is full. Throw a flower away first."
 pub const unsaved = "It couldn’t be saved in this browser."
 
@@ -40,6 +43,11 @@ pub fn let_it_open(tab: BrowserTab) {
 pub fn throw_away(tab: BrowserTab, number: Int) {
   choose(tab, number)
   for label in ["Throw away", "Throw it away"] { tab.click(label) }
+}
+
+pub fn keep_for_later(tab: BrowserTab, code: Str) {
+  tab.visit("/#flower={code}")
+  tab.click("Keep for later")
 }
 
 pub fn keep_in(tab: BrowserTab, dye: Str) {

@@ -12,12 +12,14 @@ pub fn say_kept() {
 }
 
 // This is for the pond, where there's no room beside the buttons.
-pub fn say_refused(why: Refusal) { toasts.show(words_for(why), kind: :warning, duration: 10s) }
+pub fn say_refused(why: Refusal) { warn(words_for(why)) }
+
+pub fn say_gift_not_kept(why: Refusal) { warn("This gift wasn’t kept. {words_for(why)}") }
 
 // This is for what a kept flower does by itself, when it opens or makes way.
-pub fn say_out_of_date() {
-  toasts.show("A change to the shelf couldn’t be saved.", kind: :warning, duration: 10s)
-}
+pub fn say_out_of_date() { warn("A change to the shelf couldn’t be saved.") }
+
+fn warn(text: Str) { toasts.show(text, kind: :warning, duration: 10s) }
 
 // This goes beside the button that was pressed. One for a full shelf lasts until there's room.
 pub view ShelfRefusal(refusal: Refusal?, on.forget) {

@@ -80,6 +80,11 @@ pub fn keep(design: Design) -> ignorable KeptId {
   kept.id
 }
 
+// Returns none for a gift that's exactly like a kept flower, which isn't added again.
+pub fn keep_gift(design: Design) -> KeptId? {
+  if look_again().has_one_like(design) { none } else { keep(design) }
+}
+
 // Puts a flower from the pond in its own place, or else in the next, as wet as it is.
 pub fn keep_from_pond(flower: Floater) {
   fresh = look_again()

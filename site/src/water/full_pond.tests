@@ -74,6 +74,7 @@ test "a gift's offer stays up while the pond is full, however it's closed" {
   tab.pointer_down()
   tab.pointer_up()
   expect tab.has_text(css("dialog[open]"), refusal) and ids_afloat(tab) == six
+  expect tab.texts(css(".place .name")) == ["Sky flower"]
 
   expect becomes_true(30s, () => not tab.has_text(css("dialog[open]"), refusal))
   wait(5s)

@@ -125,10 +125,18 @@ pub fn float_kept(id: KeptId) -> Bool {
 
 fn give_newest_a_place(id: KeptId) { @pond.flowers[@pond.flowers.size - 1].kept_as = id }
 
-// A gift has the pond to itself, if all that's there is the examples.
+// A gift has the pond to itself, if all that's there is the examples. It floats whether or not the
+// shelf has a place for it.
 pub fn float_gift(design: Design) -> Bool {
   if not @has_floated_any { @pond.flowers.clear() }
-  float(design)
+  if not float(design) { return false }
+  kept_as = store.keep_gift(design) catch why {
+    notices.say_gift_not_kept(why)
+    none
+  }
+
+  if kept_as is some(id) { give_newest_a_place(id) }
+  true
 }
 
 fn watch(id: Int) {

@@ -1,0 +1,112 @@
+import codec
+import test_tabs { BrowserTab, becomes_true, css, wait }
+import ../reading { open_page, open_with_gift }
+import ./helpers {
+  choose, float, full_shelf, gift, keep_for_later, let_it_open, lies_open, lies_shut, link_of,
+  mentions, message_on_table, place, places, throw_away, unsaved, write,
+}
+
+with test_tabs
+
+fn came_free(tab: BrowserTab) -> Text { tab.texts(css(".order li")).join(" ") }
+
+test "case 2: a gift outlasts a reload, is kept once, and lies open once it has opened" {
+  set_time_limit(120s)
+  tab = open_with_gift(gift)
+  wait(2s)
+  tab.reload()
+  expect places(tab) == ["Rose flower dry"] and lies_shut(tab, place(1))
+  expect not mentions(tab, "puppy")
+  keep_for_later(tab, gift)
+  expect tab.count(css("dialog")) == 0 and tab.address() == "/"
+  expect places(tab) == ["Rose flower dry"] and tab.count(css(".afloat")) == 3
+  float(tab, 1)
+  let_it_open(tab)
+  expect came_free(tab) == "6 5 4 3 2 1"
+  tab.reload()
+  expect places(tab) == ["Rose flower dry"] and lies_open(tab, place(1))
+  choose(tab, 1)
+  expect tab.texts(css(".large .message")) == ["We got a puppy"]
+}
+
+test "case 4: a gift that's kept half open lies shut, and opens from the start" {
+  set_time_limit(120s)
+  tab = open_with_gift(gift)
+  expect becomes_true(20s, () => came_free(tab) == "6 5")
+  tab.click("Keep")
+  expect places(tab) == ["Rose flower damp, 10 s left"] and lies_shut(tab, place(1))
+  choose(tab, 1)
+  expect not mentions(tab, "puppy")
+  wait(10s)
+  tab.click("Float")
+  expect tab.is_visible("None has come free yet") and lies_shut(tab, ".afloat")
+  let_it_open(tab)
+  expect came_free(tab) == "6 5 4 3 2 1"
+}
+
+test "a gift that's like a kept flower floats as a copy, and the kept one stays shut and dry" {
+  set_time_limit(120s)
+  tab = open_page()
+  keep_for_later(tab, gift)
+
+  // This link is of a later version, and has other text.
+  tab.visit("/#flower={link_of(tab, 1)}")
+  tab.click("Set it on the water")
+  let_it_open(tab)
+  expect places(tab) == ["Rose flower dry"]
+  tab.click("Lift out")
+  expect places(tab) == ["Rose flower dry"] and lies_shut(tab, place(1))
+  expect tab.count(css(".afloat")) == 0
+}
+
+test "a gift that can't be saved stays on offer, and can still be floated" {
+  tab = open_page("/#flower={gift}")
+  tab.set_storage_full(true)
+  tab.click("Keep for later")
+  expect tab.has_text(css("dialog"), unsaved)
+  tab.click("Set it on the water")
+  expect tab.is_visible("This gift wasn’t kept. {unsaved}")
+  expect tab.count(css(".afloat")) == 1 and places(tab).is_empty()
+}
+
+// Each has a message of its own, and the longest name that there can be.
+fn keep_twelve(tab: BrowserTab) -> List<Text> {
+  for number in 1..=12 {
+    keep_for_later(tab, "16323.500000030000001000000..{codec.base64_url("No. {number}")}")
+  }
+
+  links(tab)
+}
+
+fn links(tab: BrowserTab) -> List<Text> {
+  List.filled_by(places(tab).size, at => link_of(tab, at + 1))
+}
+
+test "case 5: a full shelf refuses a flower from anywhere, until one is thrown away" {
+  set_time_limit(5m)
+  tab = open_page()
+  twelve = keep_twelve(tab)
+  write(tab, "thirteen")
+  tab.click("Keep it")
+  expect becomes_true(5s, () => tab.has_text(css("#table"), full_shelf))
+  expect message_on_table(tab) == "thirteen"
+  tab.click("Keep")
+  expect tab.has_text(css(".toasts"), full_shelf) and tab.count(css(".afloat")) == 3
+
+  // One that's there already isn't refused.
+  keep_for_later(tab, twelve[0])
+  expect tab.count(css("dialog")) == 0
+  keep_for_later(tab, gift)
+  expect tab.has_text(css("dialog"), full_shelf)
+  tab.click("Set it on the water")
+  expect tab.is_visible("This gift wasn’t kept. {full_shelf}") and tab.count(css(".afloat")) == 1
+
+  choose(tab, 3)
+  for label in ["Throw away", "Cancel", "Close"] { tab.click(label) }
+  expect places(tab).size == 12
+  throw_away(tab, 3)
+  tab.click("Keep")
+  expect not tab.has_text(css("#table"), full_shelf) and tab.count(css(".afloat")) == 0
+  expect links(tab)[..11] == twelve[..2] + twelve[3..]
+    and places(tab)[11].starts_with("Rose flower")
+}
