@@ -6,6 +6,7 @@ import ../rules/shelf { Kept }
 import ../water/refusal { Refusal }
 import ../water/scene
 import ../words
+import ../workshop/craft
 import ./kept { Picture, State }
 import ./notices { ShelfRefusal }
 import ./store
@@ -14,6 +15,22 @@ pub view Large(kept: Kept, on.close) {
   var refusal: store.Refusal? = none
   live name = words.flower_name(kept.design)
   live is_afloat = scene.kept_afloat.has(kept.id)
+
+  action refold() {
+    skip if running
+
+    is_agreed = not craft.has_work()
+      or await dialog.confirm(
+        "Replace the flower on the table?",
+        detail: "Its message and its folds will be lost.",
+        accept: "Replace it",
+        is_destructive: true,
+      )
+
+    if not is_agreed { return }
+    craft.refold(kept.design)
+    await on.close()
+  }
 
   action throw_away() {
     skip if running
@@ -51,6 +68,9 @@ pub view Large(kept: Kept, on.close) {
               <Icon name={icons.waves}/>"Float"
             </button>
             <button on.click={post.send(kept.design)}><Icon name={icons.send}/>"Send"</button>
+            if kept.has_opened {
+              <button on.click={refold()}><Icon name={icons.origami}/>"Refold"</button>
+            }
           }
           <button on.click={throw_away()}><Icon name={icons.trash_2}/>"Throw away"</button>
         </div>

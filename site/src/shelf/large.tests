@@ -1,7 +1,8 @@
-import test_tabs { css, wait }
-import ../reading { open_page, send_from }
+import test_tabs { css }
+import ../reading { open_page, open_with_gift, send_from, shut_sides }
 import ./helpers {
-  choose, finish, keep_in, lies_shut, link_of, mentions, offers, place, places, throw_away, write,
+  choose, finish, gift, let_it_open, message_on_table, keep_in, lies_shut, link_of, mentions,
+  offers, place, places, throw_away, write,
 }
 
 with test_tabs
@@ -56,4 +57,53 @@ test "the keyboard reaches the shelf at once, and stays there" {
   tab.press("enter")
   for label in ["Throw away", "Throw it away"] { tab.press_in(label, "enter") }
   expect places(tab) == ["Rose flower dry"] and tab.is_focused(css("#shelf"))
+}
+
+test "case 7: Refold puts a copy on the table, and leaves the kept flower as it was" {
+  set_time_limit(120s)
+  tab = open_with_gift(gift)
+  let_it_open(tab)
+  tab.click("Lift out")
+  before = link_of(tab, 1)
+  write(tab, "hello")
+  choose(tab, 1)
+  expect offers(tab) == ["Float", "Send", "Refold", "Throw away"]
+  for label in ["Refold", "Cancel", "Close"] { tab.click(label) }
+  expect message_on_table(tab) == "hello"
+
+  choose(tab, 1)
+  for label in ["Refold", "Replace it"] { tab.click(label) }
+  expect tab.is_visible("0 of 6 folded") and shut_sides(tab, ".mat", 0).is_empty()
+  expect tab.count(css(".mat .petal")) == 6
+  expect tab.count(css(".mat [data-shape=lotus] .paper[stroke='#b83a6c']")) == 6
+  expect message_on_table(tab) == "We got a puppy"
+  for number in reverse 1..=6 { tab.click("Fold petal {number}") }
+  write(tab, "And a kitten")
+  finish(tab, "Keep it")
+
+  expect places(tab).size == 2 and link_of(tab, 1) == before
+  expect link_of(tab, 2).starts_with("26103.0000000.543210.QW5kIGEga2l0dGVu.")
+  choose(tab, 1)
+  expect tab.texts(css(".large .message")) == ["We got a puppy"]
+}
+
+test "Refold asks just when the table's flower has a fold or a message, even one that's put aside" {
+  tab = open_page()
+  for label in ["Lift out", "Lift out", "Keep"] { tab.click(label) }
+  work = each("color", "fold", "message")
+  match work {
+    "color" => tab.click("Sky")
+    "fold" => for label in ["3. Fold", "Fold inner petal 1", "1. Cut"] { tab.click(label) }
+    else => {
+      write(tab, "Boo")
+      tab.click("Moon")
+    }
+  }
+
+  choose(tab, 1)
+  tab.click("Refold")
+  expect tab.is_visible("Replace the flower on the table?") == (work != "color")
+  if work != "color" { tab.click("Replace it") }
+  expect tab.is_visible("0 of 24 folded") and tab.count(css("dialog")) == 0
+  expect tab.is_focused(css("#table")) and tab.bounding_box(css(".mat")).y >= 0.0
 }

@@ -1,6 +1,7 @@
 // The shelf, with a place for each flower that's been kept.
 import ../rules/shelf { KeptId, most_kept }
 import ../words
+import ../workshop/craft
 import ./kept { Picture, State }
 import ./large { Large }
 import ./store
@@ -12,7 +13,7 @@ pub view Shelf() {
   <section id="shelf" class="shelf" aria-label="Your shelf" tabindex="-1">
     <header>
       <h2>"Shelf " <small>"{@count} of {most_kept}"</small></h2>
-      <button class="ghost small" on.click={Window.scroll_to("table")}>"Back to the table"</button>
+      <button class="ghost small" on.click={craft.show_table()}>"Back to the table"</button>
     </header>
     if @count == 0 {
       <p>"Flowers that you keep wait here, to be floated again."</p>

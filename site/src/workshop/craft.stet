@@ -144,6 +144,24 @@ fn keep() -> Bool {
   true
 }
 
+// Whether there's anything to lose by putting another flower on the table.
+pub fn has_work() -> Bool { not @draft.message.is_blank() or not @draft.folding.order.is_empty() }
+
+// Replaces the table's flower with an unfolded copy of this one.
+pub fn refold(design: Design) {
+  @draft = design
+  unfold_to(0)
+  @hands = Hands()
+  @step = :fold
+  @refusal = none
+  show_table()
+}
+
+pub fn show_table() {
+  Window.focus("table")
+  Window.scroll_to("table")
+}
+
 pub fn forget_refusal() { @refusal = none }
 
 // The next flower is cut like the last, but mustn't give away its message.

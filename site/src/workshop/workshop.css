@@ -1,4 +1,4 @@
-.workshop { display: flex; flex-direction: column; gap: 0.6rem; padding: 0 1.25rem 1rem }
+.workshop { display: flex; flex-direction: column; gap: 0.6rem; padding: 0 1.25rem 1rem; outline: none }
 .workshop :global([role=tab]) { flex: 1; justify-content: center; font-size: 1rem }
 
 .mat {

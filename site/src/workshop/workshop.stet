@@ -9,7 +9,7 @@ import ./mat { Mat }
 import ./steps { CutStep, FoldStep, HideStep }
 
 pub view Workshop() {
-  <section id="table" class="workshop" aria-label="Craft table">
+  <section id="table" class="workshop" aria-label="Craft table" tabindex="-1">
     <div class="mat">
       <Mat/>
       if craft.step == :cut { <p>"Tap one petal to change its shape"</p> }
