@@ -9,10 +9,11 @@
 
 /* The craft table is down the left with the shelf under it, and the pond has the rest of the window. */
 main {
+  --column: clamp(380px, 26vw, 520px);
   display: grid;
   grid-template:
     "title pond" auto
-    "table pond" minmax(0, 1fr) / clamp(380px, 26vw, 520px) minmax(0, 1fr);
+    "table pond" minmax(0, 1fr) / var(--column) minmax(0, 1fr);
   height: 100dvh;
   background: #fdf8ee;
   --muted: #f0e6d3;
@@ -25,7 +26,9 @@ h1 { margin: 0; font-size: 1.55rem; font-weight: 600 }
 h1 em { color: #1c7480; font-weight: 400 }
 .to-table { display: none }
 
-.indoors { grid-area: table; overflow-y: auto; scrollbar-width: thin }
+/* A scroll bar takes its room from the margin, so that the table's controls don't wrap. */
+.indoors { grid-area: table; overflow: hidden auto; scrollbar-width: thin }
+.indoors > * { width: var(--column) }
 .workshop { min-height: 100% }
 .pond { grid-area: pond; display: grid; grid-template: minmax(0, 1fr) auto / minmax(0, 1fr) }
 
@@ -34,9 +37,10 @@ h1 em { color: #1c7480; font-weight: 400 }
 
 @media (width < 1000px) or (height < 520px) {
   .toasts { --toasts-inset: 0.5rem auto auto 0.5rem; width: 13rem }
+  .indoors { overflow: visible }
   .workshop { min-height: 0 }
   main > header { padding-inline: 0.75rem }
-  main { grid-template: "title" "pond" "table" / minmax(0, 1fr); height: auto }
+  main { --column: 100%; grid-template: "title" "pond" "table" / minmax(0, 1fr); height: auto }
   .pond { grid-template-rows: max(20rem, 58svh) auto }
   .to-table { display: inline-flex; flex: none }
   h1 { font-size: 1.3rem }

@@ -1,5 +1,5 @@
-import test_tabs { BrowserTab, css, wait }
-import ./reading { open_page, send_from }
+import test_tabs { css, wait }
+import ./reading { is_on_screen, open_page, send_from }
 
 with test_tabs
 
@@ -47,11 +47,6 @@ test "the fullest close-up fits its box, on any screen" {
 test "nothing that's pressed at random breaks the page" {
   set_time_limit(120s)
   open_page().run_random_steps(60)
-}
-
-fn is_on_screen(tab: BrowserTab, part: Str, width: Int, height: Int) -> Bool {
-  box = tab.bounding_box(css(part))
-  -1.0 < box.x < F64(width) - box.width + 1.0 and -1.0 < box.y < F64(height) - box.height + 1.0
 }
 
 test "on a phone that's held sideways, the pond and its news are on the screen together" {

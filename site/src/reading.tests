@@ -82,3 +82,8 @@ pub fn stain_on(tab: BrowserTab, flower: Str) -> F64 {
   stain = "{flower} [data-place='0-0'] .stain"
   if tab.count(css(stain)) == 0 { 0.0 } else { numbers_in(tab, stain, "fill-opacity")[0] }
 }
+
+pub fn is_on_screen(tab: BrowserTab, part: Str, width: Int, height: Int) -> Bool {
+  box = tab.bounding_box(css(part))
+  -1.0 < box.x < F64(width) - box.width + 1.0 and -1.0 < box.y < F64(height) - box.height + 1.0
+}

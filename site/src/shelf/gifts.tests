@@ -1,9 +1,8 @@
-import codec
 import test_tabs { BrowserTab, becomes_true, css, wait }
 import ../reading { open_page, open_with_gift }
 import ./helpers {
-  choose, float, full_shelf, gift, keep_for_later, let_it_open, lies_open, lies_shut, link_of,
-  mentions, message_on_table, place, places, throw_away, unsaved, write,
+  choose, float, full_shelf, gift, keep_for_later, keep_twelve, let_it_open, lies_open, lies_shut,
+  link_of, mentions, message_on_table, place, places, throw_away, unsaved, write,
 }
 
 with test_tabs
@@ -69,15 +68,6 @@ test "a gift that can't be saved stays on offer, and can still be floated" {
   expect tab.count(css(".afloat")) == 1 and places(tab).is_empty()
 }
 
-// Each has a message of its own, and the longest name that there can be.
-fn keep_twelve(tab: BrowserTab) -> List<Text> {
-  for number in 1..=12 {
-    keep_for_later(tab, "16323.500000030000001000000..{codec.base64_url("No. {number}")}")
-  }
-
-  links(tab)
-}
-
 fn links(tab: BrowserTab) -> List<Text> {
   List.filled_by(places(tab).size, at => link_of(tab, at + 1))
 }
@@ -85,7 +75,8 @@ fn links(tab: BrowserTab) -> List<Text> {
 test "case 5: a full shelf refuses a flower from anywhere, until one is thrown away" {
   set_time_limit(5m)
   tab = open_page()
-  twelve = keep_twelve(tab)
+  keep_twelve(tab)
+  twelve = links(tab)
   write(tab, "thirteen")
   tab.click("Keep it")
   expect becomes_true(5s, () => tab.has_text(css("#table"), full_shelf))

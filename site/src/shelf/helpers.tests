@@ -1,4 +1,5 @@
 // Steps and questions for the shelf's page tests.
+import codec
 import test_tabs { BrowserTab, becomes_true, css, wait }
 import ../reading { newest, shut_sides }
 
@@ -48,6 +49,13 @@ pub fn throw_away(tab: BrowserTab, number: Int) {
 pub fn keep_for_later(tab: BrowserTab, code: Str) {
   tab.visit("/#flower={code}")
   tab.click("Keep for later")
+}
+
+// Each has a message of its own, and the longest name that there can be.
+pub fn keep_twelve(tab: BrowserTab) {
+  for number in 1..=12 {
+    keep_for_later(tab, "18323.500000000300000000100000000..{codec.base64_url("No. {number}")}")
+  }
 }
 
 pub fn keep_in(tab: BrowserTab, dye: Str) {

@@ -1,0 +1,51 @@
+import codec
+import test_tabs { css, wait }
+import ../reading { is_on_screen, open_page, open_with_gift }
+import ./helpers { choose, keep_twelve, let_it_open, place }
+
+with test_tabs
+
+test "case 5: on a phone, each of twelve flowers can be reached and chosen, and is named whole" {
+  set_time_limit(5m)
+  (width, height) = each((390, 800), (844, 390), (340, 640))
+  tab = open_page()
+  keep_twelve(tab)
+  tab.resize(width, height)
+  tab.reload()
+  expect is_on_screen(tab, ".to-shelf", width, height)
+  tab.tap("Shelf")
+  wait(1s)
+  expect is_on_screen(tab, place(1), width, height)
+  expect not tab.overflows_horizontally(css("html, .shelf, .place, .place .name"))
+  for number in 1..=12 {
+    tab.tap(css("{place(number)} .place"))
+    expect tab.texts(css(".large h2")) == ["Violet-Ivory-Coral flower"]
+    expect is_on_screen(tab, ".large .buttons", width, height)
+
+    // A place can be just under Close, and the page drops the second half of a double tap.
+    wait(600ms)
+    tab.tap("Close")
+    wait(600ms)
+  }
+
+  choose(tab, 12)
+  tab.tap("Float")
+  wait(1s)
+  expect is_on_screen(tab, "#water", width, height)
+}
+
+test "on a phone, the longest message is shown large, and Refold goes to the table" {
+  set_time_limit(120s)
+  (width, height) = each((390, 800), (844, 390), (568, 320))
+  tab = open_with_gift("15103.055555..{codec.base64_url("W".repeat(48))}")
+  let_it_open(tab)
+  tab.resize(width, height)
+  tab.click("Keep")
+  wait(4s)
+  choose(tab, 1)
+  expect is_on_screen(tab, ".large .message", width, height)
+  expect not tab.overflows_horizontally(css(".large, .large .message"))
+  tab.tap("Refold")
+  wait(1s)
+  expect 0.0 <= tab.bounding_box(css(".mat")).y < 100.0
+}
