@@ -3,12 +3,18 @@ import widgets/toasts
 import ./drawing/flower { Dyes }
 import ./post { Post }
 import ./shelf/shelf { Shelf, ShelfButton }
+import ./shelf/store
 import ./water/close_up { CloseUp }
 import ./water/sound { Speaker, WebAudio }
 import ./water/water { Water }
+import ./workshop/craft
 import ./workshop/workshop { Workshop }
 
 with Speaker = WebAudio {}
+
+// A kept flower is erased only once someone has agreed, and only the store writes to the shelf.
+claim before store.throw_away(_) { dialog.confirm returned true }
+claim never uses Storage.set except [store.save, store.throw_away, craft.save_draft]
 
 view Page() {
   <main class="light">

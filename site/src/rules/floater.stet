@@ -51,6 +51,10 @@ pub fn Floater.new(id: Int, unfinished: Design, position: Point, low_side: F64) 
     result.bloom.pile.folds[turn].place == place
   }
 
+  // However often a design has been floated before, it starts shut and crisp, with no water on it.
+  claim result.bloom.wetness.blots.is_empty() and result.bloom.sogginess == 0
+  claim every it in result.bloom.petals { it.lift == 0 and it.swelling == 0 and it.turn is none }
+
   design = unfinished.folded_shut()
   Floater { id, bloom: Bloom(design), design, position, low_side }
 }

@@ -37,6 +37,16 @@ pub fn Shelf.get(self, id: KeptId?) -> read Kept? { @flowers.first_where(it => i
 
 pub fn Shelf.is_full(self) -> Bool { @flowers.size >= most_kept }
 
+// What may be saved. A flower that's there stays the same flower, and stays open if it was. A new
+// one needs room, and goes after all the others.
+pub spec fn Shelf.allows(self, kept: Kept) -> Bool {
+  if @flowers.first_where(it => it.id == kept.id) is some(was) {
+    identical(kept.design, was.design) and (kept.has_opened or not was.has_opened)
+  } else {
+    @flowers.size < 12 and every it in @flowers { it.id.turn < kept.id.turn }
+  }
+}
+
 // Two flowers are exactly alike if they'd be sent by the same link.
 pub fn Shelf.has_one_like(self, design: Design) -> Bool {
   link = code.encode(design.folded_shut())
@@ -94,6 +104,9 @@ pub fn Kept.seconds_left(self, now: Moment) -> Int {
 }
 
 pub fn Kept.condition(self, now: Moment) -> Condition {
+  claim (result == :dry) == (@seconds_left(now) == 0)
+  claim result == :dry or result == @came_as
+
   if @seconds_left(now) > 0 { @came_as } else { :dry }
 }
 

@@ -82,7 +82,8 @@ pub fn finish(tab: BrowserTab, button: Str) {
 
 // This finds a word that's in the page but isn't showing, too.
 pub fn mentions(tab: BrowserTab, word: Str) -> Bool {
-  tab.screen().contains(word) or tab.count(css("text", showing: word)) > 0
+  tab.screen().contains(word)
+    or tab.count(css("text", showing: word)) > 0
     or tab.count(css("[aria-label*='{word}'], [title*='{word}']")) > 0
 }
 

@@ -61,7 +61,9 @@ fn look_again() -> Shelf {
   fresh
 }
 
-fn save(kept: Kept) {
+fn save(fresh: Shelf, kept: Kept) {
+  proved require fresh.allows(kept)
+
   Kept { id, design, has_opened, came_as, since } = kept
   saved = Saved { id, flower: code.encode(design), has_opened, came_as, since }
   if not Storage.set(area, key_of(id), json.encode(saved)) { fail Refusal.unsaved }
@@ -75,8 +77,9 @@ pub fn throw_away(id: KeptId) {
 
 // Puts a flower in the next place, shut and dry.
 pub fn keep(design: Design) -> ignorable KeptId {
-  kept = look_again().next_place(design, page.uuid(), @now) else fail Refusal.full
-  save(kept)
+  fresh = look_again()
+  kept = fresh.next_place(design, page.uuid(), @now) else fail Refusal.full
+  save(fresh, kept)
   kept.id
 }
 
@@ -91,20 +94,20 @@ pub fn keep_from_pond(flower: Floater) {
   kept = fresh.get(flower.kept_as)
     else fresh.next_place(flower.design, page.uuid(), @now)
     else fail Refusal.full
-  save(kept.back_from(flower.bloom, @now))
+  save(fresh, kept.back_from(flower.bloom, @now))
 }
 
 // This and `note_opening` do nothing for a flower that has no place.
 pub fn put_back(flower: Floater) {
   fresh = look_again()
-  if fresh.get(flower.kept_as) is some(kept) { save(kept.back_from(flower.bloom, @now)) }
+  if fresh.get(flower.kept_as) is some(kept) { save(fresh, kept.back_from(flower.bloom, @now)) }
 }
 
 // All that's saved of a flower while it's afloat is that it has opened, so a reload finds it dry.
 pub fn note_opening(flower: Floater) {
   fresh = look_again()
   if fresh.get(flower.kept_as) is some(kept) and not kept.has_opened {
-    save(Kept { ..kept, has_opened: true })
+    save(fresh, Kept { ..kept, has_opened: true })
   }
 }
 

@@ -88,7 +88,9 @@ fn advance(step: Step) {
     if flower.bloom.free_count == free_before[at] { continue }
     sound.chime(free_before[at])
     if flower.shows_message() { @captioned_last = flower.id }
-    if flower.bloom.is_open() { store.note_opening(flower) catch _ { notices.say_out_of_date() } }
+    if flower.bloom.is_open() {
+      store.note_opening(flower) catch _ { notices.say_out_of_date() }
+    }
   }
 
   // A landing, a dunk and a splash make the strongest ripples.

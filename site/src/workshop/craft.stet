@@ -145,7 +145,9 @@ fn keep() -> Bool {
 }
 
 // Whether there's anything to lose by putting another flower on the table.
-pub fn has_work() -> Bool { not @draft.message.is_blank() or not @draft.folding.order.is_empty() }
+pub fn has_work() -> Bool {
+  not @draft.message.is_blank() or not @draft.folding.order.is_empty()
+}
 
 // Replaces the table's flower with an unfolded copy of this one.
 pub fn refold(design: Design) {
