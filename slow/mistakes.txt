@@ -293,8 +293,8 @@ drawing/flower.stet, caught by drawing/flower.tests
 
 a refused flower is cleared from the table
 workshop/craft.stet, caught by water/full_pond.tests
-- if not scene.float(@draft) { return }
-+ _ = scene.float(@draft)
+- if not is_taken { return }
++ _ = is_taken
 
 a refused gift's offer closes
 post.stet, caught by water/full_pond.tests
@@ -310,3 +310,63 @@ the pond isn't told where the tools are
 water/scene.stet, caught by water/afloat.tests
 - @pond.resize(@box.reach(), @box.covered())
 + @pond.resize(@box.reach(), 0.0)
+
+a flower that's taken out shut forgets that it ever opened
+rules/shelf.stet, caught by proof
+- has_opened: @has_opened or bloom.is_open(),
++ has_opened: bloom.is_open(),
+
+the shelf takes a thirteenth flower
+rules/shelf.stet, caught by proof
+- @flowers.size >= most_kept
++ @flowers.size > most_kept
+
+a soggy flower dries as fast as a wet one
+rules/condition.stet, caught by proof
+- | 30
++ | 20
+
+a flower that opens writes its design over the kept one
+shelf/store.stet, caught by proof
+- save(fresh, Kept { ..kept, has_opened: true })
++ save(fresh, Kept { ..kept, design: flower.design, has_opened: true })
+
+Throw away doesn't wait for a yes
+shelf/large.stet, caught by proof
+-     if is_agreed {
++     if is_agreed or @is_afloat {
+
+a change starts from what the tab last heard
+shelf/store.stet, caught by shelf/store.tests
+-   fresh = read_shelf()
++   fresh = if Storage.keys(area).size > 3 { copy @shelf } else { read_shelf() }
+
+a flower that makes way doesn't go back wet
+water/scene.stet, caught by shelf/floating.tests
+- if @pond.flower(flower.id) is not none { continue }
++ if @pond.flowers.size > 0 { continue }
+
+an opening isn't saved until the flower is taken out
+shelf/store.stet, caught by shelf/gifts.tests
+- and not kept.has_opened {
++ and kept.has_opened {
+
+a gift that's like a kept flower is added again
+shelf/store.stet, caught by shelf/gifts.tests
+- look_again().has_one_like(design)
++ look_again().flowers.size > 12
+
+a wet flower's Float can be pressed
+shelf/large.stet, caught by shelf/floating.tests
+- kept.seconds_left(store.now) > 0
++ kept.seconds_left(store.now) > 10
+
+Refold doesn't ask about a fold
+workshop/craft.stet, caught by shelf/large.tests
+-  or not @draft.folding.order.is_empty()
++  or @draft.folding.is_shut()
+
+a drying flower doesn't pale
+shelf/kept.stet, caught by shelf/kept.tests
+- :wet_through(@stain)
++ :wet_through(kept.came_as.stain)
