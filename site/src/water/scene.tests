@@ -175,8 +175,12 @@ test "the keys nudge and dunk the flower that has the focus" {
 }
 
 test "each arrow nudges a flower its own way, and Space uses the tool as Enter does" {
+  set_time_limit(120s)
   tab = open_with_gift("15120.422222..")
-  wait(3s)
+
+  // It's left to open first, since the ripples from its own petals would push it too.
+  wait(25s)
+  expect tab.has_text(css(".news"), "Wide open!") and tab.count(css(".ripple")) == 0
   for (key, right, down) in [
     ("left", -1.0, 0.0), ("right", 1.0, 0.0), ("up", 0.0, -1.0), ("down", 0.0, 1.0),
   ] {
