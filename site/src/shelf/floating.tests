@@ -134,3 +134,30 @@ test "a kept flower stays afloat if its return can't be saved" {
   tab.click(each("Keep", "Lift out"))
   expect tab.is_visible(unsaved) and places(tab) == ["Sky flower On the pond"]
 }
+
+test "a kept flower that opens and makes way while nothing can be saved is back as it was" {
+  set_time_limit(120s)
+  tab = open_page()
+  keep_in(tab, "Sky")
+  clear_the_pond(tab)
+  float(tab, 1)
+  tab.set_storage_full(true)
+  let_it_open(tab)
+  expect tab.is_visible("A change to the shelf couldn’t be saved.")
+  for _ in 0..5 { finish(tab, "Float it") }
+  expect becomes_true(11s, () => not tab.is_visible("A change to the shelf couldn’t be saved."))
+  finish(tab, "Float it")
+  expect tab.is_visible("A change to the shelf couldn’t be saved.")
+  expect places(tab) == ["Sky flower dry"] and tab.count(css(".afloat")) == 6
+}
+
+test "a flower isn't floated if another tab has just made it wet" {
+  tab = open_page()
+  tab.click("Keep")
+  expect places(tab) == ["Gold flower dry"]
+  key = tab.stored_keys(:unsent).first_where(it => it.contains("shelf")) else panic("it's saved")
+  saved = tab.stored(:unsent, key) else panic("it's saved")
+  tab.store(:unsent, key, saved.replace(`"dry"`, `"limp"`), is_heard: false)
+  float(tab, 1)
+  expect places(tab) == ["Gold flower limp, 40 s left"] and tab.count(css(".afloat")) == 2
+}
