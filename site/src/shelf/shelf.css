@@ -12,7 +12,7 @@ li:empty { background: radial-gradient(circle, #e8d6b3 0.8rem, transparent 0.85r
 
 .place { --picture-size: 5rem; display: flex; flex-direction: column; align-items: center; justify-content: end; gap: 0; width: 100%; height: 100%; border-radius: var(--radius); font-size: 0.78rem; line-height: 1.2; text-align: center; white-space: normal }
 .place:hover { background: #fdf8ee }
-.name { font-weight: 600 }
+.name { margin-inline: 0.5rem; font-weight: 600 }
 
 .to-shelf { flex: none; gap: 0.35rem; margin-inline-start: auto; padding-inline: 0.7rem }
 .to-shelf small { color: var(--primary-text); font-size: inherit; font-weight: 700 }

@@ -1,7 +1,7 @@
 import codec
 import test_tabs { css, wait }
 import ../reading { is_on_screen, open_page, open_with_gift }
-import ./helpers { choose, keep_twelve, let_it_open, place }
+import ./helpers { choose, keep_for_later, keep_twelve, let_it_open, place }
 
 with test_tabs
 
@@ -48,4 +48,28 @@ test "on a phone, the longest message is shown large, and Refold goes to the tab
   tab.tap("Refold")
   wait(1s)
   expect 0.0 <= tab.bounding_box(css(".mat")).y < 100.0
+}
+
+test "a name keeps clear of the edges of its place" {
+  set_time_limit(120s)
+  tab = open_page()
+
+  // These are Violet-Gold, Violet-Rose, Violet-Ivory-Coral and Violet.
+  for code in [
+    "16200.50000002000000..", "16200.50000000000000..", "16320.500000030000001000000..",
+    "16100.5000000..",
+  ] {
+    keep_for_later(tab, code)
+  }
+
+  expect tab.texts(css(".place .name"))[0] == "Violet-Gold flower"
+  for (width, height) in [(1280, 800), (1920, 1080), (844, 390), (700, 900), (340, 640)] {
+    tab.resize(width, height)
+    expect not tab.overflows_horizontally(css(".place, .place .name"))
+    for number in 1..=4 {
+      around = tab.bounding_box(css(place(number)))
+      name = tab.bounding_box(css("{place(number)} .name"))
+      expect name.x - around.x >= 10.0 and around.x + around.width - name.x - name.width >= 10.0
+    }
+  }
 }
