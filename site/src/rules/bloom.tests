@@ -99,3 +99,28 @@ test "floating never makes a flower limp, but enough drenching does, and lays it
   run(edit bloom, 1000)
   expect bloom.is_limp() and bloom.petals.all(it => it.lift == 180 * degree)
 }
+
+// When each petal comes free, in milliseconds, and then when the last comes to rest.
+fn moments(take bloom: Bloom) -> List<Int> {
+  var ms = 0, found = List<Int>()
+  while bloom.petals.any(it => it.rested == 0) {
+    bloom.advance(16)
+    ms += 16
+    while found.size < bloom.free_count { found.push(ms) }
+  }
+
+  found + [ms]
+}
+
+// These were recorded before petals could be flicked.
+test "a flower that's left alone opens at the moments that it always has" {
+  card = floated(Design { ..plain_flower(:lotus, [0, 1, 2, 3, 4, 5]), paper: :card })
+  expect moments(card) == [4048, 8704, 12384, 13152, 13920, 14688, 14832]
+  var limp = floated(jumbled_flower(5, 2, 7))
+  limp.drench(full)
+  expect moments(limp) == [5488, 7040, 8592, 10144, 11696, 13248, 14800, 16352, 17904, 19456, 19744]
+  expect moments(floated(jumbled_flower(5, 3, 1))) == [
+    10848, 11616, 12512, 13280, 14048, 15200, 15968, 16736, 17504, 18272, 19040, 19808, 20576,
+    21344, 22112, 22160,
+  ]
+}
