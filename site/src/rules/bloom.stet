@@ -96,6 +96,26 @@ pub fn Bloom.drench(edit self, amount: Amount) {
   @wetness.creep(amount / 4)
 }
 
+// Why a flick can't help a petal. `upper` is the position of one that's in its way.
+pub type Hindrance = free | under(upper: Int) | dry
+
+pub fn Bloom.hindrance(self, at: Int) -> Hindrance? {
+  require 0 <= at < @petals.size
+
+  if @petals[at].turn is not none { return :free }
+  if @pile.covers[at].last_where(it => @petals[it].turn is none) is some(upper) {
+    return :under(upper)
+  }
+
+  if @petals[at].swelling == 0 { :dry } else { none }
+}
+
+pub fn Bloom.flick(edit self, at: Int) {
+  require 0 <= at < @petals.size
+
+  if @hindrance(at) is none { @petals[at].was_flicked = true }
+}
+
 pub fn Bloom.advance(edit self, step: Step) {
   claim identical(@pile, old @pile)
 

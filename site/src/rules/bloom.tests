@@ -124,3 +124,56 @@ test "a flower that's left alone opens at the moments that it always has" {
     21344, 22112, 22160,
   ]
 }
+
+test "a flick is refused for a petal that's dry, under another or free, and isn't remembered" {
+  var bloom = floated(plain_flower(:lotus, [0, 4, 1, 5, 2, 3]))
+  run(edit bloom, 2000)
+
+  // The first is wet and the fifth is dry.
+  expect [0, 4, 5].map(at => bloom.hindrance(at)) == [:under(5), :under(5), :dry]
+  before = copy bloom
+  for at in 0..6 { bloom.flick(at) }
+  expect bloom == before
+
+  while bloom.free_count == 0 { bloom.advance(50) }
+  expect [0, 4, 5].map(at => bloom.hindrance(at)) == [:under(4), none, :free]
+}
+
+test "a petal can be flicked just when it's lifting, and is then free within 400 ms" (
+  sides: Sides,
+  sheets: SheetCount,
+  seed: u16,
+  soaking: Amount,
+  step: Step,
+) {
+  var bloom = floated(jumbled_flower(sides, sheets, seed))
+  bloom.drench(soaking)
+  var left_alone = copy bloom
+  while not bloom.is_open() {
+    lifting = bloom.numbers_at(:opening)
+    for at in 0..bloom.petals.size {
+      expect (bloom.hindrance(at) is none) == lifting.has(at + 1)
+      bloom.flick(at)
+    }
+
+    for _ in 0..Int(400).ceil_div(step) { bloom.advance(step) }
+    expect lifting.all(number => bloom.stage(number - 1) == :open)
+  }
+
+  // They all come to rest where they would have.
+  run(edit bloom, 1000)
+  run(edit left_alone, 61_000)
+  expect bloom.petals.map(it => it.lift) == left_alone.petals.map(it => it.lift)
+  expect bloom.sogginess == soaking
+}
+
+test "a flicked petal swings, and a second flick doesn't hurry it" {
+  var bloom = floated(Design { ..plain_flower(:lotus, [0, 1, 2, 3, 4, 5]), paper: :card })
+  while bloom.stage(5) != :opening { bloom.advance(50) }
+  bloom.flick(5)
+  run(edit bloom, 100)
+  expect 30 * degree < bloom.petals[5].lift < 35 * degree
+  before = copy bloom
+  bloom.flick(5)
+  expect bloom == before
+}

@@ -19,6 +19,9 @@ pub const longest_step = 50
 
 pub type Step = Int where 1 <= it <= longest_step
 
+// A flick swings a petal this many degrees a second, which frees it in 375 milliseconds.
+const flick_speed = 320
+
 pub data Petal {
   lift: Lift = 0,
   swelling: Amount = 0,
@@ -28,6 +31,7 @@ pub data Petal {
   turn: Int? = none,
   // Milliseconds since it flopped down.
   rested: Int = 0,
+  was_flicked: Bool = false,
 }
 
 // How far a petal can rise while one that's lifted this far lies over it.
@@ -53,12 +57,14 @@ pub fn Petal.swelling_after(self, step: Step, pace: Int) -> Amount {
 }
 
 // How far the petal would swing in one step, if nothing were in its way. It starts slowly, and its
-// own weight helps once it's past upright. Soggy paper only slumps.
+// own weight helps once it's past upright. Soggy paper only slumps. A flick carries it until it's
+// free, and from there it falls as any other does.
 pub fn Petal.swing(self, step: Step, sogginess: Amount) -> Int {
   claim result >= 0
   claim (result > 0) == (@swelling > 0)
 
   if @swelling == 0 { return 0 }
+  if @was_flicked and @lift < free_lift { return step * flick_speed }
   push = 22 * @swelling / full + 50 * @strain / full + @lift / 800
   weight = max(@lift - 90 * degree, 0) / 350
   degrees_a_second = (push + weight) * (2 * full - sogginess) / (2 * full)

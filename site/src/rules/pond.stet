@@ -161,6 +161,10 @@ pub fn Pond.dunk(edit self, id: Int) {
   if was_up { @ripple(center, 120.0, 0.9) }
 }
 
+pub fn Pond.flick(edit self, id: Int, at: Int) {
+  if edit @flower(id) is some(flower) { flower.bloom.flick(at) }
+}
+
 pub fn Pond.advance(edit self, step: Step) {
   claim @flowers.size == old @flowers.size
   claim every at, flower in @flowers { flower.follows((old @flowers)[at]) }

@@ -92,6 +92,8 @@ data Outing {
   steps_taken: Int = 0,
   ms: Int = 0,
   solids: List<Solid> = [],
+  // For this many more milliseconds, each petal is flicked as soon as it can be.
+  flicking_left: Int = 0,
 }
 
 fn Outing.new(design: Design, low_side: F64, steps: [Step]) -> Outing {
@@ -115,6 +117,11 @@ fn Outing.next_frame(edit self, is_held_under: Bool = false) {
   while @ms < end {
     step = @steps[@steps_taken % @steps.size]
     if is_held_under { @flower.dunk() }
+    if @flicking_left > 0 {
+      for at in 0..@flower.bloom.petals.size { @flower.bloom.flick(at) }
+      @flicking_left -= step
+    }
+
     @flower.advance(step)
     @steps_taken += 1
     @ms += step
@@ -146,7 +153,7 @@ fn Outing.finish(edit self) {
 }
 
 type Tenths = Int where 0 <= it <= 10
-type Act = splash(bearing: u8, strength: Tenths) | dunk(length: Tenths)
+type Act = splash(bearing: u8, strength: Tenths) | dunk(length: Tenths) | flick(length: Tenths)
 
 // It's done once this share of the petals is free, and then after a pause of up to a second.
 data Prank { progress: Tenths, pause: Tenths, act: Act }
@@ -162,10 +169,11 @@ fn Outing.play(edit self, prank: Prank) {
       @flower.sprinkle(@flower.position + heading(F64(bearing)) * 200.0, F64(strength) / 10.0)
     }
     :dunk(length) => @wait(length * 320, is_held_under: true)
+    :flick(length) => @flicking_left = 1 + length * 500
   }
 }
 
-test "no petal passes through another, wherever and whenever a flower is wetted" (
+test "no petal passes through another, wherever and whenever a flower is wetted or flicked" (
   sides: Sides,
   sheets: SheetCount,
   seed: u16,
@@ -195,6 +203,31 @@ test "nor when it's held under until it's limp, from any point in its opening" {
   outing.wait_until_free(each(0..=15))
   outing.wait(3200, is_held_under: true)
   expect outing.flower.bloom.is_limp()
+  outing.finish()
+}
+
+test "nor when each petal is flicked as soon as it lifts, however soggy it is" (
+  sides: Sides,
+  sheets: SheetCount,
+  seed: u16,
+  steps: Steps,
+  soaking: Tenths,
+) {
+  set_time_limit(120s)
+  var outing = Outing(jumbled_flower(sides, sheets, seed), 0.0, steps)
+  outing.flower.bloom.drench(soaking * 10_000)
+  outing.flicking_left = 120_000
+  outing.finish()
+}
+
+test "nor when a limp inner petal is flicked just as the last outer one comes free" {
+  set_time_limit(120s)
+  var design = jumbled_flower(each(5..=8), 3, 1)
+  shape = each(0..Shape.all.size)
+  for sheet in 0..3 { design.cut_sheet(sheet, Shape.all[shape]) }
+  var outing = Outing(design, 0.5, [each(1, 17, 50)])
+  outing.wait(3800, is_held_under: true)
+  outing.flicking_left = 120_000
   outing.finish()
 }
 
@@ -271,8 +304,13 @@ test "a petal is never painted over one that's in front of it" (
 ) {
   set_time_limit(120s)
   camera = Camera { spin: F64(turned), tilt: frame.tilt + most_bob * F64(bob - 5) / 5.0 }
+  is_flicking = each(false, true)
   var flower = Floater(0, jumbled_flower(sides, sheets, seed), point(0.0, 0.0), 0.0)
   while flower.bloom.petals.any(it => it.rested == 0) {
+    if is_flicking and flower.bloom.numbers_at(:opening).first() is some(number) {
+      flower.bloom.flick(number - 1)
+    }
+
     for _ in 0..5 { flower.advance(50) }
     poses = poses_of(flower.bloom, 0.0)
     check_painting(
