@@ -75,7 +75,7 @@ test "so are the pond, its buttons and the longest news, on any screen, once a f
     if width == 568 { wait(25s) } else { tab.click("Lift out") }
     wait(1s)
     expect tab.has_text(css(".news"), "in the world")
-    for part in ["#water", ".news"] { expect is_on_screen(tab, part, width, height) }
+    for part in ["#water", ".news", ".flick-hint"] { expect is_on_screen(tab, part, width, height) }
     expect not tab.bounding_box(css(".sound")).overlaps(tab.bounding_box(css(".tools > div")))
   }
 }

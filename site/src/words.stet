@@ -1,4 +1,5 @@
 // What the page calls things.
+import ./rules/bloom { Hindrance }
 import ./rules/design { Design }
 import ./rules/floater { Floater }
 import ./rules/layout { Level, Place }
@@ -42,6 +43,14 @@ pub fn news(flower: Floater) -> Text {
     }
     [number] => "Petal {number} is lifting.{below}"
     numbers => "{numbers.size} petals are lifting.{below}"
+  }
+}
+
+pub fn why_no_flick(at: Int, hindrance: Hindrance) -> Text {
+  match hindrance {
+    :free => "Petal {at + 1} is already free."
+    :under(upper) => "Petal {at + 1} is under petal {upper + 1}."
+    :dry => "Petal {at + 1}’s crease is still dry."
   }
 }
 

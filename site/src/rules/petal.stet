@@ -49,6 +49,8 @@ pub fn resting_lift(sheet: Int, sogginess: Amount) -> Lift {
   crisp + (limp - crisp) * sogginess / full
 }
 
+pub fn Petal.is_mid_flick(self) -> Bool { @was_flicked and @lift < free_lift }
+
 // A crease takes two seconds to swell in notepaper.
 pub fn Petal.swelling_after(self, step: Step, pace: Int) -> Amount {
   require pace > 0
@@ -64,7 +66,7 @@ pub fn Petal.swing(self, step: Step, sogginess: Amount) -> Int {
   claim (result > 0) == (@swelling > 0)
 
   if @swelling == 0 { return 0 }
-  if @was_flicked and @lift < free_lift { return step * flick_speed }
+  if @is_mid_flick() { return step * flick_speed }
   push = 22 * @swelling / full + 50 * @strain / full + @lift / 800
   weight = max(@lift - 90 * degree, 0) / 350
   degrees_a_second = (push + weight) * (2 * full - sogginess) / (2 * full)

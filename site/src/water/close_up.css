@@ -4,7 +4,7 @@
   align-items: safe center;
   gap: 1.25rem;
   height: 10.5rem;
-  padding: 0.6rem 1.25rem;
+  padding: 0.3rem 1.25rem;
   overflow-y: auto;
   background: #0a2f3b;
   color: #e4f5f6;
@@ -13,10 +13,17 @@
 
 .close-up > .news { margin: auto }
 
-.sheets { display: flex; flex: 0 1 auto; justify-content: center; min-width: 0; max-width: 41% }
-svg[role=img] { flex: 0 1 auto; width: 9.2rem; min-width: 0; max-width: 9.2rem }
+.sheets { display: flex; flex: 0 1 auto; justify-content: center; min-width: 0; max-width: 41%; user-select: none; touch-action: manipulation }
+.sheets svg { flex: 0 1 auto; width: 9.2rem; min-width: 0; max-width: 9.2rem }
 .paper { fill: #fffaf0; stroke-width: 4; stroke-linejoin: round }
 .sheets .water { fill: #3fb0e8; fill-opacity: 0.75 }
+
+.marker { cursor: pointer; outline: none; -webkit-tap-highlight-color: transparent }
+.marker path { fill: #f2679b; fill-opacity: 0; stroke-linejoin: round; transition: fill-opacity 0.15s }
+
+@media (hover: hover) {
+  .marker:hover path { fill-opacity: 0.3 }
+}
 
 .marker circle { fill: var(--stage, transparent); transition: fill 0.3s }
 .marker text { fill: #10303a; font-size: 50px; font-weight: 700; text-anchor: middle; dominant-baseline: central }
@@ -25,7 +32,7 @@ svg[role=img] { flex: 0 1 auto; width: 9.2rem; min-width: 0; max-width: 9.2rem }
 .opening { --stage: #ffe066 }
 .open { --stage: #b9f0c8 }
 
-.report { display: grid; grid-template-columns: minmax(0, 1fr); flex: 1; gap: 0.3rem; min-width: 0 }
+.report { display: grid; grid-template-columns: minmax(0, 1fr); flex: 1; gap: 0.15rem; min-width: 0 }
 header { display: flex; align-items: center }
 .name { flex: 1; line-height: 1.1 }
 h2 { display: inline; margin: 0 0.6rem 0 0; font-size: 1.1rem; line-height: inherit }
@@ -34,8 +41,11 @@ header button { flex: none; padding-inline: 0.5rem; color: inherit }
 
 .news { margin: 0; font: italic 1.1rem / 1.3 var(--font-heading); overflow-wrap: anywhere }
 
+.flicking { margin: 0; font-size: 0.8rem; line-height: 1.15 }
+.excuse { color: #ffe066; font-weight: 600 }
+
 .order { display: flex; gap: 0.5rem; min-height: 1.25rem; font-size: 0.8rem; white-space: nowrap }
-.order span, .legend { color: #a5c8cd }
+.flick-hint, .order span, .legend { color: #a5c8cd }
 ol { display: flex; flex-wrap: wrap; gap: 2px; margin: 0; padding: 0; list-style: none }
 li { width: 1.25rem; margin: 0; border-radius: 50%; background: #b9f0c8; color: #10303a; font: 700 0.7rem / 1.25rem var(--font-sans); text-align: center }
 

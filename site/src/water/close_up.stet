@@ -1,5 +1,5 @@
 // A close look at one flower: its sheets laid flat, so that the water can be seen creeping through
-// them, and the order in which its petals have come free.
+// them and their petals can be flicked, and the order in which those have come free.
 import icons { Icon }
 import ../drawing/paper { Stain }
 import ../drawing/paths
@@ -13,6 +13,27 @@ import ../rules/plane { point }
 import ../words
 import ./afloat { damp_of }
 import ./scene
+
+// Why the last press on a petal couldn't help.
+data Excuse { flower_id: Int, text: Text }
+
+var excuse: Excuse? = none
+
+fn press_petal(flower: Floater, at: Int) {
+  if flower.bloom.petals[at].is_mid_flick() { return }
+  match scene.flick(flower.id, at) {
+    some(why) => show_excuse(Excuse { flower_id: flower.id, text: words.why_no_flick(at, why) })
+    none => @excuse = none
+  }
+}
+
+action show_excuse(latest: Excuse) {
+  restart if running
+
+  @excuse = latest
+  await sleep(2s)
+  @excuse = none
+}
 
 pub view CloseUp() {
   <section class="close-up" aria-label="Close-up" tabindex="-1">
@@ -50,6 +71,7 @@ view Report(flower: Floater) {
     <p class="news" aria-live={if @bloom.is_open() { "polite" } else { "off" }}>
       {words.news(flower)}
     </p>
+    <Hint flower_id={flower.id}/>
     <div class="order">
       <span id="came-free">
         if @bloom.free_count == 0 { "None has come free yet" } else { "Came free" }
@@ -68,6 +90,18 @@ view Report(flower: Floater) {
   </div>
 }
 
+// An excuse takes the hint's line, so that nothing moves and the news stays.
+view Hint(flower_id: Int) {
+  live text = if @excuse is some(it) and it.flower_id == flower_id { it.text } else { "" }
+
+  <p class="flicking">
+    <span class="excuse" role="status">{@text}</span>
+    if @text.is_empty() {
+      <span class="flick-hint">"Press a petal to flick it open"</span>
+    }
+  </p>
+}
+
 view FlatSheet(flower: Floater, sheet: Level) {
   live pile = flower.bloom.pile
   live name = words.sheet_name(sheet, flower.design.folding.sheets)
@@ -76,13 +110,20 @@ view FlatSheet(flower: Floater, sheet: Level) {
 
   <svg
     viewBox="{-@reach} {-@reach} {2.0 * @reach} {2.0 * @reach}"
-    role="img"
+    preserveAspectRatio="xMidYMin"
+    role="group"
     aria-label="The {@name} layer, laid flat"
   >
     <path class="paper" d={@outline} stroke={flower.design.sheets[sheet].dye.ink}/>
     <Stain class="water" outline={@outline} damp={damp_of(flower)} sheet={sheet}/>
     for at, fold in @pile.folds if fold.place.sheet == sheet key at {
-      <Marker sides={@pile.sides} fold={fold} number={at + 1} stage={flower.bloom.stage(at)}/>
+      <Marker
+        sides={@pile.sides}
+        fold={fold}
+        number={at + 1}
+        stage={flower.bloom.stage(at)}
+        on.press={press_petal(flower, at)}
+      />
     }
   </svg>
 }
@@ -94,15 +135,23 @@ fn outline_of(pile: Pile, sheet: Level) -> Text {
   "{paths.polygon(layout.base_outline(pile.sides, sheet))} {petals.join(" ")}"
 }
 
-view Marker(sides: Sides, fold: Fold, number: Int, stage: Stage) {
+view Marker(sides: Sides, fold: Fold, number: Int, stage: Stage, on.press) {
   live crease = layout.crease(sides, fold.place)
   live middle = @crease.locate(point(0.0, 0.68))
+  live outline = paths.polygon(@crease.open_outline(fold.shape))
 
   <g
     class="marker {stage.name}"
-    transform="{paths.translate(@middle)} scale({@crease.distance / 100.0})"
+    role="button"
+    aria-label="Flick petal {number}"
+    on.click={on.press()}
+    // A tap makes no click while someone else's finger is down. Hearing one twice does no harm.
+    on.pointerup={if event.touch { on.press() }}
   >
-    <circle r="42"/>
-    <text>"{number}"</text>
+    <path d={@outline}/>
+    <g transform="{paths.translate(@middle)} scale({@crease.distance / 100.0})">
+      <circle r="42"/>
+      <text>"{number}"</text>
+    </g>
   </g>
 }

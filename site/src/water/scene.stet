@@ -1,6 +1,7 @@
 // The pond as it is now, and the clock that moves it.
 import math { tau }
 import page
+import ../rules/bloom { Hindrance }
 import ../rules/design { Design }
 import ../rules/examples
 import ../rules/frame { Frame }
@@ -158,6 +159,13 @@ pub fn keep(id: Int) {
 pub fn lift_out(id: Int) {
   store.put_back(@pond.flower(id) else return) catch why { return notices.say_refused(why) }
   @pond.lift_out(id)
+}
+
+// Returns why the flick can't help, if it can't.
+pub fn flick(id: Int, at: Int) -> Hindrance? {
+  hindrance = (try @pond.flower(id)).bloom.hindrance(at)
+  @pond.flick(id, at)
+  hindrance
 }
 
 pub fn pick_tool(picked: Tool) { @tool = picked }
