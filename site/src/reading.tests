@@ -87,3 +87,12 @@ pub fn is_on_screen(tab: BrowserTab, part: Str, width: Int, height: Int) -> Bool
   box = tab.bounding_box(css(part))
   -1.0 < box.x < F64(width) - box.width + 1.0 and -1.0 < box.y < F64(height) - box.height + 1.0
 }
+
+// Goes to a control with the Tab key alone.
+pub fn tab_to(tab: BrowserTab, label: Str) {
+  for _ in 0..15 {
+    if not tab.is_focused(label) { tab.press("tab") }
+  }
+
+  expect tab.is_focused(label)
+}

@@ -188,6 +188,12 @@ pub fn Bloom.numbers_at(self, stage: Stage) -> List<Int> {
   List.filled_by(@petals.size, at => at + 1).filter(number => @stage(number - 1) == stage)
 }
 
+// The position of a petal that's lifting, or else of the topmost that has yet to.
+pub fn Bloom.next_to_open(self) -> Int? {
+  number = try (@numbers_at(:opening).last() else @numbers_at(:dry).last())
+  number - 1
+}
+
 // The positions of the petals that are free, from the first that came free to the latest.
 pub fn Bloom.free_order(self) -> List<Int> {
   free = List.filled_by(@petals.size, at => at).filter(at => @petals[at].turn is not none)

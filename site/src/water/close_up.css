@@ -20,6 +20,7 @@
 
 .marker { cursor: pointer; outline: none; -webkit-tap-highlight-color: transparent }
 .marker path { fill: #f2679b; fill-opacity: 0; stroke-linejoin: round; transition: fill-opacity 0.15s }
+.marker:focus-visible path { fill-opacity: 0.3; stroke: #f2679b; stroke-width: 3px; vector-effect: non-scaling-stroke }
 
 @media (hover: hover) {
   .marker:hover path { fill-opacity: 0.3 }
@@ -42,10 +43,12 @@ header button { flex: none; padding-inline: 0.5rem; color: inherit }
 .news { margin: 0; font: italic 1.1rem / 1.3 var(--font-heading); overflow-wrap: anywhere }
 
 .flicking { margin: 0; font-size: 0.8rem; line-height: 1.15 }
+.keys-hint, .close-up:has(.marker:focus-visible) .flick-hint { display: none }
+.close-up:has(.marker:focus-visible) .keys-hint { display: inline }
 .excuse { color: #ffe066; font-weight: 600 }
 
 .order { display: flex; gap: 0.5rem; min-height: 1.25rem; font-size: 0.8rem; white-space: nowrap }
-.flick-hint, .order span, .legend { color: #a5c8cd }
+.flicking, .order span, .legend { color: #a5c8cd }
 ol { display: flex; flex-wrap: wrap; gap: 2px; margin: 0; padding: 0; list-style: none }
 li { width: 1.25rem; margin: 0; border-radius: 50%; background: #b9f0c8; color: #10303a; font: 700 0.7rem / 1.25rem var(--font-sans); text-align: center }
 

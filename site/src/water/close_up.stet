@@ -1,6 +1,7 @@
 // A close look at one flower: its sheets laid flat, so that the water can be seen creeping through
 // them and their petals can be flicked, and the order in which those have come free.
 import icons { Icon }
+import widgets/list_keys
 import ../drawing/paper { Stain }
 import ../drawing/paths
 import ../post
@@ -27,6 +28,20 @@ fn press_petal(flower: Floater, at: Int) {
   }
 }
 
+// Enter or Space flicks the petal that has the focus, and the arrows go through them by number.
+fn press_key(flower: Floater, at: Int, event: KeyEvent) {
+  if event.key is "Enter" | " " {
+    if not event.repeat { press_petal(flower, at) }
+  } else {
+    move =
+      list_keys.move_for(event.key, :row) else list_keys.move_for(event.key, :column) else return
+    next = list_keys.item_after(move, at, flower.bloom.petals.size, :wrap, _ => true) else return
+    Window.focus("flat-petal-{next + 1}")
+  }
+
+  event.prevent_default()
+}
+
 action show_excuse(latest: Excuse) {
   restart if running
 
@@ -38,9 +53,7 @@ action show_excuse(latest: Excuse) {
 pub view CloseUp() {
   <section class="close-up" aria-label="Close-up" tabindex="-1">
     if scene.watched is some(flower) {
-      <div class="sheets">
-        for sheet in 0..flower.design.folding.sheets { <FlatSheet flower={flower} sheet={sheet}/> }
-      </div>
+      <Sheets key={flower.id} flower={flower}/>
       <Report flower={flower}/>
     } else {
       <p class="news">"The pond is empty. Fold a flower, and float it."</p>
@@ -98,11 +111,24 @@ view Hint(flower_id: Int) {
     <span class="excuse" role="status">{@text}</span>
     if @text.is_empty() {
       <span class="flick-hint">"Press a petal to flick it open"</span>
+      <span class="keys-hint">"Arrows pick a petal, Enter flicks it"</span>
     }
   </p>
 }
 
-view FlatSheet(flower: Floater, sheet: Level) {
+// The petals share one Tab stop, so that Tab doesn't visit each on its way to Keep.
+view Sheets(flower: Floater) {
+  var focused: Int? = none
+  live tab_stop = @focused else flower.bloom.next_to_open() else (flower.bloom.petals.size - 1)
+
+  <div class="sheets">
+    for sheet in 0..flower.design.folding.sheets {
+      <FlatSheet flower={flower} sheet={sheet} tab_stop={@tab_stop} focused={edit @focused}/>
+    }
+  </div>
+}
+
+view FlatSheet(flower: Floater, sheet: Level, tab_stop: Int, edit focused: Int?) {
   live pile = flower.bloom.pile
   live name = words.sheet_name(sheet, flower.design.folding.sheets)
   live reach = layout.base_radius(sheet) * 2.8
@@ -122,7 +148,13 @@ view FlatSheet(flower: Floater, sheet: Level) {
         fold={fold}
         number={at + 1}
         stage={flower.bloom.stage(at)}
-        on.press={press_petal(flower, at)}
+        tabindex={if at == tab_stop { 0 } else { -1 }}
+        on.focus={@focused = at}
+        on.blur={@focused = none}
+        on.keydown={press_key(flower, at, event)}
+        on.click={press_petal(flower, at)}
+        // A tap makes no click while someone else's finger is down. Hearing one twice does no harm.
+        on.pointerup={if event.touch { press_petal(flower, at) }}
       />
     }
   </svg>
@@ -135,18 +167,17 @@ fn outline_of(pile: Pile, sheet: Level) -> Text {
   "{paths.polygon(layout.base_outline(pile.sides, sheet))} {petals.join(" ")}"
 }
 
-view Marker(sides: Sides, fold: Fold, number: Int, stage: Stage, on.press) {
+view Marker(sides: Sides, fold: Fold, number: Int, stage: Stage, ...g) {
   live crease = layout.crease(sides, fold.place)
   live middle = @crease.locate(point(0.0, 0.68))
   live outline = paths.polygon(@crease.open_outline(fold.shape))
 
   <g
+    id="flat-petal-{number}"
     class="marker {stage.name}"
     role="button"
     aria-label="Flick petal {number}"
-    on.click={on.press()}
-    // A tap makes no click while someone else's finger is down. Hearing one twice does no harm.
-    on.pointerup={if event.touch { on.press() }}
+    ...
   >
     <path d={@outline}/>
     <g transform="{paths.translate(@middle)} scale({@crease.distance / 100.0})">

@@ -1,5 +1,5 @@
 import test_tabs { BrowserTab, becomes_true, css, wait }
-import ../reading { newest, open_page, open_with_gift, shut_sides }
+import ../reading { newest, open_page, open_with_gift, shut_sides, tab_to }
 
 with test_tabs
 
@@ -79,15 +79,6 @@ test "each number is on the petal that was folded in that turn" {
 
   expect tab.texts(css(".marker text")) == ["1", "2", "3", "4", "5"]
   expect petals == [2.0, 5.0, 3.0, 1.0, 4.0]
-}
-
-// Goes to a control with the Tab key alone.
-fn tab_to(tab: BrowserTab, label: Str) {
-  for _ in 0..15 {
-    if not tab.is_focused(label) { tab.press("tab") }
-  }
-
-  expect tab.is_focused(label)
 }
 
 test "the oldest flower can be lifted out with the keyboard" {

@@ -1,6 +1,8 @@
 // The cases of flicking a petal from the close-up.
 import test_tabs { BrowserTab, becomes_true, css, open_blank_tab, wait }
-import ../reading { is_on_screen, matrix_of, numbers_in, opacity, open_with_gift, shows_outer_face }
+import ../reading {
+  is_on_screen, matrix_of, numbers_in, opacity, open_page, open_with_gift, shows_outer_face, tab_to,
+}
 import ../rules/bloom { Bloom }
 import ../rules/design { Design }
 import ../rules/layout { Place }
@@ -51,7 +53,7 @@ fn check_flick(tab: BrowserTab, press_6: fn()) {
   expect rise(tab) > 0.08 and shows_outer_face(tab, ".afloat", "0-5") and came_free(tab) == ""
   wait(400ms)
   expect came_free(tab) == "6" and not shows_outer_face(tab, ".afloat", "0-5")
-  expect condition(tab) == "damp" and under_the_news(tab) == hint
+  expect condition(tab) == "damp" and tab.texts(css(".excuse")).join("") == ""
 }
 
 fn flick_open(tab: BrowserTab, petals: Int) {
@@ -158,6 +160,49 @@ test "case 6: a flower that was flicked open floats again as it first did, and h
   float(tab, 1)
   wait_until_lifting(tab, 6)
   expect_petal_6_to_take_its_time(tab)
+}
+
+test "case 7: a petal is flicked with the keyboard alone" {
+  set_time_limit(120s)
+  key = each("enter", "space")
+  tab = open_page("/#flower={gift}")
+  tab.set_frame_rate(20)
+  tab_to(tab, "Set it on the water")
+  tab.press("enter")
+  tab_to(tab, "Flick petal 6")
+  expect under_the_news(tab) == "Arrows pick a petal, Enter flicks it"
+  check_flick(tab, () => tab.press(key))
+}
+
+test "the arrows go through every layer's petals, and Tab leaves them from any one" {
+  set_time_limit(120s)
+  tab = float_gift("15300.000000000000000000..")
+  tab.press_in("Sound", "tab")
+  for number in reverse 1..=15 {
+    expect tab.is_focused("Flick petal {number}")
+    tab.press(if number % 2 == 0 { "left" } else { "up" })
+  }
+
+  for key in ["right", "down"] { tab.press(key) }
+  expect tab.is_focused("Flick petal 2")
+  tab.press("shift+tab")
+  expect tab.is_focused("Sound")
+  for key in ["tab", "left", "tab"] { tab.press(key) }
+  expect tab.is_focused("Keep")
+}
+
+test "Tab comes to the petal that's next to open, and the focus stays there once it's free" {
+  set_time_limit(120s)
+  tab = float_gift()
+  wait_until_lifting(tab, 6)
+  press(tab, 6)
+  wait_until_lifting(tab, 5)
+  tab.press_in("Sound", "tab")
+  tab.key_down("enter")
+  wait(500ms)
+  tab.key_repeat("enter")
+  expect came_free(tab) == "6 5" and tab.is_focused("Flick petal 5")
+  expect not tab.has_text(css(".flicking"), "already free")
 }
 
 test "case 7: a finger flicks a petal by its tip, with the hint, the news and the pond in view" {
