@@ -1,7 +1,7 @@
 // The pond as it is now, and the clock that moves it.
 import math { tau }
 import page
-import ../rules/bloom { Hindrance }
+import ../rules/bloom { Bloom, Hindrance }
 import ../rules/design { Design }
 import ../rules/examples
 import ../rules/frame { Frame }
@@ -87,7 +87,7 @@ fn advance(step: Step) {
   @pond.advance(step)
   for at, flower in @pond.flowers {
     if flower.bloom.free_count == free_before[at] { continue }
-    sound.chime(free_before[at])
+    chime_for(flower.bloom, free_before[at])
     if flower.shows_message() { @captioned_last = flower.id }
     if flower.bloom.is_open() {
       store.note_opening(flower) catch _ { notices.say_out_of_date() }
@@ -97,6 +97,15 @@ fn advance(step: Step) {
   // A landing, a dunk and a splash make the strongest ripples.
   if @pond.ripples.any(it => it.id > @heard_up_to and it.strength >= 0.8) { sound.plop() }
   @heard_up_to = @pond.next_id
+}
+
+// Petals that come free in one step share a chime, except that each flicked one has its own.
+fn chime_for(bloom: Bloom, first_turn: Int) {
+  for turn, at in bloom.free_order() {
+    if turn == first_turn or (turn > first_turn and bloom.petals[at].was_flicked) {
+      sound.chime(turn)
+    }
+  }
 }
 
 // Returns false if the pond has no room.

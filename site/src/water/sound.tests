@@ -1,5 +1,6 @@
 import test_tabs { becomes_true, css, wait }
-import ../reading { open_page }
+import ../reading { open_page, open_with_gift, shut_sides }
+import ../shelf/helpers { let_it_open }
 
 type Listener {}
 
@@ -28,4 +29,51 @@ test "a landing, a splash and an opening make sounds only while Sound is on"
   // That's two plops, and a chime for each of six petals.
   if presses == 1 { heard += 2 + 6 * 2 }
   expect Speaker.play.calls.size == heard
+}
+
+test "case 3: a petal that's pressed three times comes free and chimes once, and is then left alone"
+    with test_tabs, Speaker = Listener {} {
+  set_time_limit(120s)
+  tab = open_with_gift("16123.0000000.012345.V2UgZ290IGEgcHVwcHk")
+  tab.set_frame_rate(20)
+  tab.click("Sound")
+  expect becomes_true(20s, () => tab.has_text(css(".news"), "Petal 6 is lifting"))
+  heard = Speaker.play.calls.size
+  for _ in 0..3 {
+    tab.click("Flick petal 6")
+    wait(100ms)
+  }
+
+  wait(300ms)
+  expect tab.texts(css(".order li")) == ["6"] and Speaker.play.calls.size == heard + 2
+
+  tab.set_frame_rate(5)
+  let_it_open(tab)
+  wait(5s)
+  tab.click("Flick petal 6")
+  for _ in 0..9 {
+    wait(200ms)
+    expect tab.is_visible("Petal 6 is already free.") and shut_sides(tab, ".afloat", 0).is_empty()
+  }
+
+  wait(1200ms)
+  expect not tab.is_visible("Petal 6 is already free.") and tab.count(css(".ripple")) == 0
+  expect tab.count(css(".order li")) == 6 and Speaker.play.calls.size == heard + 6 * 2
+}
+
+test "two petals that are flicked free in the same instant chime once each"
+    with test_tabs, Speaker = Listener {} {
+  set_time_limit(120s)
+
+  // These are eight stubs of card.
+  tab = open_with_gift("18120.055555555..")
+  tab.set_frame_rate(20)
+  tab.click("Sound")
+  expect becomes_true(20s, () => tab.count(css(".marker.opening")) >= 2)
+  heard = Speaker.play.calls.size
+  lifting = tab.texts(css(".marker.opening text"))
+  for number in lifting { tab.click("Flick petal {number}") }
+  expect becomes_true(500ms, () => tab.count(css(".order li")) > 0)
+  expect tab.count(css(".order li")) == lifting.size
+  expect Speaker.play.calls.size == heard + 2 * lifting.size
 }
