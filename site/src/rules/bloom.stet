@@ -41,6 +41,12 @@ pub type Bloom {
     @wetness.has_reached(@pile.folds[at].place)
       or (it.swelling == 0 and it.strain == 0 and it.lift == 0)
   }
+  // Nothing stands in the way of a petal that has been flicked.
+  claim every at, it in @petals {
+    if it.was_flicked {
+      it.swelling > 0 and every upper in @pile.covers[at] { @petals[upper].turn is not none }
+    }
+  }
 
 spec fn came_free_in_order(first: Petal, second: Petal) -> Bool {
   later = second.turn else return true
@@ -102,6 +108,15 @@ pub type Hindrance = free | under(upper: Int) | dry
 pub fn Bloom.hindrance(self, at: Int) -> Hindrance? {
   require 0 <= at < @petals.size
 
+  // A flick helps just the petals that are shown as opening, and the reason that's given is true.
+  claim (result is none) == (@stage(at) == :opening)
+  claim match result {
+    some(:free) => @petals[at].lift >= 120 * degree
+    some(:under(upper)) => @pile.covers[at].has(upper) and @petals[upper].lift < 120 * degree
+    some(:dry) => @petals[at].swelling == 0
+    none => @is_ready(at)
+  }
+
   if @petals[at].turn is not none { return :free }
   if @pile.covers[at].last_where(it => @petals[it].turn is none) is some(upper) {
     return :under(upper)
@@ -112,8 +127,24 @@ pub fn Bloom.hindrance(self, at: Int) -> Hindrance? {
 
 pub fn Bloom.flick(edit self, at: Int) {
   require 0 <= at < @petals.size
+  claim @is_flick_of(old self, at)
+
+  // One that can't help changes nothing, and nor does a second.
+  claim if (old self).hindrance(at) is not none or (old @petals)[at].was_flicked {
+    identical(self, old self)
+  }
 
   if @hindrance(at) is none { @petals[at].was_flicked = true }
+}
+
+// A flick marks its petal if that's opening. It moves nothing at once, and brings no water.
+pub spec fn Bloom.is_flick_of(self, before: Bloom, flicked: Int) -> Bool {
+  identical((@pile, @paper, @wetness), (before.pile, before.paper, before.wetness))
+    and (@sogginess, @free_count) == (before.sogginess, before.free_count)
+    and every at, it in before.petals {
+      is_marked = at == flicked and before.stage(at) == :opening
+      @petals[at] == Petal { ..it, was_flicked: it.was_flicked or is_marked }
+    }
 }
 
 pub fn Bloom.advance(edit self, step: Step) {
@@ -127,6 +158,8 @@ pub fn Bloom.advance(edit self, step: Step) {
     before.lift <= @petals[at].lift
       and (if (old self).is_ready(at) { before.lift < @petals[at].lift })
   }
+
+  claim every at, before in old @petals { @petals[at].keeps_its_flick(before, step) }
 
   @wetness.creep(step * @paper.pace / 16)
 
@@ -149,6 +182,7 @@ fn Bloom.advance_petal(edit self, at: Int, step: Step) {
   claim every other, before in old @petals { other == at or @petals[other] == before }
   claim @petals[at].lift >= (old @petals)[at].lift
   claim if (old self).is_ready(at) { @petals[at].lift > (old @petals)[at].lift }
+  claim @petals[at].keeps_its_flick((old @petals)[at], step)
 
   place = @pile.folds[at].place
   if not @wetness.has_reached(place) { return }

@@ -54,6 +54,7 @@ pub fn Floater.new(id: Int, unfinished: Design, position: Point, low_side: F64) 
   // However often a design has been floated before, it starts shut and crisp, with no water on it.
   claim result.bloom.wetness.blots.is_empty() and result.bloom.sogginess == 0
   claim every it in result.bloom.petals { it.lift == 0 and it.swelling == 0 and it.turn is none }
+  claim every it in result.bloom.petals { not it.was_flicked }
 
   design = unfinished.folded_shut()
   Floater { id, bloom: Bloom(design), design, position, low_side }
@@ -109,8 +110,9 @@ pub fn Floater.nudge(edit self, impulse: Point, at: Point = point(0.0, 0.0)) {
 pub fn Floater.calm(self) -> F64 { ((@seconds_since_nudge - 3.0) / 4.0).clamp(0.0, 1.0) }
 
 // What a step of time does to a flower. No petal closes, one that's wet and uncovered moves if the
-// flower is on the water, and the paper gets no soggier unless it's being dunked.
-pub spec fn Floater.follows(self, before: Floater) -> Bool {
+// flower is on the water, a flick carries on, and the paper gets no soggier unless it's being
+// dunked.
+pub spec fn Floater.follows(self, before: Floater, step: Step) -> Bool {
   (was, now) = (before.bloom, @bloom)
   @id == before.id
     and identical(now.pile, was.pile)
@@ -118,11 +120,12 @@ pub spec fn Floater.follows(self, before: Floater) -> Bool {
     and every at, it in was.petals {
       it.lift <= now.petals[at].lift
         and (if before.has_landed and was.is_ready(at) { it.lift < now.petals[at].lift })
+        and now.petals[at].keeps_its_flick(it, if before.has_landed { step } else { 0 })
     }
 }
 
 pub fn Floater.advance(edit self, step: Step) {
-  claim @follows(old self)
+  claim @follows(old self, step)
 
   seconds = F64(step) / 1000.0
   if not @has_landed { return @lower(seconds) }

@@ -87,3 +87,12 @@ test "a dunk soaks the inner sheet sooner than floating does" {
   // On the inner sheet, the blots now have radii of 160 and 55, and the farthest crease is at 155.
   expect wet_sides(ducked, 1).size == 6 and wet_sides(flower, 1) == [0, 1, 2]
 }
+
+test "no petal can be flicked before the flower lands, even if it's splashed on the way down" {
+  var flower = set_down()
+  for _ in 0..8 { flower.sprinkle(point(300.0, 0.0), 1.0) }
+  while not flower.has_landed {
+    for at in 0..12 { expect flower.bloom.hindrance(at) is not none }
+    flower.advance(20)
+  }
+}

@@ -51,6 +51,22 @@ pub fn resting_lift(sheet: Int, sogginess: Amount) -> Lift {
 
 pub fn Petal.is_mid_flick(self) -> Bool { @was_flicked and @lift < free_lift }
 
+// Time neither flicks a petal nor undoes a flick. Until it's free, a flicked petal swings fast
+// enough to get there from shut in 400 milliseconds.
+pub spec fn Petal.keeps_its_flick(self, before: Petal, ms: Int) -> Bool {
+  @was_flicked == before.was_flicked
+    and (if @was_flicked {
+      @lift >= min(before.lift + 120 * degree * ms / 400, 120 * degree)
+    })
+}
+
+// That adds up, however time is cut into steps.
+pub proof fn a_flick_frees_its_petal(first: Petal, then: Petal, now: Petal, so_far: Size, step: Step) {
+  require then.keeps_its_flick(first, so_far) and now.keeps_its_flick(then, step)
+  claim now.keeps_its_flick(first, so_far + step)
+  claim if first.was_flicked and so_far + step >= 400 { now.lift >= 120 * degree }
+}
+
 // A crease takes two seconds to swell in notepaper.
 pub fn Petal.swelling_after(self, step: Step, pace: Int) -> Amount {
   require pace > 0

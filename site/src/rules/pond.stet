@@ -162,12 +162,25 @@ pub fn Pond.dunk(edit self, id: Int) {
 }
 
 pub fn Pond.flick(edit self, id: Int, at: Int) {
+  // It reaches that flower's petal and nothing else: no other flower, and not the water.
+  claim identical(self, Pond { ..old self, flowers: @flowers })
+  claim @flowers.size == old @flowers.size
+  claim every nth, before in old @flowers {
+    after = @flowers[nth]
+    if (old @flowers).find_where(it => it.id == id) == nth {
+      identical(after, Floater { ..before, bloom: after.bloom })
+        and after.bloom.is_flick_of(before.bloom, at)
+    } else {
+      identical(after, before)
+    }
+  }
+
   if edit @flower(id) is some(flower) { flower.bloom.flick(at) }
 }
 
 pub fn Pond.advance(edit self, step: Step) {
   claim @flowers.size == old @flowers.size
-  claim every at, flower in @flowers { flower.follows((old @flowers)[at]) }
+  claim every at, flower in @flowers { flower.follows((old @flowers)[at], step) }
 
   seconds = F64(step) / 1000.0
   @seconds += seconds
@@ -177,7 +190,7 @@ pub fn Pond.advance(edit self, step: Step) {
   spec before = @flowers
   for at in 0..@flowers.size {
     // The flowers before `at` have taken their step, and the rest have only been pushed about.
-    invariant every done in 0..at { @flowers[done].follows(before[done]) }
+    invariant every done in 0..at { @flowers[done].follows(before[done], step) }
     invariant every left in at..before.size { has_only_drifted(before[left], @flowers[left]) }
 
     @advance_flower(at, step)
@@ -198,7 +211,7 @@ spec fn have_only_drifted(before: [Floater], after: [Floater]) -> Bool {
 // A flower makes a ripple when it lands, and a smaller one as each outer petal flops down.
 fn Pond.advance_flower(edit self, at: Int, step: Step) {
   claim identical(@flowers, (old @flowers).with_item_at(at, @flowers[at]))
-  claim @flowers[at].follows((old @flowers)[at])
+  claim @flowers[at].follows((old @flowers)[at], step)
 
   had_landed = @flowers[at].has_landed
   @flowers[at].advance(step)
