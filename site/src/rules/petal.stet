@@ -61,7 +61,13 @@ pub spec fn Petal.keeps_its_flick(self, before: Petal, ms: Int) -> Bool {
 }
 
 // That adds up, however time is cut into steps.
-pub proof fn a_flick_frees_its_petal(first: Petal, then: Petal, now: Petal, so_far: Size, step: Step) {
+pub proof fn a_flick_frees_its_petal(
+  first: Petal,
+  then: Petal,
+  now: Petal,
+  so_far: Size,
+  step: Step,
+) {
   require then.keeps_its_flick(first, so_far) and now.keeps_its_flick(then, step)
   claim now.keeps_its_flick(first, so_far + step)
   claim if first.was_flicked and so_far + step >= 400 { now.lift >= 120 * degree }
