@@ -20,23 +20,25 @@ data Excuse { flower_id: Int, text: Text }
 
 var excuse: Excuse? = none
 
-fn press_petal(flower: Floater, at: Int) {
+fn press_petal(flower_id: Int, at: Int) {
+  flower = scene.pond.flower(flower_id) else return
   if flower.bloom.petals[at].is_mid_flick() { return }
-  match scene.flick(flower.id, at) {
-    some(why) => show_excuse(Excuse { flower_id: flower.id, text: words.why_no_flick(at, why) })
+  match scene.flick(flower_id, at) {
+    some(why) => show_excuse(Excuse { flower_id, text: words.why_no_flick(at, why) })
     none => @excuse = none
   }
 }
 
 // Enter or Space flicks the petal that has the focus, and the arrows go through them by number.
-fn press_key(flower: Floater, at: Int, event: KeyEvent) {
+fn press_key(flower_id: Int, at: Int, event: KeyEvent) {
   if event.key is "Enter" | " " {
-    if not event.repeat { press_petal(flower, at) }
+    if not event.repeat { press_petal(flower_id, at) }
   } else {
     move =
       list_keys.move_for(event.key, :row) else list_keys.move_for(event.key, :column) else return
-    next = list_keys.item_after(move, at, flower.bloom.petals.size, :wrap, _ => true) else return
-    Window.focus("flat-petal-{next + 1}")
+    count = scene.pond.flower(flower_id)?.bloom.petals.size else return
+    next = list_keys.item_after(move, at, count, :wrap, _ => true) else return
+    Window.focus("flat-petal-{next}")
   }
 
   event.prevent_default()
@@ -144,17 +146,13 @@ view FlatSheet(flower: Floater, sheet: Level, tab_stop: Int, edit focused: Int?)
     <Stain class="water" outline={@outline} damp={damp_of(flower)} sheet={sheet}/>
     for at, fold in @pile.folds if fold.place.sheet == sheet key at {
       <Marker
+        flower_id={flower.id}
         sides={@pile.sides}
         fold={fold}
-        number={at + 1}
+        at={at}
         stage={flower.bloom.stage(at)}
-        tabindex={if at == tab_stop { 0 } else { -1 }}
-        on.focus={@focused = at}
-        on.blur={@focused = none}
-        on.keydown={press_key(flower, at, event)}
-        on.click={press_petal(flower, at)}
-        // A tap makes no click while someone else's finger is down. Hearing one twice does no harm.
-        on.pointerup={if event.touch { press_petal(flower, at) }}
+        is_tab_stop={at == tab_stop}
+        focused={edit @focused}
       />
     }
   </svg>
@@ -167,22 +165,37 @@ fn outline_of(pile: Pile, sheet: Level) -> Text {
   "{paths.polygon(layout.base_outline(pile.sides, sheet))} {petals.join(" ")}"
 }
 
-view Marker(sides: Sides, fold: Fold, number: Int, stage: Stage, ...g) {
+// This takes the flower's id and not the flower, so that it isn't drawn again in every frame.
+view Marker(
+  flower_id: Int,
+  sides: Sides,
+  fold: Fold,
+  at: Int,
+  stage: Stage,
+  is_tab_stop: Bool,
+  edit focused: Int?,
+) {
   live crease = layout.crease(sides, fold.place)
   live middle = @crease.locate(point(0.0, 0.68))
   live outline = paths.polygon(@crease.open_outline(fold.shape))
 
   <g
-    id="flat-petal-{number}"
+    id="flat-petal-{at}"
     class="marker {stage.name}"
     role="button"
-    aria-label="Flick petal {number}"
-    ...
+    aria-label="Flick petal {at + 1}"
+    tabindex={if is_tab_stop { 0 } else { -1 }}
+    on.focus={@focused = at}
+    on.blur={@focused = none}
+    on.keydown={press_key(flower_id, at, event)}
+    on.click={press_petal(flower_id, at)}
+    // A tap makes no click while someone else's finger is down. Hearing one twice does no harm.
+    on.pointerup={if event.touch { press_petal(flower_id, at) }}
   >
     <path d={@outline}/>
     <g transform="{paths.translate(@middle)} scale({@crease.distance / 100.0})">
       <circle r="42"/>
-      <text>"{number}"</text>
+      <text>"{at + 1}"</text>
     </g>
   </g>
 }
