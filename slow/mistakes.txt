@@ -370,3 +370,48 @@ a drying flower doesn't pale
 shelf/kept.stet, caught by shelf/kept.tests
 - :wet_through(@stain)
 + :wet_through(kept.came_as.stain)
+
+a flick is taken by a petal that's under another
+rules/bloom.stet, caught by proof
+- if @hindrance(at) is none { @petals[at]
++ if @hindrance(at) != :dry { @petals[at]
+
+a flick is taken by a dry petal
+rules/bloom.stet, caught by proof
+- if @petals[at].swelling == 0 { :dry } else { none }
++ if @petals[at].swelling < 0 { :dry } else { none }
+
+a flick is too slow
+rules/petal.stet, caught by proof
+- const flick_speed = 320
++ const flick_speed = 200
+
+a flick makes its petal jump open
+rules/petal.stet, caught by rules/bloom.tests
+- const flick_speed = 320
++ const flick_speed = 3200
+
+a flick reaches every flower
+rules/pond.stet, caught by proof
+- if edit @flower(id) is some(flower) { flower.bloom.flick(at) }
++ for edit flower in @flowers { if flower.id <= id { flower.bloom.flick(at) } }
+
+a flick goes to the oldest flower
+water/scene.stet, caught by water/flicking.tests
+- @pond.flick(id, at)
++ @pond.flick(@pond.flowers[0].id, at)
+
+only its number takes a flick
+water/close_up.css, caught by water/flicking.tests
+- .marker path { fill: #f2679b;
++ .marker path { fill: none;
+
+Tab stops at more than one petal
+water/close_up.stet, caught by water/flicking.tests
+- {at == tab_stop}
++ {at <= tab_stop}
+
+two flicks share a chime
+water/scene.stet, caught by water/sound.tests
+- turn > first_turn and bloom
++ turn > first_turn + 99 and bloom
