@@ -13,9 +13,8 @@ and no way to break the two rules of SPEC.md.
 
 - Input: choose Card. Write "first" and press Float it. Write "second" and press Float it. Then
   double-click Lift out, with a tenth of a second between the presses.
-- Right: "second" goes, and "first" stays afloat. Nobody chose "first", or had time to see it in the
-  close-up, and there's no other copy of it. The table's buttons and the shelf's are safe to
-  double-click.
+- Right: "second" goes, and "first" stays afloat. It wasn't in the close-up when the double click
+  began, and there's no other copy of it. A double click on Throw away does no such harm.
 - Seen: both went, still shut, with no question or notice. Neither was on the pond, the shelf or the
   table. A double tap at 390x800 does the same. A double click on the close-up's Keep moves both to
   the shelf.
