@@ -71,3 +71,66 @@ I saw each of these. They may be deliberate, but could hurt someone.
 - Six of the largest flowers, a full shelf and forty splashes: 27 frames a second, with no GPU.
 
 I didn't try another browser, a real phone or a screen reader, or listen to the sounds.
+
+## 2027-01-09, of a0844d9: a second look
+
+The code is as it was, so bugs 1 to 3 still stand. I played the released page in Chromium, where the
+first review didn't, and found one more bug, which needs the browser to be killed.
+
+### Bugs
+
+**4. After the browser is killed, a message that was floated is back on the table in plain view, and
+recent writing is lost.**
+
+- Input: in a new browser profile, write "We got a puppy" and wait ten seconds. Press Float it, and wait
+  twenty more. Kill the browser (`kill -9` of all its processes), start it again and open the page.
+- Right: the table has no message, as it had none before the kill. README.md says that floating a
+  message clears it from the table, "so that it's still a surprise". The shelf outlasts the same kill.
+- Seen: "We got a puppy" is written across the open flower on the first screen. It's the same five
+  seconds after Keep it, while the kept flower lies shut on the shelf. And if " called Max" is added to
+  the message instead, twenty seconds before the kill, those words are gone, with no notice. After
+  Float it and an ordinary quit, the table was clear.
+
+### For the owner to decide
+
+I saw each of these. They may be deliberate, but could hurt someone.
+
+- **While one finger is on the water, the other person's taps on buttons do nothing.** At 1024x768,
+  with a flower held, I tapped Splash, Sound, Keep, Float it, Fold the rest and a petal on the table.
+  None acted. README.md says that two people can touch at once, but that holds only for the water and
+  for flicks.
+- **A child's own flower makes way before the examples do.** Float a message, dunk it until it's limp,
+  let it open, and float three more. It's gone with no notice, and has no place on the shelf. All three
+  examples are still afloat.
+- **Work on the table is lost without a question in two ways.** Refold replaces a flower that has been
+  cut and colored petal by petal, if it has no fold or message yet. And going from 6 petals to 7 and
+  back forgets the folding order.
+- **A gift that was kept for later stays shut on the shelf if it's opened from its link.** Only a copy
+  opens. Keep then takes a second place, so the same gift is there twice, once shut and once open.
+- **On a sideways phone, Throw it away appears under the finger that pressed Throw away.** At 844x390,
+  with an open sun flower, a second tap within 0.4 s is ignored. One at 0.5 s erases the flower.
+- **The table is hard to use with two accessibility settings.** With forced colors, the five colors that
+  aren't chosen are identical empty rings. With the browser's font at 24 px, at 1280x800, more than half
+  of Card and of Send it is cut off, with no sideways scroll bar. At 20 px they fit.
+
+### Tried, and found right
+
+- What lies under the second press of a double click on Throw away, Refold, the shelf's Float and a
+  gift's two buttons, on thirteen screens. Enter held on Throw away.
+- A second gift's link while the first is on offer, Back and Forward between them, and a gift that
+  arrives during Refold's question. A gift at a full shelf.
+- Links with a query or an escaped `=` open. Those with a stray last character, or in capitals, are torn.
+- Plain http, where the browser has no secure context: gifts, keeping, Copy the link and a reload.
+- Storage that's full: the page says so, and the flower stays. A flower that's thrown away in another
+  tab during the question. One that's thrown away just before a kill stays gone.
+- A dunk that's ended by a finger over the table, or with both mouse buttons down.
+- A 48-letter caption while its flower is dragged to the corners, on four phone screens. Refold and
+  Float from the shelf's last row on six screens, and turning the phone with a flower afloat.
+- That the petal under a pointer on the table is the one that's drawn there, outlines apart, and double
+  clicks while folding.
+- Flicking the gift open by finger, with reduced motion and the processor slowed six times: each petal
+  was free in 0.35 s or less. Limp card flowers of 24 petals, in three shapes, opened within 45 s.
+- About 2,600 random presses, keys, gifts, reloads and resizes in two tabs, on windows from 200x150 up.
+  There was no error, seventh flower or thirteenth place.
+
+I didn't try another browser, a real phone or a screen reader, or listen to the sounds.
