@@ -2,6 +2,7 @@ import widgets/dialog
 import widgets/toasts
 import ./drawing/flower { Dyes }
 import ./post { Post }
+import ./rules/pond { Pond }
 import ./shelf/shelf { Shelf, ShelfButton }
 import ./shelf/store
 import ./water/close_up { CloseUp }
@@ -15,6 +16,21 @@ with Speaker = WebAudio {}
 // A kept flower is erased only once someone has agreed, and only the store writes to the shelf.
 claim before store.throw_away(_) { dialog.confirm returned true }
 claim never uses Storage.set except [store.save, store.throw_away, craft.save_draft]
+
+// A message that has yet to be read is taken off the pond only if its flower has been saved on the
+// shelf, or someone has agreed to lose it.
+claim before Pond.lift_out(water, id) {
+  if water.flowers.first_where(it => it.id == id) is some(flower)
+      and flower.design.secret == :message
+      and not flower.design.message.is_blank()
+      and not flower.bloom.is_open() {
+    (any store.save(_, kept) returned _ { kept.id == flower.kept_as })
+      or (store.keep_from_pond(flower) returned _ and store.save returned _)
+      or dialog.confirm returned true
+  }
+}
+
+claim never uses Pond.lift_out_at except [Pond.lift_out, Pond.float]
 
 view Page() {
   <main class="light">

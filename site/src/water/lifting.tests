@@ -1,7 +1,7 @@
 // Taking flowers off the pond, by Lift out and Keep.
 import test_tabs { BrowserTab, becomes_true, css, wait }
-import ../reading { open_page }
-import ../shelf/helpers { finish, lies_shut, mentions, place, places, write }
+import ../reading { open_page, open_with_gift }
+import ../shelf/helpers { finish, gift, lies_shut, mentions, place, places, write }
 
 with test_tabs
 
@@ -67,4 +67,59 @@ test "a double click or tap takes one flower, and there's no question if nothing
   tab.visit("/#flower=16123.0000000.012345.V2UgZ290IGEgcHVwcHk")
   for label in ["Set it on the water", "Lift out"] { tab.click(label) }
   expect afloat(tab) == 0 and not tab.is_visible(question) and lies_shut(tab, place(2))
+}
+
+test "after either button has taken a flower, neither does anything for half a second" {
+  set_time_limit(120s)
+  tab = open_page()
+  tab.click(each("Lift out", "Keep"))
+  second = each("Lift out", "Keep")
+  for gap in [0ms, 250ms, 200ms] {
+    wait(gap)
+    tab.click(second)
+    expect afloat(tab) == 2
+  }
+
+  wait(60ms)
+  tab.click(second)
+  expect afloat(tab) == 1
+}
+
+test "it asks about a gift's copy, and about one whose place has gone, however lately" {
+  set_time_limit(120s)
+  tab = open_with_gift(gift)
+  if each(true, false) {
+    tab.visit("/#flower={gift}")
+    tab.click("Set it on the water")
+  } else {
+    for key in tab.stored_keys(:unsent) { tab.store(:unsent, key, none, is_heard: false) }
+  }
+
+  before = afloat(tab)
+  tab.click("Lift out")
+  expect tab.is_visible(question)
+  tab.press("escape")
+  expect afloat(tab) == before and not tab.is_visible(question)
+}
+
+test "it doesn't ask about a blank message, or one that was put aside for a picture" {
+  set_time_limit(120s)
+  tab = open_page()
+  (message, secret) = each(("  ", "Message"), ("Boo", "Moon"))
+  write(tab, message)
+  tab.click(secret)
+  finish(tab, "Float it")
+  tab.click("Lift out")
+  expect afloat(tab) == 3 and not tab.is_visible(question)
+}
+
+test "yes takes the flower that was asked about, though another has come to the close-up" {
+  set_time_limit(120s)
+  tab = open_page()
+  write(tab, "kitten")
+  finish(tab, "Float it")
+  for label in ["Sky", "Float it", "Lift out"] { tab.click(label) }
+  expect becomes_true(5s, () => afloat(tab) == 5)
+  for label in ["Lift it out", "Lift out"] { tab.click(label) }
+  expect afloat(tab) == 4 and tab.texts(css(".close-up h2")) == ["Sky-Ivory flower"]
 }
