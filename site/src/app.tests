@@ -72,7 +72,12 @@ test "so are the pond, its buttons and the longest news, on any screen, once a f
     tab.click("Set it on the water")
 
     // The first stays, and is brought back to the close-up once it's open.
-    if width == 568 { wait(25s) } else { tab.click("Lift out") }
+    if width == 568 {
+      wait(25s)
+    } else {
+      for label in ["Lift out", "Lift it out"] { tab.click(label) }
+    }
+
     wait(1s)
     expect tab.has_text(css(".news"), "in the world")
     for part in ["#water", ".news", ".flick-hint"] { expect is_on_screen(tab, part, width, height) }

@@ -1,5 +1,5 @@
 // Reads the drawings back, for the page tests.
-import test_tabs { BrowserTab, css, open_tab }
+import test_tabs { BrowserTab, css, open_tab, wait }
 import ./rules/plane { Point, point }
 
 // The tests draw few frames, which saves time and doesn't slow the pond.
@@ -22,6 +22,14 @@ pub fn send_from(tab: BrowserTab) -> Text {
   link = tab.value("Link")
   tab.click("Done")
   "/#{link.cut('#').1 else panic("the link has no flower")}"
+}
+
+// Lifts out flowers that need no question, and waits after each until another can be taken.
+pub fn lift_out(tab: BrowserTab, count: Int) {
+  for _ in 0..count {
+    tab.click("Lift out")
+    wait(500ms)
+  }
 }
 
 // The numbers in an attribute, such as a path or a transform.

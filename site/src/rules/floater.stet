@@ -174,6 +174,10 @@ pub fn Floater.petals_just_down(self, step: Step) -> List<Point> {
   directions
 }
 
-pub fn Floater.shows_message(self) -> Bool {
-  @bloom.is_open() and @design.secret == :message and not @design.message.is_blank()
+fn Floater.has_message(self) -> Bool {
+  @design.secret == :message and not @design.message.is_blank()
 }
+
+pub fn Floater.shows_message(self) -> Bool { @has_message() and @bloom.is_open() }
+
+pub fn Floater.hides_message(self) -> Bool { @has_message() and not @bloom.is_open() }

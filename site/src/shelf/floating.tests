@@ -1,5 +1,5 @@
 import test_tabs { BrowserTab, becomes_true, css, wait }
-import ../reading { newest, open_page, shut_sides, stain_on }
+import ../reading { lift_out, newest, open_page, shut_sides, stain_on }
 import ./helpers {
   choose, dunk_until_limp, finish, float, keep_in, let_it_open, lies_open, lies_shut, mentions,
   message_on_table, offers, place, places, throw_away, unsaved, write,
@@ -7,9 +7,7 @@ import ./helpers {
 
 with test_tabs
 
-fn clear_the_pond(tab: BrowserTab) {
-  for _ in 0..tab.count(css(".afloat")) { tab.click("Lift out") }
-}
+fn clear_the_pond(tab: BrowserTab) { lift_out(tab, tab.count(css(".afloat"))) }
 
 test "case 1: a kept message is a surprise until it has been floated, and then lies open" {
   set_time_limit(120s)
@@ -91,7 +89,8 @@ test "case 6: a full pond refuses a kept flower, and one that makes way goes bac
 
 test "a flower that has ever opened lies open, though it's taken out shut the next time" {
   tab = open_page()
-  for label in ["Lift out", "Lift out", "Keep"] { tab.click(label) }
+  lift_out(tab, 2)
+  tab.click("Keep")
   wait(10_100ms)
   float(tab, 1)
   tab.click(each("Keep", "Lift out"))

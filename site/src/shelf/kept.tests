@@ -1,5 +1,5 @@
 import test_tabs { css, wait }
-import ../reading { open_page, stain_on }
+import ../reading { lift_out, open_page, stain_on }
 import ./helpers { choose, lies_open, lies_shut, place, places, unsaved }
 
 with test_tabs
@@ -9,7 +9,7 @@ test "a flower from the pond keeps its label, counts down and pales until it's d
   (splashes, label, seconds, stain) =
     each((0, "damp", 10, 0.38), (1, "wet", 20, 0.44), (4, "soggy", 30, 0.5), (8, "limp", 40, 0.56))
   tab = open_page()
-  for _ in 0..2 { tab.click("Lift out") }
+  lift_out(tab, 2)
   tab.click("Splash")
   for _ in 0..splashes { tab.press_in("Rose-Ivory flower", "enter") }
   tab.click("Keep")
@@ -27,8 +27,8 @@ test "a flower from the pond keeps its label, counts down and pales until it's d
 
 test "a flower that comes out half open lies shut, and dries in every tab" {
   (tab, other) = (open_page(), open_page())
-  wait(3s)
-  tab.click("Lift out")
+  wait(2500ms)
+  lift_out(tab, 1)
   expect tab.count(css(".afloat .secret .night")) == 1 and not tab.has_text(css(".news"), "Wide")
   tab.click("Keep")
   wait(4500ms)

@@ -1,5 +1,5 @@
 import test_tabs { css }
-import ../reading { open_page, open_with_gift, send_from, shut_sides }
+import ../reading { lift_out, open_page, open_with_gift, send_from, shut_sides }
 import ./helpers {
   choose, finish, gift, let_it_open, message_on_table, keep_in, lies_shut, link_of, mentions,
   offers, place, places, throw_away, write,
@@ -89,7 +89,8 @@ test "case 7: Refold puts a copy on the table, and leaves the kept flower as it 
 
 test "Refold asks just when the table's flower has a fold or a message, even one that's put aside" {
   tab = open_page()
-  for label in ["Lift out", "Lift out", "Keep"] { tab.click(label) }
+  lift_out(tab, 2)
+  tab.click("Keep")
   work = each("color", "fold", "message")
   match work {
     "color" => tab.click("Sky")

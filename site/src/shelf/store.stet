@@ -97,10 +97,12 @@ pub fn keep_from_pond(flower: Floater) {
   save(fresh, kept.back_from(flower.bloom, @now))
 }
 
-// This and `note_opening` do nothing for a flower that has no place.
-pub fn put_back(flower: Floater) {
+// Returns whether the flower has a place. This and `note_opening` do nothing for one that hasn't.
+pub fn put_back(flower: Floater) -> Bool {
   fresh = look_again()
-  if fresh.get(flower.kept_as) is some(kept) { save(fresh, kept.back_from(flower.bloom, @now)) }
+  kept = fresh.get(flower.kept_as) else return false
+  save(fresh, kept.back_from(flower.bloom, @now))
+  true
 }
 
 // All that's saved of a flower while it's afloat is that it has opened, so a reload finds it dry.

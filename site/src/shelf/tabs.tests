@@ -42,7 +42,12 @@ test "case 8: each tab has the other's flowers, and floats them by itself" {
 // at most one afloat.
 data Modeled { message: Text, has_opened: Bool = false, is_damp: Bool = false }
 data Swimmer { message: Text, has_place: Bool, has_landed: Bool = false }
-data Model { shelf: List<Modeled> = [], afloat: List<Swimmer?> = [none, none] }
+
+data Model {
+  shelf: List<Modeled> = [],
+  afloat: List<Swimmer?> = [none, none],
+  is_pausing: List<Bool> = [false, false],
+}
 
 // One layer of five stubs in newsprint, which opens in six seconds.
 fn quick(message: Str) -> Text { "15103.055555.02413.{codec.base64_url(message)}" }
@@ -59,8 +64,13 @@ fn Model.arrive(edit self, tab: BrowserTab, side: Int, message: Str) {
 }
 
 fn Model.float_or_lift(edit self, tab: BrowserTab, side: Int, at: Int) {
+  if @afloat[side] is not none and @is_pausing[side] { return tab.click("Lift out") }
   if @afloat[side].take() is some(swimmer) {
+    @is_pausing[side] = true
     tab.click("Lift out")
+
+    // Here a flower that has landed has had time to open.
+    if not swimmer.has_place and not swimmer.has_landed { tab.click("Lift it out") }
     for edit it in @shelf {
       if swimmer.has_place and it.message == swimmer.message { it.is_damp = swimmer.has_landed }
     }
@@ -82,6 +92,7 @@ fn Model.discard(edit self, tab: BrowserTab, at: Int) {
 // In this time, all that's afloat opens, and all that's damp dries.
 fn Model.pass_time(edit self) {
   wait(10_200ms)
+  @is_pausing.fill(false)
   for edit it in @afloat {
     if edit it is some(swimmer) { swimmer.has_landed = true }
   }
@@ -126,6 +137,7 @@ test "whatever two tabs do, a kept flower stays as it was until it's thrown away
       else => {
         tabs[side].reload()
         model.afloat[side] = none
+        model.is_pausing[side] = false
       }
     }
 

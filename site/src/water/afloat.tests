@@ -1,7 +1,7 @@
 import codec
 import random
 import test_tabs { BrowserTab, css, wait }
-import ../reading { newest, open_page, open_with_gift, position }
+import ../reading { lift_out, newest, open_page, open_with_gift, position }
 
 with test_tabs
 
@@ -95,7 +95,7 @@ test "the caption follows each opening, touch and lifting out, in any order" {
       if rng.below(2) == 0 { touch(tab, flower) } else { tab.press_in(css(flower), "up") }
       if not message.is_empty() { expected = [message] }
       if rng.below(3) == 0 {
-        tab.click("Lift out")
+        lift_out(tab, 1)
         _ = gifts.remove(at)
         expected.retain(it => it != message)
       }

@@ -1,5 +1,5 @@
 import test_tabs { BrowserTab, becomes_true, css, wait }
-import ../reading { newest, open_page, open_with_gift, shut_sides, tab_to }
+import ../reading { lift_out, newest, open_page, open_with_gift, shut_sides, tab_to }
 
 with test_tabs
 
@@ -57,7 +57,7 @@ test "the close-up follows the flower that was touched, through its eight splash
 
 test "flowers can be lifted out until the pond is empty, and then floated again" {
   tab = open_page()
-  for _ in 0..3 { tab.click("Lift out") }
+  lift_out(tab, 3)
   expect tab.count(css(".afloat")) == 0
   expect news(tab) == "The pond is empty. Fold a flower, and float it."
   float_five(tab)

@@ -1,6 +1,7 @@
 // The pond as it is now, and the clock that moves it.
 import math { tau }
 import page
+import widgets/dialog
 import ../rules/bloom { Bloom, Hindrance }
 import ../rules/design { Design }
 import ../rules/examples
@@ -118,7 +119,7 @@ pub fn float(design: Design) -> Bool {
   // One may have made way.
   for flower in before {
     if @pond.flower(flower.id) is not none { continue }
-    store.put_back(flower) catch _ { notices.say_out_of_date() }
+    _ = store.put_back(flower) catch _ { notices.say_out_of_date() }
   }
 
   @touched_last = id
@@ -158,16 +159,42 @@ fn watch(id: Int) {
 
 // Moves a flower to the shelf, or leaves it afloat if that refuses it.
 pub fn keep(id: Int) {
+  if pause.running { return }
   flower = @pond.flower(id) else return
   store.keep_from_pond(flower) catch why { return notices.say_refused(why) }
-  @pond.lift_out(id)
+  take_off(id)
   notices.say_kept()
 }
 
 // A flower goes back to its place on the shelf, and is discarded if it has none.
-pub fn lift_out(id: Int) {
-  store.put_back(@pond.flower(id) else return) catch why { return notices.say_refused(why) }
+pub action lift_out(id: Int) {
+  skip if running
+
+  if pause.running { return }
+  flower = @pond.flower(id) else return
+  has_place = store.put_back(flower) catch why { return notices.say_refused(why) }
+  is_agreed = has_place
+    or not flower.hides_message()
+    or await dialog.confirm(
+      "Lift out this flower?",
+      detail: "It hasn’t opened yet, and isn’t on the shelf, so its message will be lost.",
+      accept: "Lift it out",
+      is_destructive: true,
+    )
+
+  if is_agreed { take_off(id) }
+}
+
+fn take_off(id: Int) {
   @pond.lift_out(id)
+  pause()
+}
+
+// Another flower comes to the close-up, and the second half of a double click shouldn't take it.
+action pause() {
+  restart if running
+
+  await sleep(500ms)
 }
 
 // Returns why the flick can't help, if it can't.

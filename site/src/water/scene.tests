@@ -1,6 +1,6 @@
 import test_tabs { BrowserTab, becomes_true, css, open_blank_tab, wait }
 import ../reading {
-  corners_of, matrix_of, newest, numbers_in, opacity, open_page, open_with_gift, position,
+  corners_of, lift_out, matrix_of, newest, numbers_in, opacity, open_page, open_with_gift, position,
   shut_sides,
 }
 
@@ -139,7 +139,7 @@ test "lifting one of the fingers lets go of its flower alone" {
 
 test "a ripple spreads from the spot that was pressed, but not by the right button" {
   tab = open_page()
-  for _ in 0..3 { tab.click("Lift out") }
+  lift_out(tab, 3)
   wait(3s)
   tab.right_click(css(".surface"))
   expect tab.count(css(".ripple")) == 0

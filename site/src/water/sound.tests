@@ -1,5 +1,5 @@
 import test_tabs { becomes_true, css, wait }
-import ../reading { open_page, open_with_gift, shut_sides }
+import ../reading { lift_out, open_page, open_with_gift, shut_sides }
 import ../shelf/helpers { let_it_open }
 
 type Listener {}
@@ -13,7 +13,7 @@ test "a landing, a splash and an opening make sounds only while Sound is on"
   set_time_limit(120s)
   presses = each(0, 1, 2)
   tab = open_page()
-  for _ in 0..3 { tab.click("Lift out") }
+  lift_out(tab, 3)
   for _ in 0..presses { tab.click("Sound") }
 
   // Turning it on plays a chime, of two tones.
