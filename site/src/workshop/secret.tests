@@ -1,4 +1,5 @@
 // A flower that's left folded shut on the table keeps its secret.
+import random
 import test_tabs { BrowserTab, css, open_blank_tab, wait }
 import ../reading { open_page, send_from }
 import ../shelf/helpers { lies_open, lies_shut, mentions, message_on_table, write }
@@ -51,4 +52,72 @@ test "Send it leaves the flower shut on the table, until it's unfolded" {
   tab.reload()
   expect tab.is_visible("Tap one petal to change its shape")
   expect lies_open(tab, ".mat") and mentions(tab, "puppy")
+}
+
+// This model is written from the rules in README.md. `is_opened` says whether someone has gone to
+// Cut or Hide in each tab, since the secret that's there was shut in.
+data Model { is_shut: Bool = false, is_opened: List<Bool> = [false, false] }
+
+fn Model.is_hidden_in(self, side: Int) -> Bool { @is_shut and not @is_opened[side] }
+
+type Deed = fold | send | recolor | rewrite | unfold | reload
+
+fn Model.note(edit self, deed: Deed, side: Int) {
+  match deed {
+    :fold | :send => {
+      if not @is_shut { @is_opened.fill(false) }
+      @is_shut = true
+      @is_opened[side] = false
+    }
+    :recolor => @is_opened[side] = true
+    :rewrite => @is_opened = [side == 0, side == 1]
+    :unfold => @is_shut = false
+    :reload => @is_opened[side] = false
+  }
+}
+
+fn do_in(tab: BrowserTab, deed: Deed, turn: Int) {
+  match deed {
+    :fold | :unfold => {
+      button = if deed == :fold { "Fold the rest" } else { "Unfold all" }
+      tab.click("3. Fold")
+      if tab.is_enabled(button) { tab.click(button) }
+    }
+    :send => _ = send_from(tab)
+    :recolor => for label in ["1. Cut", ["Sky", "Gold", "Coral"][turn % 3]] { tab.click(label) }
+    :rewrite => write(tab, "puppy {turn}")
+    :reload => tab.reload()
+  }
+}
+
+// Each run takes seconds in Chromium, so this draws a few sessions from fixed seeds.
+test "whatever two tabs do, a shut flower's secret shows only in one where someone has opened it" {
+  set_time_limit(5m)
+  var rng = random.new(each(1..=3)), model = Model {}
+  tabs = [open_page(), open_page()]
+  tabs[0].click("1 layer")
+  write(tabs[0], "puppy")
+  for turn in 0..14 {
+    (side, deed) = (rng.below(2), Deed.all[rng.below(Deed.all.size)])
+    before = copy model
+    model.note(deed, side)
+
+    // Where it's hidden before and after, it doesn't show for a frame in between.
+    watched = [0, 1].filter(it => before.is_hidden_in(it) and model.is_hidden_in(it))
+    always(
+      () => watched.all(it => tabs[it].count(css(".mat .secret")) == 0),
+      () => {
+        do_in(tabs[side], deed, turn)
+        wait(2s)
+      },
+    )
+
+    for at, tab in tabs {
+      expect if model.is_hidden_in(at) {
+        is_shut_at_fold(tab)
+      } else {
+        tab.count(css(".mat .secret")) == 1 and mentions(tab, "puppy")
+      }
+    }
+  }
 }
