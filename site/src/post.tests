@@ -29,7 +29,7 @@ test "a flower that's already afloat can be sent, and the one on the table stays
   tab = open_page()
   tab.click("Send a copy")
   expect tab.value("Link").ends_with("#flower=26112.2222222.024135..47adf2a8")
-  for label in ["Done", "Send it", "Done", "3. Fold"] { tab.click(label) }
+  for label in ["Done", "3. Fold"] { tab.click(label) }
   expect tab.is_visible("0 of 12 folded")
 }
 

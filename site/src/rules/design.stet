@@ -58,8 +58,13 @@ pub fn Folding.unfold_to(edit self, kept: Size) {
 
 // Every petal, from the innermost sheet outward, and clockwise on each.
 pub fn Folding.places(self) -> List<Place> {
+  claim if @is_shut() {
+    every place in result { @order.has(place) }
+  }
+
   var places = List<Place>()
   for sheet in reverse 0..@sheets {
+    proof counts_folds(self, sheet)
     for side in 0..@sides { places.push(Place { sheet, side }) }
   }
 

@@ -3,12 +3,13 @@
 import ./design { Design }
 import ./layout { Place }
 import ./petal
-import ./pose { Pose, radians }
+import ./pose { Camera, Pose, radians }
 
 // `top_shut` is how far the last petal of `pile` has closed, from 0 to 1.
 pub type Hands { pile: List<Place> = [], top_shut: F64 = 1.0 }
 
-pub fn Hands.new() -> Hands { Hands {} }
+// These petals are shut already, and the rest are open.
+pub fn Hands.new(order: [Place] = []) -> Hands { Hands { pile: order } }
 
 pub fn Hands.has_caught_up(self, order: [Place]) -> Bool { @pile == order and @top_shut == 1.0 }
 
@@ -40,6 +41,10 @@ fn shared_start(a: [Place], b: [Place]) -> Int {
 
 // The petals from the bottom of the pile up, and then those that are open.
 pub fn Hands.poses(self, design: Design) -> List<Pose> {
+  claim if design.folding.is_shut() and @has_caught_up(design.folding.order) {
+    every it in result { it.lift == 0.0 }
+  }
+
   open = design.folding.places().filter(place => not @pile.has(place))
   (@pile + open).map(place => {
     shut = if place == @pile.last() { @top_shut } else if @pile.has(place) { 1.0 } else { 0.0 }
@@ -47,4 +52,12 @@ pub fn Hands.poses(self, design: Design) -> List<Pose> {
     lift = radians(petal.resting_lift(place.sheet, 0)) * (1.0 - eased)
     Pose { place, shape: design.shape_at(place), lift }
   })
+}
+
+// Nobody can see into a flower on the table once the hands have folded all of its petals.
+pub proof fn keeps_its_secret_on_the_table(hands: Hands, design: Design, camera: Camera) {
+  require design.folding.is_shut() and hands.has_caught_up(design.folding.order)
+
+  claim not camera.back_to_front(design.folding.sides, design.folding.sheets, hands.poses(design))
+    .has(:secret)
 }

@@ -59,7 +59,7 @@ pub fn keep_twelve(tab: BrowserTab) {
 }
 
 pub fn keep_in(tab: BrowserTab, dye: Str) {
-  for label in ["1 layer", dye] { tab.click(label) }
+  for label in ["1. Cut", "1 layer", dye] { tab.click(label) }
   finish(tab, "Keep it")
 }
 

@@ -22,8 +22,7 @@ live saved = storage.slot<Text>("paper-lotuses.draft", "", on.outside_change: ta
 live saved_draft = code.decode(@saved.value) else Design()
 
 pub var draft = @saved_draft
-pub var step = Step.cut
-pub var hands = Hands()
+pub var step = if @draft.folding.is_shut() { Step.fold } else { Step.cut }
 
 var picked_sheet: Level = 0
 
@@ -39,6 +38,8 @@ pub var refusal: Refusal? = none
 // The flower lies open to be cut and drawn on, but remembers how it was folded.
 pub live shown_order: List<Place> = if @step == :fold { @draft.folding.order } else { [] }
 
+pub var hands = Hands(@shown_order)
+
 task save_draft {
   restart on @draft
 
@@ -46,9 +47,13 @@ task save_draft {
   if @draft != @saved_draft { @saved.set(code.encode_whole(@draft)) }
 }
 
+// A shut flower is shown shut, unless it hides just what someone has opened it to see in this tab.
 fn take_up_saved() {
+  is_seen = @draft.folding.is_shut()
+    and (@draft.secret, @draft.message) == (@saved_draft.secret, @saved_draft.message)
   @draft = @saved_draft
-  @hands = Hands()
+  if @draft.folding.is_shut() and not is_seen { @step = :fold }
+  @hands = Hands(@shown_order)
   @is_too_soon = false
 }
 
@@ -106,6 +111,13 @@ pub fn press_petal(place: Place) {
 pub fn fold_the_rest() {
   @is_too_soon = false
   @draft.folding.fold_the_rest()
+}
+
+// Nobody waits for the hands, since the sender may leave the table at any moment.
+pub fn shut_at_once() {
+  go_to(:fold)
+  fold_the_rest()
+  @hands = Hands(@shown_order)
 }
 
 pub fn unfold_to(kept: Int) {

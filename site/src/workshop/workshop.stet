@@ -37,7 +37,14 @@ pub view Workshop() {
         <Icon name={icons.waves}/>"Float it"
       </button>
       <button on.click={craft.carry_to(:shelf)}><Icon name={icons.bookmark}/>"Keep it"</button>
-      <button on.click={post.send(craft.draft)}><Icon name={icons.send}/>"Send it"</button>
+      <button
+        on.click={
+          craft.shut_at_once()
+          post.send(craft.draft)
+        }
+      >
+        <Icon name={icons.send}/>"Send it"
+      </button>
     </footer>
   </section>
 }
