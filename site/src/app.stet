@@ -8,14 +8,14 @@ import ./shelf/store
 import ./water/close_up { CloseUp }
 import ./water/sound { Speaker, WebAudio }
 import ./water/water { Water }
-import ./workshop/craft
+import ./workshop/saving
 import ./workshop/workshop { Workshop }
 
 with Speaker = WebAudio {}
 
 // A kept flower is erased only once someone has agreed, and only the store writes to the shelf.
 claim before store.throw_away(_) { dialog.confirm returned true }
-claim never uses Storage.set except [store.save, store.throw_away, craft.save_draft]
+claim never uses Storage.set except [store.save, store.throw_away, saving.put, saving.back_up]
 
 // A message that has yet to be read is taken off the pond only if its flower has been saved on the
 // shelf, or someone has agreed to lose it.

@@ -1,6 +1,4 @@
 // The flower that's being made, and what can be done to it.
-import storage
-import ../rules/code
 import ../rules/design { Design, SheetCount }
 import ../rules/hands { Hands }
 import ../rules/layout { Level, Place, Sides }
@@ -9,6 +7,7 @@ import ../rules/supplies { Dye, Message, Paper, Secret }
 import ../shelf/notices
 import ../shelf/store { Refusal }
 import ../water/scene
+import ./saving
 
 pub table Step | label: Str {
   cut          | "Cut"
@@ -17,12 +16,11 @@ pub table Step | label: Str {
 }
 
 // Every tab has the same flower on its table.
-live saved = storage.slot<Text>("paper-lotuses.draft", "", on.outside_change: take_up_saved())
+pub var draft = saving.saved
+pub var step = first_step(@draft)
 
-live saved_draft = code.decode(@saved.value) else Design()
-
-pub var draft = @saved_draft
-pub var step = if @draft.folding.is_shut() { Step.fold } else { Step.cut }
+// Until this is true, the flower may be from before a crash, with a message that was since cleared.
+pub var is_up_to_date = false
 
 var picked_sheet: Level = 0
 
@@ -40,18 +38,33 @@ pub live shown_order: List<Place> = if @step == :fold { @draft.folding.order } e
 
 pub var hands = Hands(@shown_order)
 
+fn first_step(design: Design) -> Step {
+  if design.folding.is_shut() { :fold } else { :cut }
+}
+
+task recover_draft {
+  if await saving.recover() is some(design) {
+    @draft = design
+    @step = first_step(design)
+    @hands = Hands(@shown_order)
+  }
+
+  @is_up_to_date = true
+}
+
 task save_draft {
+  run while @is_up_to_date
   restart on @draft
 
   // To save what came from another tab could undo a newer change there.
-  if @draft != @saved_draft { @saved.set(code.encode_whole(@draft)) }
+  if @draft != saving.saved { saving.save(@draft) }
 }
 
 // A shut flower is shown shut, unless it hides just what someone has opened it to see in this tab.
-fn take_up_saved() {
+pub fn take_up_saved() {
   is_seen = @draft.folding.is_shut()
-    and (@draft.secret, @draft.message) == (@saved_draft.secret, @saved_draft.message)
-  @draft = @saved_draft
+    and (@draft.secret, @draft.message) == (saving.saved.secret, saving.saved.message)
+  @draft = saving.saved
   if @draft.folding.is_shut() and not is_seen { @step = :fold }
   @hands = Hands(@shown_order)
   @is_too_soon = false

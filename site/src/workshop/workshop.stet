@@ -11,7 +11,7 @@ import ./steps { CutStep, FoldStep, HideStep }
 pub view Workshop() {
   <section id="table" class="workshop" aria-label="Craft table" tabindex="-1">
     <div class="mat">
-      <Mat/>
+      if craft.is_up_to_date { <Mat/> }
       if craft.step == :cut { <p>"Tap one petal to change its shape"</p> }
     </div>
     <tabs.Tabs
@@ -26,7 +26,7 @@ pub view Workshop() {
     <tabs.Panel id="steps" class="choices">
       match craft.step {
         :cut => <CutStep/>
-        :hide => <HideStep/>
+        :hide => if craft.is_up_to_date { <HideStep/> }
         :fold => <FoldStep/>
       }
     </tabs.Panel>
