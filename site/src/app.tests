@@ -1,4 +1,4 @@
-import test_tabs { css, wait }
+import test_tabs { BrowserTab, css, open_blank_tab, wait }
 import ./reading { is_on_screen, open_page, send_from }
 
 with test_tabs
@@ -29,6 +29,22 @@ test "on a phone, the page goes to the pond for a gift too" {
   tab.click("Set it on the water")
   wait(1s)
   expect tab.bounding_box(css("#water")).y >= -1.0
+}
+
+fn shows_pond_and_news(tab: BrowserTab, width: Int, height: Int) -> Bool {
+  ["#water", ".news", ".flick-hint"].all(part => is_on_screen(tab, part, width, height))
+}
+
+test "a gift's link leads to the pond and its news, on a small upright phone" {
+  set_time_limit(120s)
+  (width, height) = each((340, 640), (360, 640), (375, 667), (390, 664), (390, 800))
+  tab = open_blank_tab()
+  tab.resize(width, height)
+  tab.set_frame_rate(5)
+  tab.visit("/#flower=16123.0000000.012345.V2UgZ290IGEgcHVwcHk")
+  tab.click("Set it on the water")
+  wait(2s)
+  expect shows_pond_and_news(tab, width, height)
 }
 
 test "the fullest close-up fits its box, on any screen" {
