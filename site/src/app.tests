@@ -1,5 +1,7 @@
+import codec
 import test_tabs { BrowserTab, css, open_blank_tab, wait }
 import ./reading { is_on_screen, open_page, send_from }
+import ./shelf/helpers { finish, float, places }
 
 with test_tabs
 
@@ -45,6 +47,38 @@ test "a gift's link leads to the pond and its news, on a small upright phone" {
   tab.click("Set it on the water")
   wait(2s)
   expect shows_pond_and_news(tab, width, height)
+}
+
+test "so does every way onto the water, wherever the page was scrolled to and the focus was" {
+  set_time_limit(5m)
+  (width, height) = each((340, 640), (390, 664), (568, 320))
+  tab = open_page()
+  tab.resize(width, height)
+  for turn, way in ["button", "escape", "outside", "shelf", "table"] {
+    for is_scrolled in [false, true] {
+      tab.reload()
+      if is_scrolled { tab.click("Shelf") } else { tab.scroll_by(css("html"), 0.0, -5000.0) }
+      message = codec.base64_url("Happy birthday to the best grandma, {turn} {is_scrolled}")
+      if way != "table" { tab.visit("/#flower=15103.055555.02413.{message}") }
+      match way {
+        "button" => tab.click("Set it on the water")
+        "escape" => tab.press("escape")
+        "outside" => {
+          tab.point_at(css("dialog"), -5.0, 30.0)
+          tab.pointer_down()
+          tab.pointer_up()
+        }
+        "shelf" => {
+          tab.click("Keep for later")
+          float(tab, places(tab).size)
+        }
+        else => finish(tab, "Float it")
+      }
+
+      wait(2s)
+      expect tab.count(css("dialog")) == 0 and shows_pond_and_news(tab, width, height)
+    }
+  }
 }
 
 test "the fullest close-up fits its box, on any screen" {
@@ -96,7 +130,7 @@ test "so are the pond, its buttons and the longest news, on any screen, once a f
 
     wait(1s)
     expect tab.has_text(css(".news"), "in the world")
-    for part in ["#water", ".news", ".flick-hint"] { expect is_on_screen(tab, part, width, height) }
+    expect shows_pond_and_news(tab, width, height)
     expect not tab.bounding_box(css(".sound")).overlaps(tab.bounding_box(css(".tools > div")))
   }
 }
