@@ -53,7 +53,7 @@ action show_excuse(latest: Excuse) {
 }
 
 pub view CloseUp() {
-  <section class="close-up" aria-label="Close-up" tabindex="-1">
+  <section id="close-up" class="close-up" aria-label="Close-up" tabindex="-1">
     if scene.watched is some(flower) {
       <Sheets key={flower.id} flower={flower}/>
       <Report flower={flower}/>

@@ -124,6 +124,9 @@ pub fn float(design: Design) -> Bool {
 
   @touched_last = id
   @has_floated_any = true
+
+  // If the screen is too short for all of both, it's the foot of the close-up that's left out.
+  Window.scroll_into_view("close-up")
   Window.scroll_into_view("water")
   true
 }
