@@ -1,6 +1,6 @@
 // One person's taps, while another has a finger on the water.
 import test_tabs { BrowserTab, becomes_true, css, open_blank_tab, wait }
-import ./reading { newest, position }
+import ./reading { newest, opacity, position }
 import ./shelf/helpers { places }
 
 with test_tabs
@@ -57,4 +57,85 @@ test "while one person holds a flower, the other's taps act, and the flower is s
   tab.finger_up()
   touch(tab, "Sound")
   expect not is_pressed(tab, "Sound")
+}
+
+// All that a press can change, apart from how the flowers drift.
+fn state_of(tab: BrowserTab) -> List<Text> {
+  tab.texts(css("#table, dialog, .close-up h2, .excuse, .place .name, [aria-pressed=true]"))
+    + ["{tab.count(css(".afloat"))} {tab.count(css(".mat [data-shape=lotus]"))}"]
+}
+
+test "every kind of control takes a tap just as it does alone, and a swipe presses none" {
+  set_time_limit(5m)
+  (shared, alone) = (open_tablet(), open_tablet("another"))
+  for tab in [shared, alone] { tab.set_frame_rate(4) }
+  shared.finger_down(css("#water"), 20.0, 300.0)
+  for target in [
+    "Flick petal 1", "Reshape inner petal 2", "1 layer", "Sky", "Heart", "Card, slow", "2. Hide",
+    "Moon", "3. Fold", "Unfold one", "Fold petal 3", "Unfold one", "Dunk", "Sound", "Send it",
+    "Copy the link", "Done", "Lift out", "Keep", "Shelf", css(".place"), "Throw away", "Cancel",
+    "Throw away", "Throw it away",
+  ] {
+    before = state_of(shared)
+    touch(shared, target, slide: 30.0)
+    expect state_of(shared) == before
+    for tab in [shared, alone] { touch(tab, target) }
+    expect state_of(shared) == state_of(alone)
+    wait(if target == "Flick petal 1" { 2s } else { 750ms })
+    if target == "Reshape inner petal 2" { expect state_of(shared) != before }
+  }
+}
+
+test "a tap acts once, whichever finger lands or lifts first, and though it slips a little" {
+  set_time_limit(120s)
+  tab = open_tablet()
+  var is_on = false
+  for order in ["WSsw", "WSws", "SWsw", "SWws", "Ss"] {
+    for step in order.chars {
+      match step {
+        'W' => tab.finger_down(css("#water"), 20.0, 300.0)
+        'w' => tab.finger_up()
+        'S' => tab.finger_down("Sound", 15.0, 15.0, finger: 2)
+        else => {
+          tab.finger_move("Sound", 22.0, 22.0, finger: 2)
+          tab.finger_up(finger: 2)
+        }
+      }
+    }
+
+    wait(1s)
+    is_on = not is_on
+    expect is_pressed(tab, "Sound") == is_on
+  }
+}
+
+test "a finger that strays and comes back, or whose touch is interrupted, presses nothing" {
+  tab = open_tablet()
+  tab.finger_down(css("#water"), 20.0, 300.0)
+  tab.finger_down("Sound", 15.0, 15.0, finger: 2)
+  if each(true, false) {
+    for y in [90.0, 15.0] { tab.finger_move("Sound", 15.0, y, finger: 2) }
+    tab.finger_up(finger: 2)
+  } else {
+    tab.cancel_touch()
+  }
+
+  expect not is_pressed(tab, "Sound")
+}
+
+test "the second person can reach the message, and the first lets go even behind a dialog" {
+  set_time_limit(120s)
+  tab = open_tablet()
+  gold = newest(tab)
+  touch(tab, "Dunk")
+  (x, y) = position(tab, gold)
+  tab.finger_down(css("#water"), x, y)
+  for label in ["2. Hide", "Your message"] { touch(tab, label) }
+  expect tab.is_focused("Your message")
+  touch(tab, "Send it")
+  wait(2s)
+  expect opacity(tab, gold) < 0.5 and tab.is_visible("Send this flower")
+  tab.finger_up()
+  wait(3s)
+  expect opacity(tab, gold) >= 0.75 and tab.is_visible("Send this flower")
 }
