@@ -5,6 +5,7 @@ import ./post { Post }
 import ./rules/pond { Pond }
 import ./shelf/shelf { Shelf, ShelfButton }
 import ./shelf/store
+import ./taps
 import ./water/close_up { CloseUp }
 import ./water/sound { Speaker, WebAudio }
 import ./water/water { Water }
@@ -33,7 +34,7 @@ claim before Pond.lift_out(water, id) {
 claim never uses Pond.lift_out_at except [Pond.lift_out, Pond.float]
 
 view Page() {
-  <main class="light">
+  <main class="light" on.mount={taps.listen()}>
     <Dyes/>
     <header>
       <hgroup>

@@ -1,7 +1,7 @@
 // One person's taps, while another has a finger on the water.
 import test_tabs { BrowserTab, becomes_true, css, open_blank_tab, wait }
-import ./reading { newest, opacity, position }
-import ./shelf/helpers { places }
+import ./reading { lift_out, newest, opacity, position }
+import ./shelf/helpers { choose, places }
 
 with test_tabs
 
@@ -17,7 +17,7 @@ fn open_tablet(browser: Str = "tab") -> BrowserTab {
 
 // The second finger lands on the middle of something, slides up by `slide` pixels, and lifts.
 fn touch(tab: BrowserTab, target: Str, slide: F64 = 0.0) {
-  over = css(if tab.count(css("dialog")) == 0 { "main" } else { "dialog" })
+  over = css(if tab.count(css("dialog")) == 0 { "main" } else { "dialog:focus-within" })
   (box, corner) = (tab.bounding_box(target), tab.bounding_box(over))
   (x, y) = (box.x + box.width / 2.0 - corner.x, box.y + box.height / 2.0 - corner.y)
   tab.finger_down(over, x, y, finger: 2)
@@ -54,6 +54,7 @@ test "while one person holds a flower, the other's taps act, and the flower is s
   expect places(tab).is_empty() and tab.is_visible("1 of 12 folded")
   touch(tab, "Float it")
   expect becomes_true(5s, () => tab.count(css(".afloat")) == 4)
+  expect follows(tab, gold, 200.0, 250.0)
   tab.finger_up()
   touch(tab, "Sound")
   expect not is_pressed(tab, "Sound")
@@ -138,4 +139,23 @@ test "the second person can reach the message, and the first lets go even behind
   tab.finger_up()
   wait(3s)
   expect opacity(tab, gold) >= 0.75 and tab.is_visible("Send this flower")
+}
+
+test "the second half of a double tap doesn't answer a question that has come up under it" {
+  set_time_limit(120s)
+  tab = open_tablet()
+  tab.resize(844, 390)
+  lift_out(tab, 2)
+  tab.click("Keep")
+  choose(tab, 1)
+  tab.finger_down(css(".large"), 30.0, 30.0)
+  spot = tab.bounding_box("Throw away")
+  touch(tab, "Throw away")
+  expect tab.bounding_box("Throw it away").overlaps(spot)
+  wait(100ms)
+  touch(tab, "Throw it away")
+  expect places(tab).size == 1
+  wait(1s)
+  touch(tab, "Throw it away")
+  expect places(tab).is_empty()
 }

@@ -189,8 +189,6 @@ view Marker(
     on.blur={@focused = none}
     on.keydown={press_key(flower_id, at, event)}
     on.click={press_petal(flower_id, at)}
-    // A tap makes no click while someone else's finger is down. Hearing one twice does no harm.
-    on.pointerup={if event.touch { press_petal(flower_id, at) }}
   >
     <path d={@outline}/>
     <g transform="{paths.translate(@middle)} scale({@crease.distance / 100.0})">
