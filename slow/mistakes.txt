@@ -242,9 +242,9 @@ rules/code.stet, caught by rules/code.tests
 + if text.size == with_checksum(body).size {
 
 what's put aside isn't saved
-workshop/craft.stet, caught by workshop/workshop.tests
-- code.encode_whole(@draft)
-+ code.encode(@draft)
+workshop/saving.stet, caught by workshop/workshop.tests
+- code.encode_whole(design)
++ code.encode(design)
 
 a full pond gives up a limp flower that's still shut
 rules/pond.stet, caught by proof
@@ -415,3 +415,38 @@ two flicks share a chime
 water/scene.stet, caught by water/sound.tests
 - turn > first_turn and bloom
 + turn > first_turn + 99 and bloom
+
+Lift out never asks
+water/scene.stet, caught by proof
+- or not flower.hides_message()
++ or not flower.shows_message()
+
+Lift out takes a lost place for a place
+shelf/store.stet, caught by proof
+- fresh.get(flower.kept_as) else return false
++ fresh.get(flower.kept_as) else return flower.kept_as is not none
+
+Lift out's yes takes whichever flower is in the close-up
+water/scene.stet, caught by water/lifting.tests
+- if is_agreed { take_off(id) }
++ if is_agreed { take_off(@watched?.id else id) }
+
+a shut flower is folded afresh as the page starts
+workshop/craft.stet, caught by workshop/secret.tests
+- pub var hands = Hands(@shown_order)
++ pub var hands = Hands()
+
+the mat doesn't wait for the backup
+workshop/workshop.stet, caught by workshop/saving.tests
+- if craft.is_up_to_date { <Mat/> }
++ <Mat/>
+
+an old backup wins over a newer flower
+workshop/saving.stet, caught by workshop/saving.tests
+- if backup.saves > @saves.value {
++ if backup.saves > 0 {
+
+a second person's swipe presses a button
+taps.stet, caught by taps.tests
+- const longest_slip = 15.0
++ const longest_slip = 150.0

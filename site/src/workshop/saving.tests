@@ -75,3 +75,17 @@ test "a flower that an earlier page left is on the table, and doesn't come back 
   start(tab, "")
   expect message_on_table(tab) == "" and tab.count(css(".mat .paper[stroke='#336fae']")) == 7
 }
+
+test "a backup that was left behind doesn't undo a later change, and is brought up to date" {
+  set_time_limit(120s)
+  var tab = open_page()
+  write(tab, "puppy")
+  (on_disk, behind) = (local_storage(tab), tab.stored_file(backup_key) else panic("it's backed up"))
+  write(tab, "kitten")
+  tab.store_file(backup_key, behind.body)
+  tab.reload()
+  expect words_on_mat(tab) == "kitten"
+  tab = kill(tab, on_disk)
+  start(tab, "kitten")
+  expect words_on_mat(tab) == "kitten"
+}
