@@ -436,11 +436,6 @@ workshop/craft.stet, caught by workshop/secret.tests
 - pub var hands = Hands(@shown_order)
 + pub var hands = Hands()
 
-the mat doesn't wait for the backup
-workshop/workshop.stet, caught by workshop/saving.tests
-- if craft.is_up_to_date { <Mat/> }
-+ <Mat/>
-
 an old backup wins over a newer flower
 workshop/saving.stet, caught by workshop/saving.tests
 - if backup.saves > @saves.value {

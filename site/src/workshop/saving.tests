@@ -20,7 +20,8 @@ fn kill(tab: BrowserTab, on_disk: Map<Text, Text?>) -> BrowserTab {
 
 fn words_on_mat(tab: BrowserTab) -> Text { tab.texts(css(".mat .secret text")).join(" ") }
 
-// Opens the page, and checks that no frame shows any other message.
+// Opens the page, and checks that it shows no other message. This can't see the frames before the
+// page has settled, which test/kill_the_browser.py checks.
 fn start(tab: BrowserTab, message: Str) {
   always(
     () => words_on_mat(tab) == "" or words_on_mat(tab) == message,

@@ -1,13 +1,10 @@
 #!/usr/bin/env python3
-"""Kills a real browser after a change to the table, and checks every frame of its next start.
-
-It builds the site, unless it's given a folder that has one.
-"""
-import subprocess
+"""Kills a real browser after a change to the table, and checks every frame of its next start."""
+import os
 import sys
 import tempfile
 import time
-from pathlib import Path
+from concurrent.futures import ThreadPoolExecutor
 
 sys.dont_write_bytecode = True
 from chromium import Chromium, serve
@@ -57,16 +54,14 @@ def check(address, title, change, message, kept):
 
 
 def main():
-    with tempfile.TemporaryDirectory() as folder:
-        if not sys.argv[1:]:
-            project = Path(__file__).resolve().parent.parent
-            subprocess.run(["stet", "build", "-o", f"{folder}/site"], cwd=project, check=True)
-        address = serve(sys.argv[1] if sys.argv[1:] else f"{folder}/site")
-        results = [
-            check(address, "Float it", lambda it: carry_off(it, "Float it"), "", 0),
-            check(address, "Keep it", lambda it: carry_off(it, "Keep it"), "", 1),
-            check(address, "more words", lambda it: add_words(it, " called Max"), "We got a puppy called Max", 0),
-        ]
+    address = serve(os.environ["SITE"])
+    cases = [
+        ("Float it", lambda it: carry_off(it, "Float it"), "", 0),
+        ("Keep it", lambda it: carry_off(it, "Keep it"), "", 1),
+        ("more words", lambda it: add_words(it, " called Max"), "We got a puppy called Max", 0),
+    ]
+    with ThreadPoolExecutor(len(cases)) as pool:
+        results = list(pool.map(lambda case: check(address, *case), cases))
 
     sys.exit(0 if all(results) else 1)
 

@@ -27,7 +27,7 @@ class Chromium:
     """A browser with one tab. Leaving a `with` block kills all of its processes."""
 
     def __init__(self, profile):
-        program = os.environ.get("CHROME_PATH") or shutil.which("chromium")
+        program = os.environ.get("CHROME") or os.environ.get("CHROME_PATH") or shutil.which("chromium")
         flags = ["--headless", "--no-sandbox", "--remote-debugging-pipe", "--window-size=1280,900"]
         self.process = subprocess.Popen(
             ["sh", "-c", 'exec "$@" 3<&0 4>&1 >/dev/null 2>&1', "sh", program, *flags, f"--user-data-dir={profile}"],
