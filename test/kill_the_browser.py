@@ -58,6 +58,7 @@ def main():
     cases = [
         ("Float it", lambda it: carry_off(it, "Float it"), "", 0),
         ("Keep it", lambda it: carry_off(it, "Keep it"), "", 1),
+        ("Send it", lambda it: it.click("Send it"), "", 0),
         ("more words", lambda it: add_words(it, " called Max"), "We got a puppy called Max", 0),
     ]
     with ThreadPoolExecutor(len(cases)) as pool:
