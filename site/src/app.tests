@@ -1,7 +1,9 @@
 import codec
 import test_tabs { BrowserTab, css, open_blank_tab, wait }
-import ./reading { is_on_screen, open_page, send_from }
-import ./shelf/helpers { finish, float, places }
+import ./helpers/acting { finish, float, send_from }
+import ./helpers/gifts { puppy_in_card }
+import ./helpers/opening { open_page }
+import ./helpers/reading { is_on_screen, places }
 
 with test_tabs
 
@@ -43,7 +45,7 @@ test "a gift's link leads to the pond and its news, on a small upright phone" {
   tab = open_blank_tab()
   tab.resize(width, height)
   tab.set_frame_rate(5)
-  tab.visit("/#flower=16123.0000000.012345.V2UgZ290IGEgcHVwcHk")
+  tab.visit("/#flower={puppy_in_card}")
   tab.click("Set it on the water")
   wait(2s)
   expect shows_pond_and_news(tab, width, height)

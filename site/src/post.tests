@@ -1,5 +1,7 @@
 import test_tabs { becomes_true, css, wait }
-import ./reading { is_drawn_over, newest, open_page, send_from, shut_sides }
+import ./helpers/acting { send_from }
+import ./helpers/opening { open_page }
+import ./helpers/reading { is_drawn_over, newest, shut_sides }
 
 with test_tabs
 

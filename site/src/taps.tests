@@ -1,7 +1,7 @@
 // One person's taps, while another has a finger on the water.
 import test_tabs { BrowserTab, becomes_true, css, open_blank_tab, wait }
-import ./reading { lift_out, newest, opacity, position }
-import ./shelf/helpers { choose, places }
+import ./helpers/acting { choose, lift_out }
+import ./helpers/reading { newest, opacity, places, position }
 
 with test_tabs
 

@@ -1,6 +1,8 @@
 // Checks on the picture itself that a secret shows only once its flower has begun to open.
 import test_tabs { BrowserTab, becomes_true, css, wait }
-import ../reading { newest, opacity, open_page, send_from }
+import ../helpers/acting { send_from }
+import ../helpers/opening { open_page }
+import ../helpers/reading { newest, opacity }
 
 with test_tabs
 

@@ -1,6 +1,7 @@
 // Checks the second rule on the picture itself, by reading back the stains and the creases.
 import test_tabs { BrowserTab, css, wait }
-import ../reading { Matrix, corners_of, matrix_of, numbers_in, open_with_gift, position }
+import ../helpers/opening { open_with_gift }
+import ../helpers/reading { Matrix, corners_of, matrix_of, numbers_in, position }
 import ../rules/plane
 
 with test_tabs

@@ -1,5 +1,6 @@
 import test_tabs { BrowserTab, css, wait }
-import ../reading { newest, open_page }
+import ../helpers/opening { open_page }
+import ../helpers/reading { newest }
 
 with test_tabs
 

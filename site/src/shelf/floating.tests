@@ -1,8 +1,11 @@
 import test_tabs { BrowserTab, becomes_true, css, wait }
-import ../reading { lift_out, newest, open_page, shut_sides, stain_on }
-import ./helpers {
-  choose, dunk_until_limp, finish, float, keep_in, let_it_open, lies_open, lies_shut, mentions,
-  message_on_table, offers, place, places, throw_away, unsaved, write,
+import ../helpers/acting {
+  choose, dunk_until_limp, finish, float, keep_in, let_it_open, lift_out, message_on_table,
+  throw_away, write,
+}
+import ../helpers/opening { open_page }
+import ../helpers/reading {
+  lies_open, lies_shut, mentions, offers, place, places, stain_on, unsaved,
 }
 
 with test_tabs

@@ -1,9 +1,11 @@
 import test_tabs { BrowserTab, becomes_true, css, wait }
-import ../reading { open_page, open_with_gift }
-import ./helpers {
-  choose, float, full_shelf, gift, keep_for_later, keep_twelve, let_it_open, lies_open, lies_shut,
-  link_of, mentions, message_on_table, place, places, throw_away, unsaved, write,
+import ../helpers/acting {
+  choose, float, keep_for_later, keep_twelve, let_it_open, link_of, message_on_table, throw_away,
+  write,
 }
+import ../helpers/gifts { puppy_in_newsprint }
+import ../helpers/opening { open_page, open_with_gift }
+import ../helpers/reading { full_shelf, lies_open, lies_shut, mentions, place, places, unsaved }
 
 with test_tabs
 
@@ -11,12 +13,12 @@ fn came_free(tab: BrowserTab) -> Text { tab.texts(css(".order li")).join(" ") }
 
 test "case 2: a gift outlasts a reload, is kept once, and lies open once it has opened" {
   set_time_limit(120s)
-  tab = open_with_gift(gift)
+  tab = open_with_gift(puppy_in_newsprint)
   wait(2s)
   tab.reload()
   expect places(tab) == ["Rose flower dry"] and lies_shut(tab, place(1))
   expect not mentions(tab, "puppy")
-  keep_for_later(tab, gift)
+  keep_for_later(tab, puppy_in_newsprint)
   expect tab.count(css("dialog")) == 0 and tab.address() == "/"
   expect places(tab) == ["Rose flower dry"] and tab.count(css(".afloat")) == 3
   float(tab, 1)
@@ -30,7 +32,7 @@ test "case 2: a gift outlasts a reload, is kept once, and lies open once it has 
 
 test "case 4: a gift that's kept half open lies shut, and opens from the start" {
   set_time_limit(120s)
-  tab = open_with_gift(gift)
+  tab = open_with_gift(puppy_in_newsprint)
   expect becomes_true(20s, () => came_free(tab) == "6 5")
   tab.click("Keep")
   expect places(tab) == ["Rose flower damp, 10 s left"] and lies_shut(tab, place(1))
@@ -46,7 +48,7 @@ test "case 4: a gift that's kept half open lies shut, and opens from the start" 
 test "a gift that's like a kept flower floats as a copy, and the kept one stays shut and dry" {
   set_time_limit(120s)
   tab = open_page()
-  keep_for_later(tab, gift)
+  keep_for_later(tab, puppy_in_newsprint)
 
   // This link is of a later version, and has other text.
   tab.visit("/#flower={link_of(tab, 1)}")
@@ -59,7 +61,7 @@ test "a gift that's like a kept flower floats as a copy, and the kept one stays 
 }
 
 test "a gift that can't be saved stays on offer, and can still be floated" {
-  tab = open_page("/#flower={gift}")
+  tab = open_page("/#flower={puppy_in_newsprint}")
   tab.set_storage_full(true)
   tab.click("Keep for later")
   expect tab.has_text(css("dialog"), unsaved)
@@ -87,7 +89,7 @@ test "case 5: a full shelf refuses a flower from anywhere, until one is thrown a
   // One that's there already isn't refused.
   keep_for_later(tab, twelve[0])
   expect tab.count(css("dialog")) == 0
-  keep_for_later(tab, gift)
+  keep_for_later(tab, puppy_in_newsprint)
   expect tab.has_text(css("dialog"), full_shelf)
   tab.click("Set it on the water")
   expect tab.is_visible("This gift wasn’t kept. {full_shelf}") and tab.count(css(".afloat")) == 1

@@ -1,6 +1,7 @@
 import test_tabs { css, wait }
-import ../reading { lift_out, open_page, stain_on }
-import ./helpers { choose, lies_open, lies_shut, place, places, unsaved }
+import ../helpers/acting { choose, lift_out }
+import ../helpers/opening { open_page }
+import ../helpers/reading { lies_open, lies_shut, place, places, stain_on, unsaved }
 
 with test_tabs
 

@@ -1,9 +1,11 @@
 import test_tabs { css }
-import ../reading { lift_out, open_page, open_with_gift, send_from, shut_sides }
-import ./helpers {
-  choose, finish, gift, let_it_open, message_on_table, keep_in, lies_shut, link_of, mentions,
-  offers, place, places, throw_away, write,
+import ../helpers/acting {
+  choose, finish, keep_in, let_it_open, lift_out, link_of, message_on_table, send_from, throw_away,
+  write,
 }
+import ../helpers/gifts { puppy_in_newsprint }
+import ../helpers/opening { open_page, open_with_gift }
+import ../helpers/reading { lies_shut, mentions, offers, place, places, shut_sides }
 
 with test_tabs
 
@@ -61,7 +63,7 @@ test "the keyboard reaches the shelf at once, and stays there" {
 
 test "case 7: Refold puts a copy on the table, and leaves the kept flower as it was" {
   set_time_limit(120s)
-  tab = open_with_gift(gift)
+  tab = open_with_gift(puppy_in_newsprint)
   let_it_open(tab)
   tab.click("Lift out")
   before = link_of(tab, 1)

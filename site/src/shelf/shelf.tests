@@ -1,7 +1,8 @@
 import codec
 import test_tabs { css, wait }
-import ../reading { is_on_screen, open_page, open_with_gift }
-import ./helpers { choose, keep_for_later, keep_twelve, let_it_open, place }
+import ../helpers/acting { choose, keep_for_later, keep_twelve, let_it_open }
+import ../helpers/opening { open_page, open_with_gift }
+import ../helpers/reading { is_on_screen, place }
 
 with test_tabs
 

@@ -1,8 +1,7 @@
 import test_tabs { BrowserTab, becomes_true, css, wait }
-import ../reading { open_page }
-import ./helpers {
-  finish, full_shelf, keep_in, lies_shut, mentions, message_on_table, place, places, unsaved, write,
-}
+import ../helpers/acting { finish, keep_in, message_on_table, write }
+import ../helpers/opening { open_page }
+import ../helpers/reading { full_shelf, lies_shut, mentions, place, places, unsaved }
 
 with test_tabs
 

@@ -2,11 +2,11 @@
 import codec
 import random
 import test_tabs { BrowserTab, becomes_true, css, wait }
-import ../reading { open_page }
-import ./helpers {
-  finish, float, keep_for_later, lies_open, lies_shut, link_of, message_on_table, place, places,
-  throw_away, unsaved, write,
+import ../helpers/acting {
+  finish, float, keep_for_later, link_of, message_on_table, throw_away, write,
 }
+import ../helpers/opening { open_page }
+import ../helpers/reading { lies_open, lies_shut, place, places, unsaved }
 
 with test_tabs
 

@@ -1,7 +1,9 @@
 import codec
 import random
 import test_tabs { BrowserTab, css, wait }
-import ../reading { lift_out, newest, open_page, open_with_gift, position }
+import ../helpers/acting { lift_out }
+import ../helpers/opening { open_page, open_with_gift }
+import ../helpers/reading { newest, position }
 
 with test_tabs
 

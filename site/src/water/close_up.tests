@@ -1,5 +1,7 @@
 import test_tabs { BrowserTab, becomes_true, css, wait }
-import ../reading { lift_out, newest, open_page, open_with_gift, shut_sides, tab_to }
+import ../helpers/acting { lift_out, tab_to }
+import ../helpers/opening { open_page, open_with_gift }
+import ../helpers/reading { newest, shut_sides }
 
 with test_tabs
 

@@ -1,24 +1,23 @@
-// The cases of flicking a petal from the close-up.
+// Flicking a petal from the close-up.
 import test_tabs { BrowserTab, becomes_true, css, open_blank_tab, wait }
-import ../reading {
-  is_on_screen, matrix_of, numbers_in, opacity, open_page, open_with_gift, shows_outer_face, tab_to,
+import ../helpers/acting { dunk_until_limp, float, link_of, tab_to }
+import ../helpers/gifts { puppy_in_card }
+import ../helpers/opening { open_page, open_with_gift }
+import ../helpers/reading {
+  is_on_screen, lies_open, matrix_of, numbers_in, opacity, place, shows_outer_face,
 }
 import ../rules/bloom { Bloom }
 import ../rules/design { Design }
 import ../rules/layout { Place }
 import ../rules/plane { point }
 import ../rules/samples { plain_flower }
-import ../shelf/helpers { dunk_until_limp, float, lies_open, link_of, place }
 
 with test_tabs
-
-// Six rose lotus petals of card, over "We got a puppy". Petal 6 is on side 5.
-const gift = "16123.0000000.012345.V2UgZ290IGEgcHVwcHk"
 
 const hint = "Press a petal to flick it open"
 
 // A tenth of a second matters here, so this draws more frames than most tests do.
-fn float_gift(code: Str = gift) -> BrowserTab {
+fn float_gift(code: Str = puppy_in_card) -> BrowserTab {
   tab = open_with_gift(code)
   tab.set_frame_rate(20)
   tab
@@ -36,7 +35,8 @@ fn under_the_news(tab: BrowserTab) -> Text { tab.texts(css(".flicking")).join(""
 
 fn condition(tab: BrowserTab) -> Text { tab.texts(css(".sogginess")).join("") }
 
-// How far the gift's petal 6 is drawn from where it lies when it's shut, as a share of its length.
+// How far the gift's petal 6, which is on side 5, is drawn from where it lies when it's shut, as a
+// share of its length.
 fn rise(tab: BrowserTab) -> F64 {
   outward = layout.crease(6, Place { sheet: 0, side: 5 }).outward
   petal = matrix_of(tab, ".afloat [data-place='0-5']")
@@ -129,7 +129,7 @@ test "case 5: flicking a copy leaves the first flower to open when it would have
   set_time_limit(120s)
   first = ".afloat:has(~ .afloat)"
   tab = float_gift()
-  tab.visit("/#flower={gift}")
+  tab.visit("/#flower={puppy_in_card}")
   tab.click("Set it on the water")
   wait_until_lifting(tab, 6)
   var model = left_alone(tab, first)
@@ -165,7 +165,7 @@ test "case 6: a flower that was flicked open floats again as it first did, and h
 test "case 7: a petal is flicked with the keyboard alone" {
   set_time_limit(120s)
   key = each("enter", "space")
-  tab = open_page("/#flower={gift}")
+  tab = open_page("/#flower={puppy_in_card}")
   tab.set_frame_rate(20)
   tab_to(tab, "Set it on the water")
   tab.press("enter")
@@ -217,7 +217,7 @@ fn open_phone(width: Int, height: Int) -> BrowserTab {
   tab = open_blank_tab()
   tab.add_touch_screen()
   tab.resize(width, height)
-  tab.visit("/#flower={gift}")
+  tab.visit("/#flower={puppy_in_card}")
   tab.set_frame_rate(20)
   tab.tap("Set it on the water")
   tab
@@ -274,7 +274,7 @@ test "an excuse goes with its flower, and gives way to a flick that helps" {
   // Pressing it again changes nothing.
   for number in [5, 6] { press(tab, number) }
   expect under_the_news(tab) == "Petal 5 is under petal 6."
-  tab.visit("/#flower={gift}")
+  tab.visit("/#flower={puppy_in_card}")
   tab.click("Set it on the water")
   expect under_the_news(tab) == hint
 }

@@ -1,5 +1,6 @@
 import test_tabs { BrowserTab, becomes_true, css, wait }
-import ../reading { open_page, open_with_gift, shut_sides }
+import ../helpers/opening { open_page, open_with_gift }
+import ../helpers/reading { shut_sides }
 
 with test_tabs
 

@@ -1,7 +1,9 @@
 // Taking flowers off the pond, by Lift out and Keep.
 import test_tabs { BrowserTab, becomes_true, css, wait }
-import ../reading { open_page, open_with_gift }
-import ../shelf/helpers { finish, gift, lies_shut, mentions, place, places, write }
+import ../helpers/acting { finish, write }
+import ../helpers/gifts { puppy_in_card, puppy_in_newsprint }
+import ../helpers/opening { open_page, open_with_gift }
+import ../helpers/reading { lies_shut, mentions, place, places }
 
 with test_tabs
 
@@ -64,7 +66,7 @@ test "a double click or tap takes one flower, and there's no question if nothing
   expect afloat(tab) == 1 and tab.texts(css(".close-up h2")) == ["Rose-Ivory flower"]
 
   wait(1s)
-  tab.visit("/#flower=16123.0000000.012345.V2UgZ290IGEgcHVwcHk")
+  tab.visit("/#flower={puppy_in_card}")
   for label in ["Set it on the water", "Lift out"] { tab.click(label) }
   expect afloat(tab) == 0 and not tab.is_visible(question) and lies_shut(tab, place(2))
 }
@@ -87,9 +89,9 @@ test "after either button has taken a flower, neither does anything for half a s
 
 test "it asks about a gift's copy, and about one whose place has gone, however lately" {
   set_time_limit(120s)
-  tab = open_with_gift(gift)
+  tab = open_with_gift(puppy_in_newsprint)
   if each(true, false) {
-    tab.visit("/#flower={gift}")
+    tab.visit("/#flower={puppy_in_newsprint}")
     tab.click("Set it on the water")
   } else {
     for key in tab.stored_keys(:unsent) { tab.store(:unsent, key, none, is_heard: false) }

@@ -1,7 +1,8 @@
 import test_tabs { BrowserTab, becomes_true, css, open_blank_tab, wait }
-import ../reading {
-  corners_of, lift_out, matrix_of, newest, numbers_in, opacity, open_page, open_with_gift, position,
-  shut_sides,
+import ../helpers/acting { lift_out }
+import ../helpers/opening { open_page, open_with_gift }
+import ../helpers/reading {
+  corners_of, matrix_of, newest, numbers_in, opacity, position, shut_sides,
 }
 
 with test_tabs

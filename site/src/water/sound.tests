@@ -1,6 +1,8 @@
 import test_tabs { becomes_true, css, wait }
-import ../reading { lift_out, open_page, open_with_gift, shut_sides }
-import ../shelf/helpers { let_it_open }
+import ../helpers/acting { let_it_open, lift_out }
+import ../helpers/gifts { puppy_in_card }
+import ../helpers/opening { open_page, open_with_gift }
+import ../helpers/reading { shut_sides }
 
 type Listener {}
 
@@ -34,7 +36,7 @@ test "a landing, a splash and an opening make sounds only while Sound is on"
 test "case 3: a petal that's pressed three times comes free and chimes once, and is then left alone"
     with test_tabs, Speaker = Listener {} {
   set_time_limit(120s)
-  tab = open_with_gift("16123.0000000.012345.V2UgZ290IGEgcHVwcHk")
+  tab = open_with_gift(puppy_in_card)
   tab.set_frame_rate(20)
   tab.click("Sound")
   expect becomes_true(20s, () => tab.has_text(css(".news"), "Petal 6 is lifting"))

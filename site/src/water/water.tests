@@ -1,5 +1,6 @@
 import test_tabs { css, wait }
-import ../reading { newest, open_page, position, shut_sides, stain_on }
+import ../helpers/opening { open_page }
+import ../helpers/reading { newest, position, shut_sides, stain_on }
 
 with test_tabs
 

@@ -1,6 +1,7 @@
 import random
 import test_tabs { BrowserTab, css, open_tab, wait }
-import ../reading { open_page, send_from }
+import ../helpers/acting { send_from }
+import ../helpers/opening { open_page }
 
 with test_tabs
 

@@ -1,6 +1,7 @@
 import test_tabs { BrowserTab, css, open_blank_tab, wait }
-import ../reading { open_page }
-import ../shelf/helpers { finish, mentions, message_on_table, write }
+import ../helpers/acting { finish, message_on_table, write }
+import ../helpers/opening { open_page }
+import ../helpers/reading { mentions }
 
 with test_tabs
 

@@ -1,8 +1,9 @@
 // A flower that's left folded shut on the table keeps its secret.
 import random
 import test_tabs { BrowserTab, css, open_blank_tab, wait }
-import ../reading { open_page, send_from }
-import ../shelf/helpers { lies_open, lies_shut, mentions, message_on_table, write }
+import ../helpers/acting { message_on_table, send_from, write }
+import ../helpers/opening { open_page }
+import ../helpers/reading { lies_open, lies_shut, mentions }
 
 with test_tabs
 

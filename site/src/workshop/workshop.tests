@@ -1,5 +1,6 @@
 import test_tabs { BrowserTab, css, role, wait }
-import ../reading { corners_of, is_drawn_over, matrix_of, open_page, shut_sides }
+import ../helpers/opening { open_page }
+import ../helpers/reading { corners_of, is_drawn_over, matrix_of, shut_sides }
 
 with test_tabs
 

@@ -1,35 +1,20 @@
-// Reads the drawings back, for the page tests.
-import test_tabs { BrowserTab, css, open_tab, wait }
-import ./rules/plane { Point, point }
+// Reads back what a tab shows. Nothing here changes the page.
+import test_tabs { BrowserTab, css }
+import ../rules/plane { Point, point }
 
-// The tests draw few frames, which saves time and doesn't slow the pond.
-pub fn open_page(address: Str = "/") -> BrowserTab {
-  tab = open_tab(address)
-  tab.set_frame_rate(5)
-  tab
+pub const full_shelf = "The shelf is full. Throw a flower away first."
+pub const unsaved = "It couldn’t be saved in this browser."
+
+// This finds a word that's in the page but isn't showing, too.
+pub fn mentions(tab: BrowserTab, word: Str) -> Bool {
+  tab.screen().contains(word)
+    or tab.count(css("text", showing: word)) > 0
+    or tab.count(css("[aria-label*='{word}'], [title*='{word}']")) > 0
 }
 
-// Puts a flower on an empty pond, from the text of its link.
-pub fn open_with_gift(code: Str) -> BrowserTab {
-  tab = open_page("/#flower={code}")
-  tab.click("Set it on the water")
-  tab
-}
-
-// Sends the flower that's on the table, and returns its link without the site's name.
-pub fn send_from(tab: BrowserTab) -> Text {
-  tab.click("Send it")
-  link = tab.value("Link")
-  tab.click("Done")
-  "/#{link.cut('#').1 else panic("the link has no flower")}"
-}
-
-// Lifts out flowers that need no question, and waits after each until another can be taken.
-pub fn lift_out(tab: BrowserTab, count: Int) {
-  for _ in 0..count {
-    tab.click("Lift out")
-    wait(500ms)
-  }
+pub fn is_on_screen(tab: BrowserTab, part: Str, width: Int, height: Int) -> Bool {
+  box = tab.bounding_box(css(part))
+  -1.0 < box.x < F64(width) - box.width + 1.0 and -1.0 < box.y < F64(height) - box.height + 1.0
 }
 
 // The numbers in an attribute, such as a path or a transform.
@@ -63,6 +48,19 @@ pub fn shut_sides(tab: BrowserTab, within: Str, sheet: Int) -> List<Int> {
   List.filled_by(sides, side => side).filter(it => shows_outer_face(tab, within, "{sheet}-{it}"))
 }
 
+fn shut_petals(tab: BrowserTab, within: Str) -> Int {
+  [0, 1, 2].sum(sheet => shut_sides(tab, within, sheet).size)
+}
+
+pub fn lies_shut(tab: BrowserTab, within: Str) -> Bool {
+  petals = tab.count(css("{within} .petal"))
+  petals > 0 and shut_petals(tab, within) == petals and tab.count(css("{within} .secret")) == 0
+}
+
+pub fn lies_open(tab: BrowserTab, within: Str) -> Bool {
+  shut_petals(tab, within) == 0 and tab.count(css("{within} .secret")) == 1
+}
+
 pub fn is_drawn_over(tab: BrowserTab, within: Str, upper: Str, lower: Str) -> Bool {
   tab.count(css("{within} [data-place='{lower}'] ~ [data-place='{upper}']")) == 1
 }
@@ -91,16 +89,13 @@ pub fn stain_on(tab: BrowserTab, flower: Str) -> F64 {
   if tab.count(css(stain)) == 0 { 0.0 } else { numbers_in(tab, stain, "fill-opacity")[0] }
 }
 
-pub fn is_on_screen(tab: BrowserTab, part: Str, width: Int, height: Int) -> Bool {
-  box = tab.bounding_box(css(part))
-  -1.0 < box.x < F64(width) - box.width + 1.0 and -1.0 < box.y < F64(height) - box.height + 1.0
+// A selector for a place, counting from 1.
+pub fn place(number: Int) -> Text { ".shelf li:nth-child({number})" }
+
+// What each place says under its picture, such as "Rose flower damp, 10 s left".
+pub fn places(tab: BrowserTab) -> List<Text> {
+  tab.texts(css(".place .name, .place .state")).chunks(2).map(it => it.join(" "))
 }
 
-// Goes to a control with the Tab key alone.
-pub fn tab_to(tab: BrowserTab, label: Str) {
-  for _ in 0..15 {
-    if not tab.is_focused(label) { tab.press("tab") }
-  }
-
-  expect tab.is_focused(label)
-}
+// The buttons under the flower that's shown large.
+pub fn offers(tab: BrowserTab) -> List<Text> { tab.texts(css(".large .buttons button")) }
