@@ -1,7 +1,6 @@
-import codec
 import test_tabs { BrowserTab, css, open_blank_tab, wait }
-import ./helpers/acting { finish, float, send_from }
-import ./helpers/gifts { puppy_in_card }
+import ./helpers/acting { finish, float, send_from, set_on_water, write }
+import ./helpers/gifts { puppy_in_card, quick_gift }
 import ./helpers/opening { open_page }
 import ./helpers/reading { is_on_screen, places }
 
@@ -29,8 +28,7 @@ test "on a phone, the page goes to the pond for a gift too" {
   tab.resize(340, 640)
   tab.click("Make one")
   wait(1s)
-  tab.visit("/#flower=15123.422222.14203.SGk")
-  tab.click("Set it on the water")
+  set_on_water(tab, "15123.422222.14203.SGk")
   wait(1s)
   expect tab.bounding_box(css("#water")).y >= -1.0
 }
@@ -45,8 +43,7 @@ test "a gift's link leads to the pond and its news, on a small upright phone" {
   tab = open_blank_tab()
   tab.resize(width, height)
   tab.set_frame_rate(5)
-  tab.visit("/#flower={puppy_in_card}")
-  tab.click("Set it on the water")
+  set_on_water(tab, puppy_in_card)
   wait(2s)
   expect shows_pond_and_news(tab, width, height)
 }
@@ -60,8 +57,8 @@ test "so does every way onto the water, wherever the page was scrolled to and th
     for is_scrolled in [false, true] {
       tab.reload()
       if is_scrolled { tab.click("Shelf") } else { tab.scroll_by(css("html"), 0.0, -5000.0) }
-      message = codec.base64_url("Happy birthday to the best grandma, {turn} {is_scrolled}")
-      if way != "table" { tab.visit("/#flower=15103.055555.02413.{message}") }
+      gift = quick_gift("Happy birthday to the best grandma, {turn} {is_scrolled}")
+      if way != "table" { tab.visit("/#flower={gift}") }
       match way {
         "button" => tab.click("Set it on the water")
         "escape" => tab.press("escape")
@@ -111,8 +108,8 @@ test "on a phone that's held sideways, the pond and its news are on the screen t
 test "so are the pond, its buttons and the longest news, on any screen, once a flower is floated" {
   set_time_limit(5m)
   tab = open_page()
-  for label in ["3 layers", "Newsprint, quick", "2. Hide"] { tab.click(label) }
-  tab.type("Your message", "Happy birthday to the best grandma in the world")
+  for label in ["3 layers", "Newsprint, quick"] { tab.click(label) }
+  write(tab, "Happy birthday to the best grandma in the world")
   gift = send_from(tab)
   screens = [
     (568, 320), (667, 375), (844, 390), (932, 430), (1280, 500), (900, 520),

@@ -1,5 +1,5 @@
 import test_tabs { becomes_true, css, wait }
-import ./helpers/acting { send_from }
+import ./helpers/acting { send_from, write }
 import ./helpers/opening { open_page }
 import ./helpers/reading { is_drawn_over, newest, shut_sides }
 
@@ -8,8 +8,8 @@ with test_tabs
 test "a link carries a shut flower, whose message is read out only once it has floated open" {
   set_time_limit(120s)
   sender = open_page()
-  for label in ["1 layer", "Newsprint, quick", "Heart", "2. Hide"] { sender.click(label) }
-  sender.type("Your message", "See you soon ☀")
+  for label in ["1 layer", "Newsprint, quick", "Heart"] { sender.click(label) }
+  write(sender, "See you soon ☀")
   for label in ["Fold petal 4", "Send it", "Copy the link"] { sender.click(label) }
   link = sender.copied() else panic("nothing was copied")
   expect link == sender.value("Link") and sender.is_visible("Copied.")
@@ -67,8 +67,7 @@ test "a link still opens after a chat has taken any full stop at its end for pun
 
 test "a link that has lost the end of its message is called torn" {
   sender = open_page()
-  sender.click("2. Hide")
-  sender.type("Your message", "We meet at 11:30")
+  write(sender, "We meet at 11:30")
   link = send_from(sender)
   tab = open_page(link[..link.size - 6])
   expect tab.is_visible("This flower was torn on its way")

@@ -1,16 +1,14 @@
 // One person's taps, while another has a finger on the water.
-import test_tabs { BrowserTab, becomes_true, css, open_blank_tab, wait }
+import test_tabs { BrowserTab, becomes_true, css, wait }
 import ./helpers/acting { choose, lift_out }
-import ./helpers/reading { newest, opacity, places, position }
+import ./helpers/opening { open_touch_screen }
+import ./helpers/reading { is_pressed, newest, opacity, places, position }
 
 with test_tabs
 
+// After a second, the last of the examples has landed.
 fn open_tablet(browser: Str = "tab") -> BrowserTab {
-  tab = open_blank_tab(browser: browser)
-  tab.add_touch_screen()
-  tab.resize(1024, 768)
-  tab.visit("/")
-  tab.set_frame_rate(10)
+  tab = open_touch_screen(1024, 768, frame_rate: 10, browser: browser)
   wait(1s)
   tab
 }
@@ -23,10 +21,6 @@ fn touch(tab: BrowserTab, target: Str, slide: F64 = 0.0) {
   tab.finger_down(over, x, y, finger: 2)
   if slide != 0.0 { tab.finger_move(over, x, y - slide, finger: 2) }
   tab.finger_up(finger: 2)
-}
-
-fn is_pressed(tab: BrowserTab, label: Str) -> Bool {
-  tab.attribute(label, "aria-pressed") == "true"
 }
 
 // Whether a flower comes to the first finger, once that has moved to this spot.

@@ -1,25 +1,21 @@
 // Checks on the picture itself that a secret shows only once its flower has begun to open.
 import test_tabs { BrowserTab, becomes_true, css, wait }
-import ../helpers/acting { send_from }
+import ../helpers/acting { send_from, write }
 import ../helpers/opening { open_page }
-import ../helpers/reading { newest, opacity }
+import ../helpers/reading { mentions, newest, opacity }
 
 with test_tabs
 
 fn has_secret(tab: BrowserTab, within: Str) -> Bool { tab.count(css("{within} .secret")) > 0 }
 
-fn is_in_text(tab: BrowserTab, word: Str) -> Bool {
-  tab.count(css("text", showing: word)) > 0 or tab.has_text(css("body"), word)
-}
-
 test "a gift of stubs is plain paper in the middle, until a petal has begun to lift" {
   set_time_limit(120s)
   tab = open_page("/#flower=16103.0555555.012345.V2UgZ290IGEgcHVwcHk")
-  expect not has_secret(tab, "dialog") and not is_in_text(tab, "puppy")
+  expect not has_secret(tab, "dialog") and not mentions(tab, "puppy")
   tab.click("Set it on the water")
   while tab.count(css(".marker.opening")) == 0 {
     wait(200ms)
-    expect not has_secret(tab, ".afloat") and not is_in_text(tab, "puppy")
+    expect not has_secret(tab, ".afloat") and not mentions(tab, "puppy")
   }
 
   expect becomes_true(5s, () => has_secret(tab, ".afloat"))
@@ -27,7 +23,7 @@ test "a gift of stubs is plain paper in the middle, until a petal has begun to l
   expect becomes_true(20s, () => tab.texts(css(".caption")) == ["We got a puppy"])
   expect opacity(tab, ".afloat g:has(> .secret)") == 1.0
   expect tab.texts(css(".afloat .secret text")) == ["We got a", "puppy"]
-  expect is_in_text(tab, "puppy")
+  expect mentions(tab, "puppy")
 }
 
 test "a sun under inner stubs stays hidden on the table, in Send, and as the outer petals open" {
@@ -61,8 +57,8 @@ test "no kind of secret is in a shut flower on the table, in Send, in a gift or 
     ("3 layers", "Lotus", "Message"),
   )
   tab = open_page()
-  for label in [layers, shape, "2. Hide"] { tab.click(label) }
-  tab.type("Your message", "Boo")
+  for label in [layers, shape] { tab.click(label) }
+  write(tab, "Boo")
   for label in [secret, "3. Fold", "Fold the rest"] { tab.click(label) }
   expect has_secret(tab, ".mat")
   wait(6s)
@@ -70,8 +66,8 @@ test "no kind of secret is in a shut flower on the table, in Send, in a gift or 
   expect not has_secret(tab, ".mat") and not has_secret(tab, "dialog")
   tab.click("Done")
   tab.visit(send_from(tab))
-  expect not has_secret(tab, "dialog") and not is_in_text(tab, "Boo")
+  expect not has_secret(tab, "dialog") and not mentions(tab, "Boo")
   tab.click("Set it on the water")
   wait(1s)
-  expect not has_secret(tab, ".afloat") and not is_in_text(tab, "Boo")
+  expect not has_secret(tab, ".afloat") and not mentions(tab, "Boo")
 }

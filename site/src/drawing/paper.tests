@@ -42,7 +42,7 @@ fn depth_at(water: [Circle], start: Point, end: Point) -> F64 {
 }
 
 // Whether a petal is drawn lying flat on its base, as the mirror image of its outline.
-fn lies_shut(petal: Matrix, level: Matrix, outline: [Point]) -> Bool {
+fn lies_flat(petal: Matrix, level: Matrix, outline: [Point]) -> Bool {
   (start, end) = (outline[0], outline[outline.size - 1])
   along = (end - start).normalize_or_zero()
   outline.all(it => {
@@ -69,7 +69,7 @@ fn check_sheet(tab: BrowserTab, sheet: Int) -> Int {
     depth = depth_at(water, start, end)
     if depth < -1.0 {
       dry += 1
-      expect is_marked_dry and not is_swollen and lies_shut(matrix_of(tab, petal), level, outline)
+      expect is_marked_dry and not is_swollen and lies_flat(matrix_of(tab, petal), level, outline)
     }
 
     // It takes a moment to swell enough to be seen.

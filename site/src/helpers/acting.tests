@@ -1,7 +1,7 @@
 // Does what a person would do in a tab. Whatever presses, types or waits is here.
 import codec
 import test_tabs { BrowserTab, becomes_true, css, wait }
-import ./reading { newest, place }
+import ./reading { newest, place, position }
 
 // Goes to a control with the Tab key alone.
 pub fn tab_to(tab: BrowserTab, label: Str) {
@@ -17,6 +17,7 @@ pub fn write(tab: BrowserTab, message: Str) {
   tab.type("Your message", message)
 }
 
+// This goes to Hide to see it, which opens a flower that's shut.
 pub fn message_on_table(tab: BrowserTab) -> Text {
   tab.click("2. Hide")
   tab.value("Your message")
@@ -29,6 +30,7 @@ pub fn finish(tab: BrowserTab, button: Str) {
   wait(600ms)
 }
 
+// Makes a flower of one layer in this color, and keeps it.
 pub fn keep_in(tab: BrowserTab, dye: Str) {
   for label in ["1. Cut", "1 layer", dye] { tab.click(label) }
   finish(tab, "Keep it")
@@ -40,6 +42,17 @@ pub fn send_from(tab: BrowserTab) -> Text {
   link = tab.value("Link")
   tab.click("Done")
   "/#{link.cut('#').1 else panic("the link has no flower")}"
+}
+
+// Puts the mouse on a flower's middle, and leaves its button down.
+pub fn press_on(tab: BrowserTab, flower: Str) {
+  (x, y) = position(tab, flower)
+  tab.point_at(css("#water"), x, y)
+  tab.pointer_down()
+}
+
+pub fn wait_until_lifting(tab: BrowserTab, number: Int) {
+  expect becomes_true(20s, () => tab.has_text(css(".news"), "Petal {number} is lifting"))
 }
 
 // Waits for the flower that's in the close-up to open.
@@ -66,6 +79,11 @@ pub fn lift_out(tab: BrowserTab, count: Int) {
   }
 }
 
+pub fn set_on_water(tab: BrowserTab, code: Str) {
+  tab.visit("/#flower={code}")
+  tab.click("Set it on the water")
+}
+
 pub fn keep_for_later(tab: BrowserTab, code: Str) {
   tab.visit("/#flower={code}")
   tab.click("Keep for later")
@@ -78,6 +96,7 @@ pub fn keep_twelve(tab: BrowserTab) {
   }
 }
 
+// These go by a place on the shelf, counting from 1.
 pub fn choose(tab: BrowserTab, number: Int) { tab.click(css("{place(number)} .place")) }
 
 pub fn float(tab: BrowserTab, number: Int) {

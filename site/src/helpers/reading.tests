@@ -2,14 +2,20 @@
 import test_tabs { BrowserTab, css }
 import ../rules/plane { Point, point }
 
+pub const full_pond = "The pond is full. Wait for a flower to open."
 pub const full_shelf = "The shelf is full. Throw a flower away first."
 pub const unsaved = "It couldn’t be saved in this browser."
 
 // This finds a word that's in the page but isn't showing, too.
 pub fn mentions(tab: BrowserTab, word: Str) -> Bool {
   tab.screen().contains(word)
+    or tab.has_text(css("body"), word)
     or tab.count(css("text", showing: word)) > 0
     or tab.count(css("[aria-label*='{word}'], [title*='{word}']")) > 0
+}
+
+pub fn is_pressed(tab: BrowserTab, label: Str) -> Bool {
+  tab.attribute(label, "aria-pressed") == "true"
 }
 
 pub fn is_on_screen(tab: BrowserTab, part: Str, width: Int, height: Int) -> Bool {
@@ -88,6 +94,9 @@ pub fn stain_on(tab: BrowserTab, flower: Str) -> F64 {
   stain = "{flower} [data-place='0-0'] .stain"
   if tab.count(css(stain)) == 0 { 0.0 } else { numbers_in(tab, stain, "fill-opacity")[0] }
 }
+
+// The numbers of the close-up's petals in the order that they came free, such as "6 5".
+pub fn came_free(tab: BrowserTab) -> Text { tab.texts(css(".order li")).join(" ") }
 
 // A selector for a place, counting from 1.
 pub fn place(number: Int) -> Text { ".shelf li:nth-child({number})" }

@@ -5,7 +5,7 @@ import ../helpers/acting {
 }
 import ../helpers/opening { open_page }
 import ../helpers/reading {
-  lies_open, lies_shut, mentions, offers, place, places, stain_on, unsaved,
+  full_pond, lies_open, lies_shut, mentions, offers, place, places, stain_on, unsaved,
 }
 
 with test_tabs
@@ -80,7 +80,7 @@ test "case 6: a full pond refuses a kept flower, and one that makes way goes bac
   float(tab, 1)
   for _ in 0..5 { finish(tab, "Float it") }
   float(tab, 2)
-  expect tab.has_text(css(".large"), "The pond is full. Wait for a flower to open.")
+  expect tab.has_text(css(".large"), full_pond)
   expect places(tab) == ["Rose-Ivory flower On the pond", "Rose-Ivory flower dry"]
 
   tab.set_frame_rate(4)

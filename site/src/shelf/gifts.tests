@@ -1,15 +1,15 @@
 import test_tabs { BrowserTab, becomes_true, css, wait }
 import ../helpers/acting {
-  choose, float, keep_for_later, keep_twelve, let_it_open, link_of, message_on_table, throw_away,
-  write,
+  choose, float, keep_for_later, keep_twelve, let_it_open, link_of, message_on_table, set_on_water,
+  throw_away, write,
 }
 import ../helpers/gifts { puppy_in_newsprint }
 import ../helpers/opening { open_page, open_with_gift }
-import ../helpers/reading { full_shelf, lies_open, lies_shut, mentions, place, places, unsaved }
+import ../helpers/reading {
+  came_free, full_shelf, lies_open, lies_shut, mentions, place, places, unsaved,
+}
 
 with test_tabs
-
-fn came_free(tab: BrowserTab) -> Text { tab.texts(css(".order li")).join(" ") }
 
 test "case 2: a gift outlasts a reload, is kept once, and lies open once it has opened" {
   set_time_limit(120s)
@@ -51,8 +51,7 @@ test "a gift that's like a kept flower floats as a copy, and the kept one stays 
   keep_for_later(tab, puppy_in_newsprint)
 
   // This link is of a later version, and has other text.
-  tab.visit("/#flower={link_of(tab, 1)}")
-  tab.click("Set it on the water")
+  set_on_water(tab, link_of(tab, 1))
   let_it_open(tab)
   expect places(tab) == ["Rose flower dry"]
   tab.click("Lift out")

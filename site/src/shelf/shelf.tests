@@ -1,6 +1,6 @@
-import codec
 import test_tabs { css, wait }
 import ../helpers/acting { choose, keep_for_later, keep_twelve, let_it_open }
+import ../helpers/gifts { quick_gift }
 import ../helpers/opening { open_page, open_with_gift }
 import ../helpers/reading { is_on_screen, place }
 
@@ -38,7 +38,7 @@ test "case 5: on a phone, each of twelve flowers can be reached and chosen, and 
 test "on a phone, the longest message is shown large, and Refold goes to the table" {
   set_time_limit(120s)
   (width, height) = each((390, 800), (844, 390), (568, 320))
-  tab = open_with_gift("15103.055555..{codec.base64_url("W".repeat(48))}")
+  tab = open_with_gift(quick_gift("W".repeat(48)))
   let_it_open(tab)
   tab.resize(width, height)
   tab.click("Keep")

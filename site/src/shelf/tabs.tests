@@ -1,10 +1,10 @@
 // Two tabs use one shelf.
-import codec
 import random
 import test_tabs { BrowserTab, becomes_true, css, wait }
 import ../helpers/acting {
-  finish, float, keep_for_later, link_of, message_on_table, throw_away, write,
+  finish, float, keep_for_later, link_of, message_on_table, set_on_water, throw_away, write,
 }
+import ../helpers/gifts { quick_gift }
 import ../helpers/opening { open_page }
 import ../helpers/reading { lies_open, lies_shut, place, places, unsaved }
 
@@ -49,17 +49,13 @@ data Model {
   is_pausing: List<Bool> = [false, false],
 }
 
-// One layer of five stubs in newsprint, which opens in six seconds.
-fn quick(message: Str) -> Text { "15103.055555.02413.{codec.base64_url(message)}" }
-
 fn Model.has(self, message: Str) -> Bool { @shelf.any(it => it.message == message) }
 
 fn Model.arrive(edit self, tab: BrowserTab, side: Int, message: Str) {
   is_new = not @has(message)
   if is_new { @shelf.push(Modeled { message }) }
-  if @afloat[side] is not none { return keep_for_later(tab, quick(message)) }
-  tab.visit("/#flower={quick(message)}")
-  tab.click("Set it on the water")
+  if @afloat[side] is not none { return keep_for_later(tab, quick_gift(message)) }
+  set_on_water(tab, quick_gift(message))
   @afloat[side] = Swimmer { message, has_place: is_new }
 }
 
@@ -146,6 +142,6 @@ test "whatever two tabs do, a kept flower stays as it was until it's thrown away
 
   for tab in tabs { tab.reload() }
   for at, it in model.shelf {
-    expect link_of(tabs[at % 2], at + 1).starts_with("2{quick(it.message)[1..]}.")
+    expect link_of(tabs[at % 2], at + 1).starts_with("2{quick_gift(it.message)[1..]}.")
   }
 }

@@ -1,9 +1,9 @@
-import codec
 import random
 import test_tabs { BrowserTab, css, wait }
-import ../helpers/acting { lift_out }
+import ../helpers/acting { lift_out, press_on, set_on_water, write }
+import ../helpers/gifts { quick_gift }
 import ../helpers/opening { open_page, open_with_gift }
-import ../helpers/reading { newest, position }
+import ../helpers/reading { newest }
 
 with test_tabs
 
@@ -14,9 +14,7 @@ const pillow = "Look under your pillow tonight"
 fn captions(tab: BrowserTab) -> List<Text> { tab.texts(css(".caption")) }
 
 fn touch(tab: BrowserTab, flower: Str) {
-  (x, y) = position(tab, flower)
-  tab.point_at(css("#water"), x, y)
-  tab.pointer_down()
+  press_on(tab, flower)
   tab.pointer_up()
 }
 
@@ -26,8 +24,7 @@ fn float_three(tab: BrowserTab) -> List<Text> {
   tab.resize(390, 800)
   var flowers = List<Text>()
   for message in [grandma, puppy, pillow] {
-    tab.click("2. Hide")
-    tab.type("Your message", message)
+    write(tab, message)
     tab.click("Float it")
     wait(6s)
     flowers.push(newest(tab))
@@ -68,11 +65,6 @@ test "those flowers settle clear of the tools and their hint, whichever way the 
   }
 }
 
-// One layer of five stubs in newsprint, which opens in six seconds. With no message, it has a sun.
-fn quick_gift(message: Str) -> Text {
-  "1510{if message.is_empty() { 0 } else { 3 }}.055555..{codec.base64_url(message)}"
-}
-
 data Gift { flower: Text, message: Text }
 
 test "the caption follows each opening, touch and lifting out, in any order" {
@@ -82,8 +74,7 @@ test "the caption follows each opening, touch and lifting out, in any order" {
   for turn in 0..14 {
     if gifts.size < 3 {
       message = if turn % 3 == 1 { "" } else { "No. {turn}" }
-      tab.visit("/#flower={quick_gift(message)}")
-      tab.click("Set it on the water")
+      set_on_water(tab, quick_gift(message))
       gifts.push(Gift { flower: newest(tab), message })
 
       // A touch does nothing for a flower that's still shut.
@@ -113,9 +104,7 @@ test "a caption is all in view and off its flower's middle, wherever the flower 
   tab = open_with_gift(quick_gift(each("Hi", grandma)))
   tab.resize(width, height)
   wait(8s)
-  (x, y) = position(tab, ".afloat")
-  tab.point_at(css("#water"), x, y)
-  tab.pointer_down()
+  press_on(tab, ".afloat")
   water = tab.bounding_box(css("#water"))
   for (across, down) in [(0.0, 0.0), (1.0, 0.4), (0.5, 0.6), (0.5, 0.8), (0.0, 1.0), (1.0, 1.0)] {
     tab.point_at(css("#water"), (water.width - 1.0) * across, (water.height - 1.0) * down)

@@ -1,7 +1,7 @@
 import test_tabs { BrowserTab, becomes_true, css, wait }
 import ../helpers/acting { lift_out, tab_to }
 import ../helpers/opening { open_page, open_with_gift }
-import ../helpers/reading { newest, shut_sides }
+import ../helpers/reading { came_free, newest, shut_sides }
 
 with test_tabs
 
@@ -27,7 +27,7 @@ test "the petal that was folded last is the first that's seen to open, and so on
   }
 
   expect becomes_true(2s, () => news(tab) == "Wide open! There’s a sun inside.")
-  expect tab.texts(css(".order li")) == ["5", "4", "3", "2", "1"]
+  expect came_free(tab) == "5 4 3 2 1"
 }
 
 test "the news agrees with the sheet that's laid flat" {
@@ -38,7 +38,7 @@ test "the news agrees with the sheet that's laid flat" {
   expect becomes_true(2s, () => news(tab).starts_with("Water is creeping toward petal 5."))
   expect becomes_true(15s, () => news(tab) == "Petal 3 is lifting. 2 creases are straining.")
   expect numbers(tab, "straining") == ["1", "2"] and numbers(tab, "opening") == ["3"]
-  expect numbers(tab, "open") == ["4", "5"] and tab.texts(css(".order li")) == ["5", "4"]
+  expect numbers(tab, "open") == ["4", "5"] and came_free(tab) == "5 4"
 }
 
 test "the close-up follows the flower that was touched, through its eight splashes to limp" {

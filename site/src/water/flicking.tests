@@ -1,10 +1,12 @@
 // Flicking a petal from the close-up.
-import test_tabs { BrowserTab, becomes_true, css, open_blank_tab, wait }
-import ../helpers/acting { dunk_until_limp, float, link_of, tab_to }
+import test_tabs { BrowserTab, becomes_true, css, wait }
+import ../helpers/acting {
+  dunk_until_limp, float, link_of, set_on_water, tab_to, wait_until_lifting,
+}
 import ../helpers/gifts { puppy_in_card }
-import ../helpers/opening { open_page, open_with_gift }
+import ../helpers/opening { open_page, open_touch_screen, open_with_gift }
 import ../helpers/reading {
-  is_on_screen, lies_open, matrix_of, numbers_in, opacity, place, shows_outer_face,
+  came_free, is_on_screen, lies_open, matrix_of, numbers_in, opacity, place, shows_outer_face,
 }
 import ../rules/bloom { Bloom }
 import ../rules/design { Design }
@@ -17,19 +19,13 @@ with test_tabs
 const hint = "Press a petal to flick it open"
 
 // A tenth of a second matters here, so this draws more frames than most tests do.
-fn float_gift(code: Str = puppy_in_card) -> BrowserTab {
+fn open_to_flick(code: Str = puppy_in_card) -> BrowserTab {
   tab = open_with_gift(code)
   tab.set_frame_rate(20)
   tab
 }
 
 fn press(tab: BrowserTab, number: Int) { tab.click("Flick petal {number}") }
-
-fn wait_until_lifting(tab: BrowserTab, number: Int) {
-  expect becomes_true(20s, () => tab.has_text(css(".news"), "Petal {number} is lifting"))
-}
-
-fn came_free(tab: BrowserTab) -> Text { tab.texts(css(".order li")).join(" ") }
 
 fn under_the_news(tab: BrowserTab) -> Text { tab.texts(css(".flicking")).join("") }
 
@@ -75,14 +71,14 @@ fn expect_petal_6_to_take_its_time(tab: BrowserTab) {
 
 test "case 1: a flicked petal is seen to swing, and is free in half a second, with any tool" {
   set_time_limit(120s)
-  tab = float_gift()
+  tab = open_to_flick()
   tab.click(each("Nudge", "Splash", "Dunk"))
   check_flick(tab, () => press(tab, 6))
 }
 
 test "left alone, that petal takes nearly three seconds, though it was pressed too soon" {
   set_time_limit(120s)
-  tab = float_gift()
+  tab = open_to_flick()
   if each(false, true) { press(tab, 6) }
   wait_until_lifting(tab, 6)
   expect_petal_6_to_take_its_time(tab)
@@ -90,7 +86,7 @@ test "left alone, that petal takes nearly three seconds, though it was pressed t
 
 test "case 2: a flower that's flicked open shows its message, and lies open on the shelf" {
   set_time_limit(120s)
-  tab = float_gift()
+  tab = open_to_flick()
   flick_open(tab, 6)
   expect came_free(tab) == "6 5 4 3 2 1" and tab.has_text(css(".news"), "Wide open!")
   expect tab.texts(css(".caption")) == ["We got a puppy"]
@@ -100,7 +96,7 @@ test "case 2: a flower that's flicked open shows its message, and lies open on t
 
 test "case 4: a limp flower's petal is flicked as quickly, and it doesn't go under again" {
   set_time_limit(120s)
-  tab = float_gift()
+  tab = open_to_flick()
   wait(1s)
   dunk_until_limp(tab)
   wait(1s)
@@ -128,9 +124,8 @@ fn left_alone(tab: BrowserTab, flower: Str) -> Bloom {
 test "case 5: flicking a copy leaves the first flower to open when it would have" {
   set_time_limit(120s)
   first = ".afloat:has(~ .afloat)"
-  tab = float_gift()
-  tab.visit("/#flower={puppy_in_card}")
-  tab.click("Set it on the water")
+  tab = open_to_flick()
+  set_on_water(tab, puppy_in_card)
   wait_until_lifting(tab, 6)
   var model = left_alone(tab, first)
   press(tab, 6)
@@ -149,7 +144,7 @@ test "case 5: flicking a copy leaves the first flower to open when it would have
 
 test "case 6: a flower that was flicked open floats again as it first did, and has the same link" {
   set_time_limit(120s)
-  tab = float_gift()
+  tab = open_to_flick()
   tab.click("Send a copy")
   link = tab.value("Link")
   tab.click("Done")
@@ -176,7 +171,7 @@ test "case 7: a petal is flicked with the keyboard alone" {
 
 test "the arrows go through every layer's petals, and Tab leaves them from any one" {
   set_time_limit(120s)
-  tab = float_gift("15300.000000000000000000..")
+  tab = open_to_flick("15300.000000000000000000..")
   tab.press_in("Sound", "tab")
   for number in reverse 1..=15 {
     expect tab.is_focused("Flick petal {number}")
@@ -193,7 +188,7 @@ test "the arrows go through every layer's petals, and Tab leaves them from any o
 
 test "Tab comes to the petal that's next to open, and the focus stays there once it's free" {
   set_time_limit(120s)
-  tab = float_gift()
+  tab = open_to_flick()
   wait_until_lifting(tab, 6)
   press(tab, 6)
   wait_until_lifting(tab, 5)
@@ -208,17 +203,13 @@ test "Tab comes to the petal that's next to open, and the focus stays there once
 test "case 7: a finger flicks a petal by its tip, with the hint, the news and the pond in view" {
   set_time_limit(120s)
   (width, height) = each((390, 800), (844, 390))
-  tab = open_phone(width, height)
+  tab = float_on_phone(width, height)
   check_flick(tab, () => touch_tip(tab))
   for part in [".flick-hint", ".news", "#water"] { expect is_on_screen(tab, part, width, height) }
 }
 
-fn open_phone(width: Int, height: Int) -> BrowserTab {
-  tab = open_blank_tab()
-  tab.add_touch_screen()
-  tab.resize(width, height)
-  tab.visit("/#flower={puppy_in_card}")
-  tab.set_frame_rate(20)
+fn float_on_phone(width: Int, height: Int) -> BrowserTab {
+  tab = open_touch_screen(width, height, address: "/#flower={puppy_in_card}", frame_rate: 20)
   tab.tap("Set it on the water")
   tab
 }
@@ -232,7 +223,7 @@ fn touch_tip(tab: BrowserTab) {
 
 test "one person can flick while another has a finger on the water" {
   set_time_limit(120s)
-  tab = open_phone(390, 800)
+  tab = float_on_phone(390, 800)
   wait(1s)
   tab.finger_down(css("#water"), 20.0, 120.0, finger: 2)
   check_flick(tab, () => touch_tip(tab))
@@ -240,7 +231,7 @@ test "one person can flick while another has a finger on the water" {
 
 test "a finger that scrolls the page from a petal doesn't flick it" {
   set_time_limit(120s)
-  tab = open_phone(390, 800)
+  tab = float_on_phone(390, 800)
   wait_until_lifting(tab, 6)
   tab.finger_down(css(".sheets svg"), -146.0, -84.0)
   tab.finger_move(css(".sheets svg"), -146.0, -900.0)
@@ -251,7 +242,7 @@ test "a finger that scrolls the page from a petal doesn't flick it" {
 
 test "a press on a petal that's dry or under another says so for two seconds" {
   set_time_limit(120s)
-  tab = float_gift()
+  tab = open_to_flick()
   press(tab, 6)
   expect under_the_news(tab) == "Petal 6’s crease is still dry."
   wait(1s)
@@ -264,7 +255,7 @@ test "a press on a petal that's dry or under another says so for two seconds" {
 
 test "an excuse goes with its flower, and gives way to a flick that helps" {
   set_time_limit(120s)
-  tab = float_gift()
+  tab = open_to_flick()
   wait_until_lifting(tab, 6)
   press(tab, 5)
   expect under_the_news(tab) == "Petal 5 is under petal 6."
@@ -274,14 +265,13 @@ test "an excuse goes with its flower, and gives way to a flick that helps" {
   // Pressing it again changes nothing.
   for number in [5, 6] { press(tab, number) }
   expect under_the_news(tab) == "Petal 5 is under petal 6."
-  tab.visit("/#flower={puppy_in_card}")
-  tab.click("Set it on the water")
+  set_on_water(tab, puppy_in_card)
   expect under_the_news(tab) == hint
 }
 
 test "each layer's petals are flicked by their own numbers" {
   set_time_limit(120s)
-  tab = float_gift("15300.000000000000000000..")
+  tab = open_to_flick("15300.000000000000000000..")
   for number in reverse 1..=15 {
     wait_until_lifting(tab, number)
     press(tab, number)

@@ -1,6 +1,6 @@
 // Taking flowers off the pond, by Lift out and Keep.
 import test_tabs { BrowserTab, becomes_true, css, wait }
-import ../helpers/acting { finish, write }
+import ../helpers/acting { finish, set_on_water, write }
 import ../helpers/gifts { puppy_in_card, puppy_in_newsprint }
 import ../helpers/opening { open_page, open_with_gift }
 import ../helpers/reading { lies_shut, mentions, place, places }
@@ -91,8 +91,7 @@ test "it asks about a gift's copy, and about one whose place has gone, however l
   set_time_limit(120s)
   tab = open_with_gift(puppy_in_newsprint)
   if each(true, false) {
-    tab.visit("/#flower={puppy_in_newsprint}")
-    tab.click("Set it on the water")
+    set_on_water(tab, puppy_in_newsprint)
   } else {
     for key in tab.stored_keys(:unsent) { tab.store(:unsent, key, none, is_heard: false) }
   }

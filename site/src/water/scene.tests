@@ -1,6 +1,6 @@
-import test_tabs { BrowserTab, becomes_true, css, open_blank_tab, wait }
-import ../helpers/acting { lift_out }
-import ../helpers/opening { open_page, open_with_gift }
+import test_tabs { BrowserTab, becomes_true, css, wait }
+import ../helpers/acting { lift_out, press_on }
+import ../helpers/opening { open_page, open_touch_screen, open_with_gift }
 import ../helpers/reading {
   corners_of, matrix_of, newest, numbers_in, opacity, position, shut_sides,
 }
@@ -9,12 +9,6 @@ with test_tabs
 
 const water = css("#water")
 const oldest = ".afloat[data-id='1']"
-
-fn press_on(tab: BrowserTab, flower: Str) {
-  (x, y) = position(tab, flower)
-  tab.point_at(water, x, y)
-  tab.pointer_down()
-}
 
 test "a flower follows a drag, and is left alone once it's let go" {
   tab = open_page()
@@ -106,10 +100,7 @@ test "every petal that's drawn can be taken hold of, whatever the flower's shape
 
 // Puts finger 1 on the oldest flower, and finger 2 on the newest.
 fn dunk_with_two_fingers() -> (BrowserTab, List<Text>) {
-  tab = open_blank_tab()
-  tab.add_touch_screen()
-  tab.visit("/")
-  tab.set_frame_rate(5)
+  tab = open_touch_screen(1280, 800)
   wait(1s)
   tab.click("Dunk")
   flowers: List<Text> = [oldest, newest(tab)]

@@ -1,8 +1,8 @@
 import test_tabs { becomes_true, css, wait }
-import ../helpers/acting { let_it_open, lift_out }
+import ../helpers/acting { let_it_open, lift_out, wait_until_lifting }
 import ../helpers/gifts { puppy_in_card }
 import ../helpers/opening { open_page, open_with_gift }
-import ../helpers/reading { shut_sides }
+import ../helpers/reading { came_free, shut_sides }
 
 type Listener {}
 
@@ -39,7 +39,7 @@ test "case 3: a petal that's pressed three times comes free and chimes once, and
   tab = open_with_gift(puppy_in_card)
   tab.set_frame_rate(20)
   tab.click("Sound")
-  expect becomes_true(20s, () => tab.has_text(css(".news"), "Petal 6 is lifting"))
+  wait_until_lifting(tab, 6)
   heard = Speaker.play.calls.size
   for _ in 0..3 {
     tab.click("Flick petal 6")
@@ -47,7 +47,7 @@ test "case 3: a petal that's pressed three times comes free and chimes once, and
   }
 
   wait(300ms)
-  expect tab.texts(css(".order li")) == ["6"] and Speaker.play.calls.size == heard + 2
+  expect came_free(tab) == "6" and Speaker.play.calls.size == heard + 2
 
   tab.set_frame_rate(5)
   let_it_open(tab)

@@ -1,6 +1,7 @@
 import test_tabs { css, wait }
+import ../helpers/acting { press_on, write }
 import ../helpers/opening { open_page }
-import ../helpers/reading { newest, position, shut_sides, stain_on }
+import ../helpers/reading { is_pressed, newest, shut_sides, stain_on }
 
 with test_tabs
 
@@ -53,8 +54,8 @@ test "the stain spreads from nothing as the water creeps in" {
 test "a message is written out on the water, but only once its flower is open" {
   set_time_limit(120s)
   tab = open_page()
-  for label in ["1 layer", "Newsprint, quick", "2. Hide"] { tab.click(label) }
-  tab.type("Your message", "Good night, little frog, and sleep well")
+  for label in ["1 layer", "Newsprint, quick"] { tab.click(label) }
+  write(tab, "Good night, little frog, and sleep well")
   tab.click("Float it")
   wait(5s)
   expect tab.count(css(".afloat")) == 4 and tab.count(css(".caption")) == 0
@@ -62,9 +63,7 @@ test "a message is written out on the water, but only once its flower is open" {
   expect tab.texts(css(".caption")) == ["Good night, little frog, and sleep well"]
 
   // It stays in view when its flower is dragged into a corner.
-  (x, y) = position(tab, newest(tab))
-  tab.point_at(css("#water"), x, y)
-  tab.pointer_down()
+  press_on(tab, newest(tab))
   tab.point_at(css("#water"), 895.0, 790.0)
   wait(3s)
   (caption, water) = (tab.bounding_box(css(".caption")), tab.bounding_box(css("#water")))
@@ -77,7 +76,7 @@ test "the sound is off until it's asked for, and the pond goes on with it" {
   expect tab.attribute("Sound", "aria-pressed") == "false"
   tab.click("Sound")
   wait(5s)
-  expect tab.attribute("Sound", "aria-pressed") == "true" and tab.count(css(".order li")) > 0
+  expect is_pressed(tab, "Sound") and tab.count(css(".order li")) > 0
   expect tab.browser_messages().is_empty()
 }
 

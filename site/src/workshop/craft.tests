@@ -1,5 +1,5 @@
 import random
-import test_tabs { BrowserTab, css, open_tab, wait }
+import test_tabs { BrowserTab, css, wait }
 import ../helpers/acting { send_from }
 import ../helpers/opening { open_page }
 
@@ -19,12 +19,11 @@ fn do_in(tab: BrowserTab, craft: Craft) {
     :cut(dye, shape) => ["1. Cut", "3 layers", "inner layer", dye.label, shape.label]
     :paper(paper) => ["1. Cut", "{paper.label}, {paper.remark}"]
     :hide(secret) => ["2. Hide", secret.label]
-    :write(_) => ["2. Hide"]
+    :write(number) => return acting.write(tab, "{number}")
     :fold => ["3. Fold"]
   }
 
   for label in labels { tab.click(label) }
-  if craft is :write(number) { tab.type("Your message", "{number}") }
   if craft is :fold { tab.click("Fold the rest") }
 }
 
@@ -51,8 +50,7 @@ test "two tabs, however they're reloaded, make the same flower as one that's lef
   ]
   rng.shuffle(edit crafts)
 
-  (tabs, alone) = ([open_page(), open_page()], open_tab("/", browser: "another"))
-  alone.set_frame_rate(5)
+  (tabs, alone) = ([open_page(), open_page()], open_page(browser: "another"))
   for craft in crafts {
     do_in(tabs[rng.below(2)], craft)
     do_in(alone, craft)

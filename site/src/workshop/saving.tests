@@ -1,7 +1,7 @@
 import test_tabs { BrowserTab, css, open_blank_tab, wait }
 import ../helpers/acting { finish, message_on_table, write }
 import ../helpers/opening { open_page }
-import ../helpers/reading { mentions }
+import ../helpers/reading { is_pressed, mentions }
 
 with test_tabs
 
@@ -57,7 +57,7 @@ test "whatever was last done, and however far back a kill takes local storage, t
       tab = kill(tab, on_disk)
       start(tab, message)
       expect tab.texts(css("#table")) == table
-      if change == "Gold" { expect tab.attribute("Gold", "aria-pressed") == "true" }
+      if change == "Gold" { expect is_pressed(tab, "Gold") }
     }
   }
 }

@@ -1,6 +1,7 @@
 import test_tabs { BrowserTab, css, role, wait }
+import ../helpers/acting { message_on_table, write }
 import ../helpers/opening { open_page }
-import ../helpers/reading { corners_of, is_drawn_over, matrix_of, shut_sides }
+import ../helpers/reading { corners_of, is_drawn_over, is_pressed, matrix_of, shut_sides }
 
 with test_tabs
 
@@ -8,10 +9,6 @@ fn open_at(step: Str) -> BrowserTab {
   tab = open_page()
   tab.click(step)
   tab
-}
-
-fn is_pressed(tab: BrowserTab, label: Str) -> Bool {
-  tab.attribute(label, "aria-pressed") == "true"
 }
 
 test "each layer is cut and colored by itself" {
@@ -108,8 +105,8 @@ test "folds are undone from the top of the pile" {
 }
 
 test "a half-folded flower is still on the table after a reload" {
-  tab = open_at("2. Hide")
-  tab.type("Your message", "Boo")
+  tab = open_page()
+  write(tab, "Boo")
   for number in [4, 2] { tab.click("Fold inner petal {number}") }
   tab.reload()
   expect tab.texts(css(".mat .secret text")) == ["Boo"]
@@ -118,29 +115,27 @@ test "a half-folded flower is still on the table after a reload" {
 }
 
 test "the next flower doesn't give away the message of one that was floated" {
-  tab = open_at("2. Hide")
-  tab.type("Your message", "Boo")
+  tab = open_page()
+  write(tab, "Boo")
   tab.click("Float it")
   wait(4s)
-  tab.click("2. Hide")
-  expect tab.value("Your message") == "" and is_pressed(tab, "Sun")
+  expect message_on_table(tab) == "" and is_pressed(tab, "Sun")
 }
 
 test "a reload keeps a message and a layer that were put aside" {
   tab = open_page()
-  for label in ["3 layers", "inner layer", "Heart", "2 layers", "2. Hide"] { tab.click(label) }
-  tab.type("Your message", "Boo")
+  for label in ["3 layers", "inner layer", "Heart", "2 layers"] { tab.click(label) }
+  write(tab, "Boo")
   tab.click("Moon")
   tab.reload()
-  tab.click("2. Hide")
-  expect tab.value("Your message") == "Boo" and is_pressed(tab, "Moon")
+  expect message_on_table(tab) == "Boo" and is_pressed(tab, "Moon")
   for label in ["1. Cut", "3 layers"] { tab.click(label) }
   expect tab.count(css(".mat [data-shape=heart]")) == 6
 }
 
 test "a tab that was left open doesn't undo what's been made in another" {
-  (left_open, tab) = (open_page(), open_at("2. Hide"))
-  tab.type("Your message", "Boo")
+  (left_open, tab) = (open_page(), open_page())
+  write(tab, "Boo")
   left_open.click("Gold")
   tab.reload()
   expect tab.texts(css(".mat .secret text")) == ["Boo"]
