@@ -12,7 +12,7 @@ with test_tabs
 
 fn clear_the_pond(tab: BrowserTab) { lift_out(tab, tab.count(css(".afloat"))) }
 
-test "case 1: a kept message is a surprise until it has been floated, and then lies open" {
+test "a kept message is a surprise until it has been floated, and then lies open" {
   set_time_limit(120s)
   tab = open_page()
   write(tab, "Look under your pillow")
@@ -38,7 +38,7 @@ test "case 1: a kept message is a surprise until it has been floated, and then l
   expect tab.texts(css(".large .message")) == ["Look under your pillow"]
 }
 
-test "case 3: a limp flower dries while the page is closed, and opens again as a new one does" {
+test "a limp flower dries while the page is closed, and opens again as a new one does" {
   set_time_limit(5m)
   first = open_page()
   clear_the_pond(first)
@@ -70,7 +70,7 @@ test "case 3: a limp flower dries while the page is closed, and opens again as a
   expect tab.attribute(petal, "d") == crisp and tab.texts(css(".sogginess")) == ["damp"]
 }
 
-test "case 6: a full pond refuses a kept flower, and one that makes way goes back to its place" {
+test "a full pond refuses a kept flower, and one that makes way goes back to its place" {
   set_time_limit(5m)
   tab = open_page()
   tab.set_frame_rate(10)

@@ -11,7 +11,7 @@ import ../helpers/reading {
 
 with test_tabs
 
-test "case 2: a gift outlasts a reload, is kept once, and lies open once it has opened" {
+test "a gift outlasts a reload, is kept once, and lies open once it has opened" {
   set_time_limit(120s)
   tab = open_with_gift(puppy_in_newsprint)
   wait(2s)
@@ -30,7 +30,7 @@ test "case 2: a gift outlasts a reload, is kept once, and lies open once it has 
   expect tab.texts(css(".large .message")) == ["We got a puppy"]
 }
 
-test "case 4: a gift that's kept half open lies shut, and opens from the start" {
+test "a gift that's kept half open lies shut, and opens from the start" {
   set_time_limit(120s)
   tab = open_with_gift(puppy_in_newsprint)
   expect becomes_true(20s, () => came_free(tab) == "6 5")
@@ -73,7 +73,7 @@ fn links(tab: BrowserTab) -> List<Text> {
   List.filled_by(places(tab).size, at => link_of(tab, at + 1))
 }
 
-test "case 5: a full shelf refuses a flower from anywhere, until one is thrown away" {
+test "a full shelf refuses a flower from anywhere, until one is thrown away" {
   set_time_limit(5m)
   tab = open_page()
   keep_twelve(tab)

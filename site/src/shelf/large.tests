@@ -61,7 +61,7 @@ test "the keyboard reaches the shelf at once, and stays there" {
   expect places(tab) == ["Rose flower dry"] and tab.is_focused(css("#shelf"))
 }
 
-test "case 7: Refold puts a copy on the table, and leaves the kept flower as it was" {
+test "Refold puts a copy on the table, and leaves the kept flower as it was" {
   set_time_limit(120s)
   tab = open_with_gift(puppy_in_newsprint)
   let_it_open(tab)

@@ -6,7 +6,7 @@ import ../helpers/reading { is_on_screen, place }
 
 with test_tabs
 
-test "case 5: on a phone, each of twelve flowers can be reached and chosen, and is named whole" {
+test "on a phone, each of twelve flowers can be reached and chosen, and is named whole" {
   set_time_limit(5m)
   (width, height) = each((390, 800), (844, 390), (340, 640))
   tab = open_page()

@@ -15,7 +15,7 @@ fn secrets(tab: BrowserTab) -> Text {
   List.filled_by(places(tab).size, at => "{link_of(tab, at + 1)[4..5]}").join("")
 }
 
-test "case 8: each tab has the other's flowers, and floats them by itself" {
+test "each tab has the other's flowers, and floats them by itself" {
   set_time_limit(5m)
   (first, second) = (open_page(), open_page())
   for (tab, secret) in [(first, "Sun"), (second, "Moon"), (first, "Ladybug")] {

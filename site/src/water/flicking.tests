@@ -40,7 +40,7 @@ fn rise(tab: BrowserTab) -> F64 {
   (petal.move(outward) - petal.origin + level.move(outward) - level.origin).length()
 }
 
-// This is case 1, with any way of pressing.
+// However petal 6 is pressed, it's seen to swing, and is free in half a second.
 fn check_flick(tab: BrowserTab, press_6: fn()) {
   wait_until_lifting(tab, 6)
   expect rise(tab) < 0.02
@@ -69,7 +69,7 @@ fn expect_petal_6_to_take_its_time(tab: BrowserTab) {
   expect came_free(tab) == "6"
 }
 
-test "case 1: a flicked petal is seen to swing, and is free in half a second, with any tool" {
+test "a flicked petal is seen to swing, and is free in half a second, with any tool" {
   set_time_limit(120s)
   tab = open_to_flick()
   tab.click(each("Nudge", "Splash", "Dunk"))
@@ -84,7 +84,7 @@ test "left alone, that petal takes nearly three seconds, though it was pressed t
   expect_petal_6_to_take_its_time(tab)
 }
 
-test "case 2: a flower that's flicked open shows its message, and lies open on the shelf" {
+test "a flower that's flicked open shows its message, and lies open on the shelf" {
   set_time_limit(120s)
   tab = open_to_flick()
   flick_open(tab, 6)
@@ -94,7 +94,7 @@ test "case 2: a flower that's flicked open shows its message, and lies open on t
   expect lies_open(tab, place(1))
 }
 
-test "case 4: a limp flower's petal is flicked as quickly, and it doesn't go under again" {
+test "a limp flower's petal is flicked as quickly, and it doesn't go under again" {
   set_time_limit(120s)
   tab = open_to_flick()
   wait(1s)
@@ -121,7 +121,7 @@ fn left_alone(tab: BrowserTab, flower: Str) -> Bloom {
   bloom
 }
 
-test "case 5: flicking a copy leaves the first flower to open when it would have" {
+test "flicking a copy leaves the first flower to open when it would have" {
   set_time_limit(120s)
   first = ".afloat:has(~ .afloat)"
   tab = open_to_flick()
@@ -142,7 +142,7 @@ test "case 5: flicking a copy leaves the first flower to open when it would have
   }
 }
 
-test "case 6: a flower that was flicked open floats again as it first did, and has the same link" {
+test "a flower that was flicked open floats again as it first did, and has the same link" {
   set_time_limit(120s)
   tab = open_to_flick()
   tab.click("Send a copy")
@@ -157,7 +157,7 @@ test "case 6: a flower that was flicked open floats again as it first did, and h
   expect_petal_6_to_take_its_time(tab)
 }
 
-test "case 7: a petal is flicked with the keyboard alone" {
+test "a petal is flicked with the keyboard alone" {
   set_time_limit(120s)
   key = each("enter", "space")
   tab = open_page("/#flower={puppy_in_card}")
@@ -200,7 +200,7 @@ test "Tab comes to the petal that's next to open, and the focus stays there once
   expect not tab.has_text(css(".flicking"), "already free")
 }
 
-test "case 7: a finger flicks a petal by its tip, with the hint, the news and the pond in view" {
+test "a finger flicks a petal by its tip, with the hint, the news and the pond in view" {
   set_time_limit(120s)
   (width, height) = each((390, 800), (844, 390))
   tab = float_on_phone(width, height)

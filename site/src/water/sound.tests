@@ -33,7 +33,7 @@ test "a landing, a splash and an opening make sounds only while Sound is on"
   expect Speaker.play.calls.size == heard
 }
 
-test "case 3: a petal that's pressed three times comes free and chimes once, and is then left alone"
+test "a petal that's pressed three times comes free and chimes once, and is then left alone"
     with test_tabs, Speaker = Listener {} {
   set_time_limit(120s)
   tab = open_with_gift(puppy_in_card)
