@@ -3,7 +3,7 @@ import ../helpers/acting {
   choose, float, keep_for_later, keep_twelve, let_it_open, link_of, message_on_table, set_on_water,
   throw_away, write,
 }
-import ../helpers/gifts { puppy_in_newsprint }
+import ../helpers/gifts { puppy_in_card, puppy_in_newsprint }
 import ../helpers/opening { open_page, open_with_gift }
 import ../helpers/reading {
   came_free, full_shelf, lies_open, lies_shut, mentions, place, places, unsaved,
@@ -101,4 +101,26 @@ test "a full shelf refuses a flower from anywhere, until one is thrown away" {
   expect not tab.has_text(css("#table"), full_shelf) and tab.count(css(".afloat")) == 0
   expect links(tab)[..11] == twelve[..2] + twelve[3..]
     and places(tab)[11].starts_with("Rose flower")
+}
+
+test "a gift that's floated from the shelf is still of its own paper" {
+  tab = open_page()
+  keep_for_later(tab, puppy_in_card)
+  float(tab, 1)
+  tab.click("Send a copy")
+  expect tab.value("Link").ends_with("#flower=26123.0000000.012345.V2UgZ290IGEgcHVwcHk.f1875a32")
+}
+
+test "a gift with other paper or other folds takes a place of its own, and the shelf counts them" {
+  tab = open_page()
+  refolded = puppy_in_card.replace("012345", "543210")
+  var counts = List<Int>()
+  for code in [puppy_in_card, puppy_in_newsprint, refolded, puppy_in_card] {
+    keep_for_later(tab, code)
+    counts.push(places(tab).size)
+  }
+
+  expect counts == [1, 2, 3, 3]
+  expect tab.texts(css(".shelf h2")) == ["Shelf 3 of 12"]
+  expect tab.texts(css(".to-shelf small")) == ["3"]
 }

@@ -1,11 +1,13 @@
-import test_tabs { css }
+import test_tabs { BrowserTab, css }
 import ../helpers/acting {
   choose, finish, keep_in, let_it_open, lift_out, link_of, message_on_table, send_from, throw_away,
   write,
 }
 import ../helpers/gifts { puppy_in_newsprint }
 import ../helpers/opening { open_page, open_with_gift }
-import ../helpers/reading { lies_shut, mentions, offers, place, places, shut_sides }
+import ../helpers/reading {
+  lies_open, lies_shut, mentions, newest, offers, place, places, shut_sides,
+}
 
 with test_tabs
 
@@ -109,4 +111,22 @@ test "Refold asks just when the table's flower has a fold or a message, even one
   if work != "color" { tab.click("Replace it") }
   expect tab.is_visible("0 of 24 folded") and tab.count(css("dialog")) == 0
   expect tab.is_focused(css("#table")) and tab.bounding_box(css(".mat")).y >= 0.0
+}
+
+test "a blank message opens on a heart, and nothing is written out on the pond or the shelf" {
+  set_time_limit(120s)
+  tab = open_page()
+  for label in ["1 layer", "Newsprint, quick"] { tab.click(label) }
+  write(tab, "   ")
+  finish(tab, "Float it")
+  let_it_open(tab)
+  expect tab.texts(css(".news")) == ["Wide open! There’s a heart inside."]
+  expect shows_heart(tab, newest(tab)) and tab.count(css(".caption")) == 0
+  tab.click("Keep")
+  choose(tab, 1)
+  expect shows_heart(tab, ".large") and tab.count(css(".large .message")) == 0
+}
+
+fn shows_heart(tab: BrowserTab, within: Str) -> Bool {
+  lies_open(tab, within) and tab.count(css("{within} [data-secret=message] path.shell")) == 1
 }

@@ -1,7 +1,7 @@
 import test_tabs { css, wait }
 import ../helpers/acting { choose, keep_for_later, keep_twelve, let_it_open }
 import ../helpers/gifts { quick_gift }
-import ../helpers/opening { open_page, open_with_gift }
+import ../helpers/opening { open_page, open_touch_screen, open_with_gift }
 import ../helpers/reading { is_on_screen, place }
 
 with test_tabs
@@ -73,4 +73,15 @@ test "a name keeps clear of the edges of its place" {
       expect name.x - around.x >= 10.0 and around.x + around.width - name.x - name.width >= 10.0
     }
   }
+}
+
+test "on a phone, an empty shelf says what it's for, and leads back to the table" {
+  tab = open_touch_screen(390, 800)
+  tab.tap("Shelf")
+  wait(1s)
+  expect tab.texts(css(".shelf > p")) == ["Flowers that you keep wait here, to be floated again."]
+  expect is_on_screen(tab, ".shelf > p", 390, 800)
+  tab.tap("Back to the table")
+  wait(1s)
+  expect tab.is_focused(css("#table")) and 0.0 <= tab.bounding_box(css(".mat")).y < 100.0
 }

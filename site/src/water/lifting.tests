@@ -1,6 +1,6 @@
 // Taking flowers off the pond, by Lift out and Keep.
 import test_tabs { BrowserTab, becomes_true, css, wait }
-import ../helpers/acting { finish, set_on_water, write }
+import ../helpers/acting { finish, let_it_open, set_on_water, write }
 import ../helpers/gifts { puppy_in_card, puppy_in_newsprint }
 import ../helpers/opening { open_page, open_with_gift }
 import ../helpers/reading { lies_shut, mentions, place, places }
@@ -123,4 +123,20 @@ test "yes takes the flower that was asked about, though another has come to the 
   expect becomes_true(5s, () => afloat(tab) == 5)
   for label in ["Lift it out", "Lift out"] { tab.click(label) }
   expect afloat(tab) == 4 and tab.texts(css(".close-up h2")) == ["Sky-Ivory flower"]
+}
+
+test "the question stays up while the flower opens behind it, and isn't asked once it's open" {
+  set_time_limit(120s)
+  tab = open_page()
+  for label in ["1 layer", "Newsprint, quick"] { tab.click(label) }
+  write(tab, "kitten")
+  finish(tab, "Float it")
+  tab.click("Lift out")
+  expect tab.is_visible(question) and not mentions(tab, "kitten")
+  let_it_open(tab)
+  expect tab.texts(css(".news")) == ["Wide open! It says “kitten”"] and tab.is_visible(question)
+  tab.click("Cancel")
+  expect afloat(tab) == 4
+  tab.click("Lift out")
+  expect afloat(tab) == 3 and not tab.is_visible(question)
 }

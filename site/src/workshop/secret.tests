@@ -55,6 +55,25 @@ test "Send it leaves the flower shut on the table, until it's unfolded" {
   expect lies_open(tab, ".mat") and mentions(tab, "puppy")
 }
 
+test "a reload finds a shut flower shut at Fold, and one that's a fold short open at Cut" {
+  set_time_limit(120s)
+  tab = open_page()
+  for label in ["1 layer", "2. Hide", "Moon", "3. Fold", "Fold the rest", "1. Cut"] {
+    tab.click(label)
+  }
+
+  wait(2s)
+  expect tab.count(css(".mat .secret .night")) == 1
+  tab.reload()
+  expect is_shut_at_fold(tab)
+  tab.click("Unfold one")
+  tab.reload()
+  expect tab.is_visible("Tap one petal to change its shape") and lies_open(tab, ".mat")
+  expect tab.count(css(".mat .secret .night")) == 1
+  tab.click("3. Fold")
+  expect tab.is_visible("5 of 6 folded")
+}
+
 // This model is written from the rules in README.md. `is_opened` says whether someone has gone to
 // Cut or Hide in each tab, since the secret that's there was shut in.
 data Model { is_shut: Bool = false, is_opened: List<Bool> = [false, false] }
