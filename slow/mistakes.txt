@@ -143,12 +143,12 @@ rules/touch.stet, caught by rules/touch.tests
 
 stirring leaves no ripples
 rules/touch.stet, caught by rules/touch.tests
-- pond.ripple(to, 10.0, 0.4)
+- pond.ripple(to, :trail)
 + _ = pond.seconds
 
 a nudge on the water splashes
 rules/touch.stet, caught by rules/touch.tests
-- (_, none) => pond.ripple(at, 10.0, 0.55)
+- (_, none) => pond.ripple(at, :tap)
 + (_, none) => pond.splash(at)
 
 a splash lands opposite the finger
@@ -412,7 +412,7 @@ water/close_up.stet, caught by water/flicking.tests
 + {at <= tab_stop}
 
 two flicks share a chime
-water/scene.stet, caught by water/sound.tests
+water/sound.stet, caught by water/sound.tests
 - turn > first_turn and bloom
 + turn > first_turn + 99 and bloom
 

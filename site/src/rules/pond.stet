@@ -17,18 +17,24 @@ const splash_reach = 300.0
 // height above the water, and for some jostling.
 const tools_clearance = 360.0
 
-pub data Ripple {
-  key id: Int,
-  center: Point,
-  start_radius: F64,
-  strength: F64,
-  is_splash: Bool = false,
-  age: F64 = 0.0,
+// What makes a ripple. A `tap` is a press on bare water, and a `trail` is left by a moving finger.
+pub table RippleCause | start_radius: F64 | strength: F64 {
+  splash              | 10.0              | 1.0
+  dunk                | 120.0             | 0.9
+  landing             | 110.0             | 0.8
+  lifting_out         | 90.0              | 0.6
+  tap                 | 10.0              | 0.55
+  trail               | 10.0              | 0.4
+  petal_down          | 40.0              | 0.35
 }
 
-pub fn Ripple.radius(self) -> F64 { @start_radius + ripple_speed * @age }
+pub data Ripple { key id: Int, center: Point, cause: RippleCause, age: F64 = 0.0 }
 
-pub fn Ripple.vigor(self) -> F64 { @strength * max(1.0 - @age / ripple_seconds, 0.0).powi(2) }
+pub fn Ripple.radius(self) -> F64 { @cause.start_radius + ripple_speed * @age }
+
+pub fn Ripple.vigor(self) -> F64 {
+  @cause.strength * max(1.0 - @age / ripple_seconds, 0.0).powi(2)
+}
 
 // `reach` is how far it is from the middle to the right bank and to the near one. `covered` is the
 // width of the strip along the far bank that's under the tools.
@@ -93,7 +99,7 @@ pub fn Pond.lift_out(edit self, id: Int) {
 
 fn Pond.lift_out_at(edit self, at: Int) {
   center = @flowers.remove(at).position
-  @ripple(center, 90.0, 0.6)
+  @ripple(center, :lifting_out)
 }
 
 // The flowers keep their places between the banks.
@@ -134,20 +140,14 @@ pub fn Pond.flower_at(self, at: Point, drawn: Int?) -> read Floater? {
   if (nearest.position - at).length() < nearest.radius() + 25.0 { nearest } else { none }
 }
 
-pub fn Pond.ripple(
-  edit self,
-  center: Point,
-  start_radius: F64,
-  strength: F64,
-  is_splash: Bool = false,
-) {
+pub fn Pond.ripple(edit self, center: Point, cause: RippleCause) {
   if @ripples.size >= most_ripples { _ = @ripples.remove(0) }
   id = @new_id()
-  @ripples.push(Ripple { id, center, start_radius, strength, is_splash })
+  @ripples.push(Ripple { id, center, cause })
 }
 
 pub fn Pond.splash(edit self, at: Point) {
-  @ripple(at, 10.0, 1.0, is_splash: true)
+  @ripple(at, :splash)
   for edit flower in @flowers {
     gap = max((flower.position - at).length() - flower.radius(), 0.0)
     if gap < splash_reach { flower.sprinkle(at, 1.0 - gap / splash_reach) }
@@ -158,7 +158,7 @@ pub fn Pond.dunk(edit self, id: Int) {
   edit flower = @flower(id) else return
   (center, was_up) = (flower.position, flower.has_landed and flower.dunk_left <= 0)
   flower.dunk()
-  if was_up { @ripple(center, 120.0, 0.9) }
+  if was_up { @ripple(center, :dunk) }
 }
 
 pub fn Pond.flick(edit self, id: Int, at: Int) {
@@ -216,9 +216,9 @@ fn Pond.advance_flower(edit self, at: Int, step: Step) {
   had_landed = @flowers[at].has_landed
   @flowers[at].advance(step)
   center = @flowers[at].position
-  if @flowers[at].has_landed and not had_landed { @ripple(center, 110.0, 0.8) }
+  if @flowers[at].has_landed and not had_landed { @ripple(center, :landing) }
   for direction in @flowers[at].petals_just_down(step) {
-    @ripple(center + direction * 200.0, 40.0, 0.35)
+    @ripple(center + direction * 200.0, :petal_down)
   }
 }
 

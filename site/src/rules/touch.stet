@@ -19,7 +19,7 @@ const ripple_spacing = 110.0
 pub fn begin(edit pond: Pond, tool: Tool, at: Point, drawn: Int? = none) -> Touch {
   match (tool, pond.flower_at(at, drawn).map(it => (it.id, it.position))) {
     (:splash, _) => pond.splash(at)
-    (_, none) => pond.ripple(at, 10.0, 0.55)
+    (_, none) => pond.ripple(at, :tap)
     (:nudge, some((id, center))) => return :towing(id, at - center, at)
     (:dunk, some((id, _))) => {
       pond.dunk(id)
@@ -34,7 +34,7 @@ pub fn Touch.move(edit self, edit pond: Pond, to: Point) {
   match self {
     :towing(id, grip, _) => self = :towing(id, grip, to)
     :stirring(last) if (to - last).length() > ripple_spacing => {
-      pond.ripple(to, 10.0, 0.4)
+      pond.ripple(to, :trail)
       self = :stirring(to)
     }
     else => {}

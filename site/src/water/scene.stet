@@ -2,7 +2,7 @@
 import math { tau }
 import page
 import widgets/dialog
-import ../rules/bloom { Bloom, Hindrance }
+import ../rules/bloom { Hindrance }
 import ../rules/design { Design }
 import ../rules/examples
 import ../rules/frame { Frame }
@@ -24,7 +24,6 @@ var is_calm = Window.matches_media("(prefers-reduced-motion: reduce)")
 // motion.
 pub live idle_seconds = if @is_calm { 0.0 } else { @pond.seconds }
 
-var heard_up_to = 0
 var has_floated_any = false
 var touched_last: Int? = none
 
@@ -88,25 +87,14 @@ fn advance(step: Step) {
   @pond.advance(step)
   for at, flower in @pond.flowers {
     if flower.bloom.free_count == free_before[at] { continue }
-    chime_for(flower.bloom, free_before[at])
+    sound.chime_for(flower.bloom, free_before[at])
     if flower.shows_message() { @captioned_last = flower.id }
     if flower.bloom.is_open() {
       store.note_opening(flower) catch _ { notices.say_out_of_date() }
     }
   }
 
-  // A landing, a dunk and a splash make the strongest ripples.
-  if @pond.ripples.any(it => it.id > @heard_up_to and it.strength >= 0.8) { sound.plop() }
-  @heard_up_to = @pond.next_id
-}
-
-// Petals that come free in one step share a chime, except that each flicked one has its own.
-fn chime_for(bloom: Bloom, first_turn: Int) {
-  for turn, at in bloom.free_order() {
-    if turn == first_turn or (turn > first_turn and bloom.petals[at].was_flicked) {
-      sound.chime(turn)
-    }
-  }
+  sound.plop_for_new_ripples(@pond)
 }
 
 // Returns false if the pond has no room.

@@ -33,6 +33,25 @@ test "a landing, a splash and an opening make sounds only while Sound is on"
   expect Speaker.play.calls.size == heard
 }
 
+test "a dunk plops, but a finger on the water and a flower that's lifted out don't"
+    with test_tabs, Speaker = Listener {} {
+  tab = open_page()
+  lift_out(tab, 2)
+  tab.click("Sound")
+  heard = Speaker.play.calls.size
+  tab.point_at(css("#water"), 20.0, 300.0)
+  tab.pointer_down()
+  tab.point_at(css("#water"), 20.0, 500.0)
+  tab.pointer_up()
+  wait(1s)
+  expect tab.count(css(".ripple")) >= 2 and Speaker.play.calls.size == heard
+  tab.click("Dunk")
+  tab.press_in("Rose-Ivory flower", "enter")
+  wait(1s)
+  lift_out(tab, 1)
+  expect tab.count(css(".afloat")) == 0 and Speaker.play.calls.size == heard + 1
+}
+
 test "a petal that's pressed three times comes free and chimes once, and is then left alone"
     with test_tabs, Speaker = Listener {} {
   set_time_limit(120s)

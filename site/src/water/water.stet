@@ -32,7 +32,7 @@ pub view Water() {
       for ripple in scene.pond.ripples { <Rings ripple={ripple}/> }
       <LilyPads/>
       for flower in scene.pond.flowers { <Afloat flower={flower}/> }
-      for ripple in scene.pond.ripples if ripple.is_splash and ripple.age < flight_seconds {
+      for ripple in scene.pond.ripples if ripple.cause == :splash and ripple.age < flight_seconds {
         <Drops ripple={ripple}/>
       }
     </svg>
