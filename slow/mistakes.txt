@@ -343,8 +343,8 @@ shelf/store.stet, caught by shelf/store.tests
 
 a flower that makes way doesn't go back wet
 water/scene.stet, caught by shelf/floating.tests
-- if @pond.flower(flower.id) is not none { continue }
-+ if @pond.flowers.size > 0 { continue }
+- if made_way is some(flower) {
++ if made_way is some(flower) and flower.kept_as is none {
 
 an opening isn't saved until the flower is taken out
 shelf/store.stet, caught by shelf/gifts.tests

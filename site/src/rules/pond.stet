@@ -3,6 +3,7 @@ import ./design { Design }
 import ./floater { Floater }
 import ./petal { Step }
 import ./plane { Point, heading, point, within }
+import ./shelf { KeptId }
 
 pub const most_flowers = 6
 
@@ -54,15 +55,18 @@ pub fn Pond.has_room(self) -> Bool {
   @flowers.size < most_flowers or @flowers.any(it => it.bloom.is_open())
 }
 
-// Sets a flower down where there's most room, and returns its id. In a full pond, it replaces an
-// open one, or else is refused.
-pub fn Pond.float(edit self, design: Design, low_side: F64) -> Int? {
+// The id of a flower that has just been set down, and any that left to make room for it.
+pub data Arrival { id: Int, made_way: Floater? }
+
+// Sets a flower down where there's most room. In a full pond, it replaces an open one, or else is
+// refused.
+pub fn Pond.float(edit self, design: Design, low_side: F64) -> Arrival? {
   claim if old @flowers.size <= most_flowers { @flowers.size <= most_flowers }
   claim (result is none)
     == (old @flowers.size >= most_flowers and every it in old @flowers { not it.bloom.is_open() })
-  claim if result is some(id) {
+  claim if result is some(arrival) {
     @flowers.last() is some(newest)
-      and identical(newest, Floater(id, design, newest.position, low_side))
+      and identical(newest, Floater(arrival.id, design, newest.position, low_side))
   } else {
     identical(self, old self)
   }
@@ -80,10 +84,15 @@ pub fn Pond.float(edit self, design: Design, low_side: F64) -> Int? {
   }
 
   if not @has_room() { return none }
-  if @flowers.size >= most_flowers { @lift_out_at(@first_to_go()) }
+  made_way: Floater? = if @flowers.size >= most_flowers {
+    @lift_out_at(@first_to_go())
+  } else {
+    none
+  }
+
   id = @new_id()
   @flowers.push(Floater(id, design, @clearest_spot(), low_side))
-  id
+  Arrival { id, made_way }
 }
 
 // Of the open flowers, the oldest limp one goes first, or else the oldest.
@@ -94,12 +103,21 @@ fn Pond.first_to_go(self) -> Int {
 }
 
 pub fn Pond.lift_out(edit self, id: Int) {
-  if @flowers.find_where(it => it.id == id) is some(at) { @lift_out_at(at) }
+  if @flowers.find_where(it => it.id == id) is some(at) { _ = @lift_out_at(at) }
 }
 
-fn Pond.lift_out_at(edit self, at: Int) {
-  center = @flowers.remove(at).position
-  @ripple(center, :lifting_out)
+fn Pond.lift_out_at(edit self, at: Int) -> Floater {
+  flower = @flowers.remove(at)
+  @ripple(flower.position, :lifting_out)
+  flower
+}
+
+// The flowers go without a ripple, as if they had never been there.
+pub fn Pond.clear(edit self) { @flowers.clear() }
+
+// Notes which place on the shelf is a flower's own.
+pub fn Pond.give_place(edit self, id: Int, place: KeptId) {
+  if edit @flower(id) is some(flower) { flower.kept_as = place }
 }
 
 // The flowers keep their places between the banks.

@@ -35,7 +35,7 @@ test "a pond that's full of shut flowers refuses another, even if one of them is
   before = copy pond
   expect pond.float(Design(), 0.0) is none and pond == before
   pond.lift_out(pond.flowers[3].id)
-  expect pond.float(Design(), 0.0) is not none
+  expect pond.float(Design(), 0.0) is some(arrival) and arrival.made_way is none
 }
 
 test "a pond that's full of open flowers gives up a limp one before its oldest" {
@@ -43,9 +43,9 @@ test "a pond that's full of open flowers gives up a limp one before its oldest" 
   run(edit pond, 60)
   ids = pond.flowers.map(it => it.id)
   pond.flowers[2].bloom.drench(petal.full)
-  _ = pond.float(Design(), 0.0)
+  expect pond.float(Design(), 0.0)?.made_way?.id == ids[2]
   expect pond.flower(ids[2]) is none and pond.flower(ids[0]) is not none
-  _ = pond.float(Design(), 0.0)
+  expect pond.float(Design(), 0.0)?.made_way?.id == ids[0]
   expect pond.flower(ids[0]) is none and pond.flowers.size == most_flowers
 }
 
@@ -58,7 +58,7 @@ test "a flower that's dunked limp while it's shut gets to open, though the pond 
   pond.flowers[most_flowers - 1].bloom.drench(petal.full)
   _ = pond.float(Design(), 0.0)
   run(edit pond, 60)
-  expect pond.flower(unread)?.shows_message() == true
+  expect pond.flower(unread.id)?.shows_message() == true
   expect pond.flower(oldest) is none
 }
 

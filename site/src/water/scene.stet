@@ -8,6 +8,7 @@ import ../rules/examples
 import ../rules/frame { Frame }
 import ../rules/petal { Step, longest_step }
 import ../rules/plane { Point, point }
+import ../rules/pond { Arrival }
 import ../rules/shelf { KeptId }
 import ../rules/touch { Tool, Touch }
 import ../shelf/notices
@@ -97,16 +98,12 @@ fn advance(step: Step) {
   sound.plop_for_new_ripples(@pond)
 }
 
-// Returns false if the pond has no room.
-pub fn float(design: Design) -> Bool {
-  before = copy @pond.flowers
-  id = @pond.float(design, any_angle())
-  @was_refused = id is none
-  if @was_refused { return false }
-
-  // One may have made way.
-  for flower in before {
-    if @pond.flower(flower.id) is not none { continue }
+// Returns the flower's id on the pond, or none if there's no room.
+pub fn float(design: Design) -> Int? {
+  arrival = @pond.float(design, any_angle())
+  @was_refused = arrival is none
+  Arrival { id, made_way } = try arrival
+  if made_way is some(flower) {
     _ = store.put_back(flower) catch _ { notices.say_out_of_date() }
   }
 
@@ -116,30 +113,29 @@ pub fn float(design: Design) -> Bool {
   // If the screen is too short for all of both, it's the foot of the close-up that's left out.
   Window.scroll_into_view("close-up")
   Window.scroll_into_view("water")
-  true
+  id
 }
 
 // Returns false if the flower isn't dry on the shelf, or the pond has no room.
-pub fn float_kept(id: KeptId) -> Bool {
-  design = store.ready_to_float(id) else return false
-  if @kept_afloat.has(id) or not float(design) { return false }
-  give_newest_a_place(id)
+pub fn float_kept(place: KeptId) -> Bool {
+  design = store.ready_to_float(place) else return false
+  if @kept_afloat.has(place) { return false }
+  id = float(design) else return false
+  @pond.give_place(id, place)
   true
 }
-
-fn give_newest_a_place(id: KeptId) { @pond.flowers[@pond.flowers.size - 1].kept_as = id }
 
 // A gift has the pond to itself, if all that's there is the examples. It floats whether or not the
 // shelf has a place for it.
 pub fn float_gift(design: Design) -> Bool {
-  if not @has_floated_any { @pond.flowers.clear() }
-  if not float(design) { return false }
+  if not @has_floated_any { @pond.clear() }
+  id = float(design) else return false
   kept_as = store.keep_gift(design) catch why {
     notices.say_gift_not_kept(why)
     none
   }
 
-  if kept_as is some(id) { give_newest_a_place(id) }
+  if kept_as is some(place) { @pond.give_place(id, place) }
   true
 }
 

@@ -151,7 +151,7 @@ pub action carry_to(destination: Destination) {
 
   // Someone who opens it again meanwhile has changed their mind.
   if @step != :fold or not @draft.folding.is_shut() { return }
-  is_taken = if destination == :pond { scene.float(@draft) } else { keep() }
+  is_taken = if destination == :pond { scene.float(@draft) is not none } else { keep() }
   if not is_taken { return }
   start_another()
 
