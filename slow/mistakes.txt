@@ -32,18 +32,18 @@ water/close_up.stet, caught by water/close_up.tests
 + @crease.locate(point(0.0, -2.68))
 
 soggy paper doesn't crumple
-drawing/paper.stet, caught by water/scene.tests
+drawing/paper.stet, caught by water/gestures.tests
 - crumple={pose.crumple}
 + crumple={0}
 
 leaving the window doesn't let go
-water/scene.stet, caught by water/scene.tests
+water/scene.stet, caught by water/gestures.tests
 - Window.wait_for(["blur"])
 + Window.wait_for(["online"])
 
 a press doesn't pick a flower for the close-up
-water/scene.stet, caught by water/scene.tests
-- is some(flower) { watch(flower.id) }
+water/scene.stet, caught by water/gestures.tests
+- is some(flower) { watching.watch(flower.id) }
 + is some(flower) { _ = flower.id }
 
 every sheet shows the outer one's stain
@@ -127,12 +127,12 @@ rules/pose.stet, caught by rules/pose.tests
 + .abs()
 
 the right button uses the tool too
-water/scene.stet, caught by water/scene.tests
+water/scene.stet, caught by water/gestures.tests
 - if event.button != 0 { return }
 + if event.button < 0 { return }
 
 lifting one finger lets go of both
-water/scene.stet, caught by water/scene.tests
+water/scene.stet, caught by water/gestures.tests
 - { _ = @touches.swap_remove(event.id) }
 + { if event.id >= 0 { @touches = Map() } }
 
@@ -157,17 +157,17 @@ rules/touch.stet, caught by rules/touch.tests
 + (:splash, _) => pond.splash(plane.point(-at.x, at.y))
 
 the left arrow nudges right
-water/scene.stet, caught by water/scene.tests
+water/scene.stet, caught by water/gestures.tests
 - "ArrowLeft" => shove(id, point(-1.0, 0.0))
 + "ArrowLeft" => shove(id, point(1.0, 0.0))
 
 Space does nothing on a flower
-water/scene.stet, caught by water/scene.tests
+water/scene.stet, caught by water/gestures.tests
 - "Enter" | " " => use_tool_on(id)
 + "Enter" => use_tool_on(id)
 
 a ripple is drawn away from the finger
-water/water.stet, caught by water/scene.tests
+water/water.stet, caught by water/gestures.tests
 - paths.translate(in_picture(ripple.center))
 + paths.translate(in_picture(-ripple.center))
 
@@ -272,7 +272,7 @@ drawing/secrets.stet, caught by drawing/secrets.tests
 + for i, line in @lines if i < 3 key i {
 
 the pond makes up the time that its tab was hidden
-water/scene.stet, caught by water/scene.tests
+water/scene.stet, caught by water/gestures.tests
 - to_int_clamped(0, 250)
 + to_int_clamped(0, 250_000)
 
@@ -298,13 +298,13 @@ workshop/craft.stet, caught by water/full_pond.tests
 
 a refused gift's offer closes
 post.stet, caught by water/full_pond.tests
-- and not scene.float_gift(design) { return }
-+ { _ = scene.float_gift(design) }
+- and not floating.float_gift(design) { return }
++ { _ = floating.float_gift(design) }
 
 a flower that's still shut takes the caption when it's touched
-water/scene.stet, caught by water/afloat.tests
-- @pond.flower(id)?.shows_message() == true
-+ @pond.flower(id)?.design.secret == :message
+water/watching.stet, caught by water/afloat.tests
+- if flower.shows_message() {
++ if flower.design.secret == :message {
 
 the pond isn't told where the tools are
 water/scene.stet, caught by water/afloat.tests
@@ -342,7 +342,7 @@ shelf/store.stet, caught by shelf/store.tests
 +   fresh = if Storage.keys(area).size > 3 { copy @shelf } else { read_shelf() }
 
 a flower that makes way doesn't go back wet
-water/scene.stet, caught by shelf/floating.tests
+water/floating.stet, caught by shelf/floating.tests
 - if made_way is some(flower) {
 + if made_way is some(flower) and flower.kept_as is none {
 
@@ -417,7 +417,7 @@ water/sound.stet, caught by water/sound.tests
 + turn > first_turn + 99 and bloom
 
 Lift out never asks
-water/scene.stet, caught by proof
+water/lifting.stet, caught by proof
 - or not flower.hides_message()
 + or not flower.shows_message()
 
@@ -427,9 +427,9 @@ shelf/store.stet, caught by proof
 + fresh.get(flower.kept_as) else return flower.kept_as is not none
 
 Lift out's yes takes whichever flower is in the close-up
-water/scene.stet, caught by water/lifting.tests
+water/lifting.stet, caught by water/lifting.tests
 - if is_agreed { take_off(id) }
-+ if is_agreed { take_off(@watched?.id else id) }
++ if is_agreed { take_off(scene.pond.flowers.last()?.id else id) }
 
 a shut flower is folded afresh as the page starts
 workshop/craft.stet, caught by workshop/secret.tests

@@ -10,7 +10,7 @@ import ./rules/pose { Camera }
 import ./shelf/notices { ShelfRefusal }
 import ./shelf/store
 import ./water/refusal { Refusal }
-import ./water/scene
+import ./water/floating
 
 const prefix = "flower="
 
@@ -60,7 +60,7 @@ view Receiving(text: Str) {
   live gift = code.decode(text).map(it => it.folded_shut())
 
   fn finish() {
-    if @gift is some(design) and not scene.float_gift(design) { return }
+    if @gift is some(design) and not floating.float_gift(design) { return }
     router.replace("/")
   }
 

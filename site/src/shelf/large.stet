@@ -3,6 +3,7 @@ import icons { Icon }
 import widgets/dialog
 import ../post
 import ../rules/shelf { Kept }
+import ../water/floating
 import ../water/refusal { Refusal }
 import ../water/scene
 import ../words
@@ -63,7 +64,7 @@ pub view Large(kept: Kept, on.close) {
             <button
               class="primary"
               disabled={kept.seconds_left(store.now) > 0}
-              on.click={if scene.float_kept(kept.id) { on.close() }}
+              on.click={if floating.float_kept(kept.id) { on.close() }}
             >
               <Icon name={icons.waves}/>"Float"
             </button>

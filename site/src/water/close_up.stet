@@ -13,7 +13,9 @@ import ../rules/pile { Fold, Pile }
 import ../rules/plane { point }
 import ../words
 import ./afloat { damp_of }
+import ./lifting
 import ./scene
+import ./watching
 
 // Why the last press on a petal couldn't help.
 data Excuse { flower_id: Int, text: Text }
@@ -54,7 +56,7 @@ action show_excuse(latest: Excuse) {
 
 pub view CloseUp() {
   <section id="close-up" class="close-up" aria-label="Close-up" tabindex="-1">
-    if scene.watched is some(flower) {
+    if watching.watched is some(flower) {
       <Sheets key={flower.id} flower={flower}/>
       <Report flower={flower}/>
     } else {
@@ -72,13 +74,13 @@ view Report(flower: Floater) {
         <h2>{words.flower_name(flower.design)}</h2>
         <span class="sogginess">{condition.of(@bloom).name}</span>
       </div>
-      <button class="ghost small keep" on.click={scene.keep(flower.id)}>
+      <button class="ghost small keep" on.click={lifting.keep(flower.id)}>
         <Icon name={icons.bookmark}/>"Keep"
       </button>
       <button class="ghost small" aria-label="Send a copy" on.click={post.send(flower.design)}>
         <Icon name={icons.send}/><span>"Send"</span>
       </button>
-      <button class="ghost small" aria-label="Lift out" on.click={scene.lift_out(flower.id)}>
+      <button class="ghost small" aria-label="Lift out" on.click={lifting.lift_out(flower.id)}>
         <Icon name={icons.arrow_up_from_line}/><span>"Lift out"</span>
       </button>
     </header>

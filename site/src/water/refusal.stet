@@ -1,8 +1,8 @@
 // Says why a flower wasn't floated, beside the button that was pressed.
-import ./scene
+import ./floating
 
 pub view Refusal() {
-  if scene.is_refusing {
+  if floating.is_refusing {
     <p role="alert">"The pond is full. Wait for a flower to open."</p>
   }
 }

@@ -1,7 +1,6 @@
 // The pond as it is now, and the clock that moves it.
 import math { tau }
 import page
-import widgets/dialog
 import ../rules/bloom { Hindrance }
 import ../rules/design { Design }
 import ../rules/examples
@@ -14,6 +13,7 @@ import ../rules/touch { Tool, Touch }
 import ../shelf/notices
 import ../shelf/store
 import ./sound
+import ./watching
 
 pub var box = Frame { width: 900.0, height: 620.0, tools_height: 82.0 }
 pub var pond = examples.welcoming_pond(@box)
@@ -24,22 +24,6 @@ var is_calm = Window.matches_media("(prefers-reduced-motion: reduce)")
 // The time for what's only decoration, which stands still for someone who has asked for less
 // motion.
 pub live idle_seconds = if @is_calm { 0.0 } else { @pond.seconds }
-
-var has_floated_any = false
-var touched_last: Int? = none
-
-var was_refused = false
-
-// This lasts from when a flower is refused until there's room for it.
-pub live is_refusing = @was_refused and not @pond.has_room()
-
-// The flower that's in the close-up.
-pub live watched = @pond.flowers.first_where(it => it.id == @touched_last) else @pond.flowers.last()
-
-var captioned_last: Int? = none
-
-// The open flower whose message is written out on the water. No other takes over when it goes.
-pub live captioned = @pond.flowers.first_where(it => it.id == @captioned_last)
 
 // The kept flowers that are on this tab's pond.
 pub live kept_afloat: List<KeptId> = @pond.flowers.filter_map(it => it.kept_as)
@@ -89,7 +73,7 @@ fn advance(step: Step) {
   for at, flower in @pond.flowers {
     if flower.bloom.free_count == free_before[at] { continue }
     sound.chime_for(flower.bloom, free_before[at])
-    if flower.shows_message() { @captioned_last = flower.id }
+    watching.offer_caption(flower)
     if flower.bloom.is_open() {
       store.note_opening(flower) catch _ { notices.say_out_of_date() }
     }
@@ -98,91 +82,14 @@ fn advance(step: Step) {
   sound.plop_for_new_ripples(@pond)
 }
 
-// Returns the flower's id on the pond, or none if there's no room.
-pub fn float(design: Design) -> Int? {
-  arrival = @pond.float(design, any_angle())
-  @was_refused = arrival is none
-  Arrival { id, made_way } = try arrival
-  if made_way is some(flower) {
-    _ = store.put_back(flower) catch _ { notices.say_out_of_date() }
-  }
+// Returns none if there's no room.
+pub fn float(design: Design) -> Arrival? { @pond.float(design, any_angle()) }
 
-  @touched_last = id
-  @has_floated_any = true
+pub fn give_place(id: Int, place: KeptId) { @pond.give_place(id, place) }
 
-  // If the screen is too short for all of both, it's the foot of the close-up that's left out.
-  Window.scroll_into_view("close-up")
-  Window.scroll_into_view("water")
-  id
-}
+pub fn lift_out(id: Int) { @pond.lift_out(id) }
 
-// Returns false if the flower isn't dry on the shelf, or the pond has no room.
-pub fn float_kept(place: KeptId) -> Bool {
-  design = store.ready_to_float(place) else return false
-  if @kept_afloat.has(place) { return false }
-  id = float(design) else return false
-  @pond.give_place(id, place)
-  true
-}
-
-// A gift has the pond to itself, if all that's there is the examples. It floats whether or not the
-// shelf has a place for it.
-pub fn float_gift(design: Design) -> Bool {
-  if not @has_floated_any { @pond.clear() }
-  id = float(design) else return false
-  kept_as = store.keep_gift(design) catch why {
-    notices.say_gift_not_kept(why)
-    none
-  }
-
-  if kept_as is some(place) { @pond.give_place(id, place) }
-  true
-}
-
-fn watch(id: Int) {
-  @touched_last = id
-  if @pond.flower(id)?.shows_message() == true { @captioned_last = id }
-}
-
-// Moves a flower to the shelf, or leaves it afloat if that refuses it.
-pub fn keep(id: Int) {
-  if pause.running { return }
-  flower = @pond.flower(id) else return
-  store.keep_from_pond(flower) catch why { return notices.say_refused(why) }
-  take_off(id)
-  notices.say_kept()
-}
-
-// A flower goes back to its place on the shelf, and is discarded if it has none.
-pub action lift_out(id: Int) {
-  skip if running
-
-  if pause.running { return }
-  flower = @pond.flower(id) else return
-  has_place = store.put_back(flower) catch why { return notices.say_refused(why) }
-  is_agreed = has_place
-    or not flower.hides_message()
-    or await dialog.confirm(
-      "Lift out this flower?",
-      detail: "It hasn’t opened yet, and isn’t on the shelf, so its message will be lost.",
-      accept: "Lift it out",
-      is_destructive: true,
-    )
-
-  if is_agreed { take_off(id) }
-}
-
-fn take_off(id: Int) {
-  @pond.lift_out(id)
-  pause()
-}
-
-// Another flower comes to the close-up, and the second half of a double click shouldn't take it.
-action pause() {
-  restart if running
-
-  await sleep(500ms)
-}
+pub fn clear() { @pond.clear() }
 
 // Returns why the flick can't help, if it can't.
 pub fn flick(id: Int, at: Int) -> Hindrance? {
@@ -201,7 +108,7 @@ pub fn press_paper(id: Int) { @pressed_paper = id }
 pub fn press(event: PointerEvent) {
   drawn = @pressed_paper.take()
   if event.button != 0 { return }
-  if @pond.flower_at(spot_of(event), drawn) is some(flower) { watch(flower.id) }
+  if @pond.flower_at(spot_of(event), drawn) is some(flower) { watching.watch(flower.id) }
   @touches[event.id] = touch.begin(edit @pond, @tool, spot_of(event), drawn: drawn)
 }
 
@@ -231,7 +138,7 @@ pub fn press_key(id: Int, event: KeyEvent) {
   }
 
   // The focus alone doesn't pick a flower, since Tab passes over others on its way to the close-up.
-  watch(id)
+  watching.watch(id)
   event.prevent_default()
 }
 

@@ -1,12 +1,13 @@
 // The picture of the pond.
 import ../drawing/paths
 import ../rules/frame { in_picture, tilt }
+import ../rules/plane
 import ../rules/pond { Ripple }
 import ./afloat { Afloat, Bleed, Caption }
 import ./scene
 import ./scenery { Bed, Fish, LilyPads }
 import ./tools { Tools }
-import ../rules/plane
+import ./watching
 
 // The drops of a splash are in the air for this long.
 const flight_seconds = 0.6
@@ -36,7 +37,7 @@ pub view Water() {
         <Drops ripple={ripple}/>
       }
     </svg>
-    if scene.captioned is some(flower) { <Caption key={flower.id} flower={flower}/> }
+    if watching.captioned is some(flower) { <Caption key={flower.id} flower={flower}/> }
     <Tools/>
   </div>
 }

@@ -6,7 +6,7 @@ import ../rules/shapes { Shape }
 import ../rules/supplies { Dye, Message, Paper, Secret }
 import ../shelf/notices
 import ../shelf/store { Refusal }
-import ../water/scene
+import ../water/floating
 import ./saving
 
 pub table Step | label: Str {
@@ -151,7 +151,7 @@ pub action carry_to(destination: Destination) {
 
   // Someone who opens it again meanwhile has changed their mind.
   if @step != :fold or not @draft.folding.is_shut() { return }
-  is_taken = if destination == :pond { scene.float(@draft) is not none } else { keep() }
+  is_taken = if destination == :pond { floating.float(@draft) } else { keep() }
   if not is_taken { return }
   start_another()
 
