@@ -37,12 +37,12 @@ drawing/paper.stet, caught by water/gestures.tests
 + crumple={0}
 
 leaving the window doesn't let go
-water/scene.stet, caught by water/gestures.tests
+water/gestures.stet, caught by water/gestures.tests
 - Window.wait_for(["blur"])
 + Window.wait_for(["online"])
 
 a press doesn't pick a flower for the close-up
-water/scene.stet, caught by water/gestures.tests
+water/gestures.stet, caught by water/gestures.tests
 - is some(flower) { watching.watch(flower.id) }
 + is some(flower) { _ = flower.id }
 
@@ -127,12 +127,12 @@ rules/pose.stet, caught by rules/pose.tests
 + .abs()
 
 the right button uses the tool too
-water/scene.stet, caught by water/gestures.tests
+water/gestures.stet, caught by water/gestures.tests
 - if event.button != 0 { return }
 + if event.button < 0 { return }
 
 lifting one finger lets go of both
-water/scene.stet, caught by water/gestures.tests
+water/gestures.stet, caught by water/gestures.tests
 - { _ = @touches.swap_remove(event.id) }
 + { if event.id >= 0 { @touches = Map() } }
 
@@ -157,14 +157,14 @@ rules/touch.stet, caught by rules/touch.tests
 + (:splash, _) => pond.splash(plane.point(-at.x, at.y))
 
 the left arrow nudges right
-water/scene.stet, caught by water/gestures.tests
-- "ArrowLeft" => shove(id, point(-1.0, 0.0))
-+ "ArrowLeft" => shove(id, point(1.0, 0.0))
+water/gestures.stet, caught by water/gestures.tests
+- "ArrowLeft" => scene.shove(id, point(-1.0, 0.0))
++ "ArrowLeft" => scene.shove(id, point(1.0, 0.0))
 
 Space does nothing on a flower
-water/scene.stet, caught by water/gestures.tests
-- "Enter" | " " => use_tool_on(id)
-+ "Enter" => use_tool_on(id)
+water/gestures.stet, caught by water/gestures.tests
+- "Enter" | " " => scene.use_tool_on(id, @tool)
++ "Enter" => scene.use_tool_on(id, @tool)
 
 a ripple is drawn away from the finger
 water/water.stet, caught by water/gestures.tests
@@ -272,7 +272,7 @@ drawing/secrets.stet, caught by drawing/secrets.tests
 + for i, line in @lines if i < 3 key i {
 
 the pond makes up the time that its tab was hidden
-water/scene.stet, caught by water/gestures.tests
+water/clock.stet, caught by water/clock.tests
 - to_int_clamped(0, 250)
 + to_int_clamped(0, 250_000)
 

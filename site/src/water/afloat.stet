@@ -8,6 +8,8 @@ import ../rules/frame { in_picture, tilt }
 import ../rules/petal { full }
 import ../rules/pose { Camera }
 import ../words
+import ./clock
+import ./gestures
 import ./scene
 
 pub fn damp_of(flower: Floater) -> Damp {
@@ -27,7 +29,7 @@ fn opacity_of(flower: Floater) -> F64 {
 
 pub view Afloat(flower: Floater) {
   live sway =
-    (scene.idle_seconds * 1.3 + F64(flower.id) * 1.7).sin() * (1.0 - 0.7 * sogginess_of(flower))
+    (clock.idle_seconds * 1.3 + F64(flower.id) * 1.7).sin() * (1.0 - 0.7 * sogginess_of(flower))
   live height = flower.height + 5.0 * @sway
   live nearness = (1.0 + @height / 700.0).to_fixed(4)
   live camera = Camera { spin: flower.spin, tilt: tilt + 0.03 * @sway + flower.rise_speed / 1500.0 }
@@ -41,8 +43,8 @@ pub view Afloat(flower: Floater) {
     aria-label={words.flower_name(flower.design)}
     transform="{paths.translate(in_picture(flower.position, height: @height))} scale({@nearness})"
     opacity={opacity_of(flower).to_fixed(2)}
-    on.pointerdown={scene.press_paper(flower.id)}
-    on.keydown={scene.press_key(flower.id, event)}
+    on.pointerdown={gestures.press_paper(flower.id)}
+    on.keydown={gestures.press_key(flower.id, event)}
   >
     if damp_of(flower) is :partly(id, _) {
       for sheet in 0..flower.design.folding.sheets {
@@ -52,7 +54,7 @@ pub view Afloat(flower: Floater) {
     <ellipse class="focus" rx={@ring} ry={@ring * tilt.cos()}/>
     <Flower
       design={flower.design}
-      poses={pose.poses_of(flower.bloom, scene.idle_seconds)}
+      poses={pose.poses_of(flower.bloom, clock.idle_seconds)}
       camera={@camera}
       damp={damp_of(flower)}
     />

@@ -1,9 +1,7 @@
-import test_tabs { BrowserTab, becomes_true, css, wait }
+import test_tabs { BrowserTab, css, wait }
 import ../helpers/acting { lift_out, press_on }
 import ../helpers/opening { open_page, open_touch_screen, open_with_gift }
-import ../helpers/reading {
-  corners_of, matrix_of, newest, numbers_in, opacity, position, shut_sides,
-}
+import ../helpers/reading { corners_of, matrix_of, newest, numbers_in, opacity, position }
 
 with test_tabs
 
@@ -186,18 +184,4 @@ test "each arrow nudges a flower its own way, and Space uses the tool as Enter d
   tab.click("Splash")
   tab.press_in("Sky flower", "space")
   expect tab.texts(css(".sogginess")) == ["wet"]
-}
-
-test "the pond waits while its tab is hidden, so that nobody misses an opening" {
-  set_time_limit(120s)
-  tab = open_with_gift("16110.0000000..")
-  wait(1s)
-  tab.hide()
-  wait(1m)
-  tab.show()
-
-  // The first frames are the ones that would make up for lost time.
-  wait(600ms)
-  expect tab.is_visible("None has come free yet") and shut_sides(tab, ".afloat", 0).size == 6
-  expect becomes_true(20s, () => tab.is_visible("Wide open! There’s a sun inside."))
 }

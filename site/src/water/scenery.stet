@@ -2,6 +2,7 @@
 import ../drawing/paths
 import ../rules/frame { in_picture, tilt }
 import ../rules/plane { Point, point }
+import ./clock
 import ./scene
 
 // The net of light on the bed is noise that's kept only along its valleys.
@@ -25,7 +26,7 @@ fn fish_position(fish: Int, seconds: F64) -> Point {
 }
 
 pub view Fish(fish: Int) {
-  live seconds = scene.idle_seconds
+  live seconds = clock.idle_seconds
   live at = fish_position(fish, @seconds)
   live ahead = fish_position(fish, @seconds + 0.5) - @at
   live wag = (@seconds * 3.4 + F64(fish)).sin()

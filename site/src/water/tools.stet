@@ -1,14 +1,14 @@
 // The buttons that float over the pond.
 import icons { Icon }
 import ../rules/touch { Tool }
-import ./scene
+import ./gestures
 import ./sound
 
 pub view Tools() {
   <div class="tools">
     <div role="group" aria-label="What a touch does">
       for tool in Tool.all {
-        <button aria-pressed={tool == scene.tool} on.click={scene.pick_tool(tool)}>
+        <button aria-pressed={tool == gestures.tool} on.click={gestures.pick_tool(tool)}>
           match tool {
             :nudge => <Icon name={icons.pointer}/>
             :splash => <Icon name={icons.droplets}/>
@@ -18,7 +18,7 @@ pub view Tools() {
         </button>
       }
     </div>
-    <p>{scene.tool.hint}</p>
+    <p>{gestures.tool.hint}</p>
   </div>
   <button class="sound" aria-label="Sound" aria-pressed={sound.is_on} on.click={sound.toggle()}>
     if sound.is_on { <Icon name={icons.volume_2}/> } else { <Icon name={icons.volume_x}/> }

@@ -1,9 +1,11 @@
-// The picture of the pond.
+// The picture of the pond, which is fitted to the window.
+import page
 import ../drawing/paths
-import ../rules/frame { in_picture, tilt }
+import ../rules/frame { Frame, in_picture, tilt }
 import ../rules/plane
 import ../rules/pond { Ripple }
 import ./afloat { Afloat, Bleed, Caption }
+import ./gestures
 import ./scene
 import ./scenery { Bed, Fish, LilyPads }
 import ./tools { Tools }
@@ -12,6 +14,20 @@ import ./watching
 // The drops of a splash are in the air for this long.
 const flight_seconds = 0.6
 
+task fit_the_window {
+  loop {
+    await next_draw()
+    if (page.rect("#water"), page.rect(".tools")) is (some(rect), some(tools))
+        and rect.width > 0.0
+        and rect.height > 0.0 {
+      tools_height = tools.y + tools.height - rect.y
+      scene.resize(Frame { width: rect.width, height: rect.height, tools_height })
+    }
+
+    await Window.wait_for(["resize"])
+  }
+}
+
 pub view Water() {
   live corner = scene.box.corner()
   live view_box = "{-@corner.x} {-@corner.y} {2.0 * @corner.x} {2.0 * @corner.y}"
@@ -19,14 +35,14 @@ pub view Water() {
   <div id="water">
     <Bed/>
     <svg
-      class="surface tool-{scene.tool.name}"
+      class="surface tool-{gestures.tool.name}"
       viewBox={@view_box}
       role="group"
       aria-label="The water"
-      on.pointerdown={scene.press(event)}
-      on.pointermove={scene.move(event)}
-      on.pointerup={scene.release(event)}
-      on.pointercancel={scene.release(event)}
+      on.pointerdown={gestures.press(event)}
+      on.pointermove={gestures.move(event)}
+      on.pointerup={gestures.release(event)}
+      on.pointercancel={gestures.release(event)}
     >
       for fish in 0..3 { <Fish fish={fish}/> }
       for flower in scene.pond.flowers if flower.bloom.sogginess > 0 { <Bleed flower={flower}/> }

@@ -80,17 +80,6 @@ test "the sound is off until it's asked for, and the pond goes on with it" {
   expect tab.browser_messages().is_empty()
 }
 
-test "the fish keep still for someone who has asked for less motion" {
-  is_reduced = each(false, true)
-  tab = open_page()
-  tab.set_reduced_motion(is_reduced)
-  tab.reload()
-  wait(1s)
-  before = tab.attribute(css(".fish-0"), "transform")
-  wait(1s)
-  expect (tab.attribute(css(".fish-0"), "transform") == before) == is_reduced
-}
-
 test "the inner sheet shows no stain until water has soaked through the outer one" {
   tab = open_page()
   for label in ["3. Fold", "Fold the rest"] { tab.click(label) }
