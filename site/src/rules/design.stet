@@ -165,3 +165,8 @@ pub fn Design.folded_shut(take self) -> Design {
   @folding.fold_the_rest()
   self
 }
+
+pub fn Design.unfolded(take self) -> Design {
+  @folding.unfold_to(0)
+  self
+}

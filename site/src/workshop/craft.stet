@@ -1,4 +1,5 @@
 // The flower that's being made, and what can be done to it.
+import ../post
 import ../rules/design { Design, SheetCount }
 import ../rules/hands { Hands }
 import ../rules/layout { Level, Place, Sides }
@@ -38,17 +39,25 @@ pub live shown_order: List<Place> = if @step == :fold { @draft.folding.order } e
 
 pub var hands = Hands(@shown_order)
 
+// Every flower comes to the table through this, and its callers choose only the flower and the
+// step. The step is what keeps a surprise: at Fold a shut flower is shut from its first frame, and
+// at Cut or Hide it lies open with its secret showing.
+fn put_on_table(design: Design, at: Step) {
+  @draft = design
+  go_to(at)
+  settle_hands()
+}
+
+// The petals are at once where they belong, and aren't seen to move there.
+fn settle_hands() { @hands = Hands(@shown_order) }
+
+// The step at which the page starts.
 fn first_step(design: Design) -> Step {
   if design.folding.is_shut() { :fold } else { :cut }
 }
 
 task recover_draft {
-  if await saving.recover() is some(design) {
-    @draft = design
-    @step = first_step(design)
-    @hands = Hands(@shown_order)
-  }
-
+  if await saving.recover() is some(design) { put_on_table(design, first_step(design)) }
   @is_up_to_date = true
 }
 
@@ -60,14 +69,13 @@ task save_draft {
   if @draft != saving.saved { saving.save(@draft) }
 }
 
-// A shut flower is shown shut, unless it hides just what someone has opened it to see in this tab.
+// Another tab has changed the flower. This one stays at its step, unless that would open a shut
+// flower on a secret that nobody here has opened it to see.
 pub fn take_up_saved() {
-  is_seen = @draft.folding.is_shut()
-    and (@draft.secret, @draft.message) == (saving.saved.secret, saving.saved.message)
-  @draft = saving.saved
-  if @draft.folding.is_shut() and not is_seen { @step = :fold }
-  @hands = Hands(@shown_order)
-  @is_too_soon = false
+  design = saving.saved
+  is_seen =
+    @draft.folding.is_shut() and (@draft.secret, @draft.message) == (design.secret, design.message)
+  put_on_table(design, if design.folding.is_shut() and not is_seen { :fold } else { @step })
 }
 
 task move_hands {
@@ -90,7 +98,7 @@ pub fn resize(sides: Sides, sheets: SheetCount) {
   @draft.resize(sides, sheets)
 
   // The hands may still be holding petals that have now gone.
-  @hands = Hands()
+  settle_hands()
 }
 
 pub fn pick_sheet(level: Level) { @picked_sheet = level }
@@ -126,16 +134,15 @@ pub fn fold_the_rest() {
   @draft.folding.fold_the_rest()
 }
 
-// Nobody waits for the hands, since the sender may leave the table at any moment.
-pub fn shut_at_once() {
-  go_to(:fold)
-  fold_the_rest()
-  @hands = Hands(@shown_order)
-}
-
 pub fn unfold_to(kept: Int) {
   @is_too_soon = false
   @draft.folding.unfold_to(max(kept, 0))
+}
+
+// Send it doesn't wait for the hands, since the sender may leave the table at any moment.
+pub fn send() {
+  put_on_table(@draft.folded_shut(), :fold)
+  post.send(@draft)
 }
 
 pub type Destination = pond | shelf
@@ -169,6 +176,12 @@ fn keep() -> Bool {
   true
 }
 
+// The next flower is cut like the last, but mustn't give away its message.
+fn start_another() {
+  secret = if @draft.secret == :message { Secret.sun } else { @draft.secret }
+  put_on_table(Design { ..@draft.unfolded(), secret, message: "" }, :cut)
+}
+
 // Whether there's anything to lose by putting another flower on the table.
 pub fn has_work() -> Bool {
   not @draft.message.is_blank() or not @draft.folding.order.is_empty()
@@ -176,10 +189,7 @@ pub fn has_work() -> Bool {
 
 // Replaces the table's flower with an unfolded copy of this one.
 pub fn refold(design: Design) {
-  @draft = design
-  unfold_to(0)
-  @hands = Hands()
-  @step = :fold
+  put_on_table(design.unfolded(), :fold)
   @refusal = none
   show_table()
 }
@@ -190,12 +200,3 @@ pub fn show_table() {
 }
 
 pub fn forget_refusal() { @refusal = none }
-
-// The next flower is cut like the last, but mustn't give away its message.
-fn start_another() {
-  unfold_to(0)
-  @draft.message = ""
-  if @draft.secret == :message { @draft.secret = :sun }
-  @hands = Hands()
-  @step = :cut
-}

@@ -1,7 +1,6 @@
 // The craft table, where a flower is cut, given its secret and folded.
 import icons { Icon }
 import widgets/tabs
-import ../post
 import ../shelf/notices { ShelfRefusal }
 import ../water/refusal { Refusal }
 import ./craft { Step }
@@ -37,14 +36,7 @@ pub view Workshop() {
         <Icon name={icons.waves}/>"Float it"
       </button>
       <button on.click={craft.carry_to(:shelf)}><Icon name={icons.bookmark}/>"Keep it"</button>
-      <button
-        on.click={
-          craft.shut_at_once()
-          post.send(craft.draft)
-        }
-      >
-        <Icon name={icons.send}/>"Send it"
-      </button>
+      <button on.click={craft.send()}><Icon name={icons.send}/>"Send it"</button>
     </footer>
   </section>
 }
