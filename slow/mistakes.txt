@@ -243,8 +243,8 @@ rules/code.stet, caught by rules/code.tests
 
 what's put aside isn't saved
 workshop/saving.stet, caught by workshop/workshop.tests
-- code.encode_whole(design)
-+ code.encode(design)
+- code.encode_whole(draft)
++ code.encode(draft)
 
 a full pond gives up a limp flower that's still shut
 rules/pond.stet, caught by proof

@@ -16,8 +16,10 @@ pub table Step | label: Str {
   fold         | "Fold"
 }
 
+live saved = saving.saved_flower(on.outside_change: take_up_saved())
+
 // Every tab has the same flower on its table.
-pub var draft = saving.saved
+pub var draft = @saved.design
 pub var step = first_step(@draft)
 
 // Until this is true, the flower may be from before a crash, with a message that was since cleared.
@@ -57,7 +59,7 @@ fn first_step(design: Design) -> Step {
 }
 
 task recover_draft {
-  if await saving.recover() is some(design) { put_on_table(design, first_step(design)) }
+  if await @saved.recover() is some(design) { put_on_table(design, first_step(design)) }
   @is_up_to_date = true
 }
 
@@ -66,13 +68,13 @@ task save_draft {
   restart on @draft
 
   // To save what came from another tab could undo a newer change there.
-  if @draft != saving.saved { saving.save(@draft) }
+  if @draft != @saved.design { @saved.save(@draft) }
 }
 
 // Another tab has changed the flower. This one stays at its step, unless that would open a shut
 // flower on a secret that nobody here has opened it to see.
-pub fn take_up_saved() {
-  design = saving.saved
+fn take_up_saved() {
+  design = @saved.design
   is_seen =
     @draft.folding.is_shut() and (@draft.secret, @draft.message) == (design.secret, design.message)
   put_on_table(design, if design.folding.is_shut() and not is_seen { :fold } else { @step })

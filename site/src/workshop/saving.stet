@@ -9,30 +9,53 @@ import json { Json }
 import storage
 import ../rules/code
 import ../rules/design { Design }
-import ./craft
 
 const backup_key = "paper-lotuses.draft-backup"
 
 data Backup { saves: Int, flower: Text }
 Backup is Json { is_saved = true }
 
-live flower =
-  storage.slot<Text>("paper-lotuses.draft", "", on.outside_change: craft.take_up_saved())
-
 live saves = storage.slot<Int>("paper-lotuses.draft-saves", 0, shows_notice: false)
-
-pub live saved = design_of(@flower.value)
 
 fn design_of(text: Str) -> Design { code.decode(text) else Design() }
 
-pub fn save(design: Design) {
-  @saves.read_again()
-  put(Backup { saves: @saves.value + 1, flower: code.encode_whole(design) })
+// `on.outside_change` is called when another tab has saved a flower.
+pub helper saved_flower(on.outside_change) {
+  live flower =
+    storage.slot<Text>("paper-lotuses.draft", "", on.outside_change: on.outside_change())
+
+  pub live design = design_of(@flower.value)
+
+  pub fn save(draft: Design) {
+    @saves.read_again()
+    put(@flower, Backup { saves: @saves.value + 1, flower: code.encode_whole(draft) })
+  }
+
+  // Puts back any flower that a crash has taken, and returns it.
+  pub fn recover() -> Design? {
+    text = match await Storage.get_file(backup_key) {
+      :found(file) => try await Files.read_text(file)
+      :missing => ""
+      :failed(_) => return none
+    }
+
+    backup = json.try_decode<Backup>(text) else Backup { saves: 0, flower: "" }
+    if backup.saves > @saves.value {
+      put(@flower, backup)
+      return design_of(backup.flower)
+    }
+
+    // The page may have been closed before its last backup was written.
+    latest = Backup { saves: @saves.value, flower: @flower.value }
+    if backup != latest { back_up(latest) }
+    none
+  }
 }
 
+// This is outside the helper so that the claim in app.stet on who writes to storage can name it.
 // The count goes second, so that it never vouches for an older flower.
-fn put(latest: Backup) {
-  @flower.set(latest.flower)
+fn put(flower: storage.slot<Text>, latest: Backup) {
+  flower.set(latest.flower)
   @saves.set(latest.saves)
   back_up(latest)
 }
@@ -41,24 +64,4 @@ action back_up(latest: Backup) {
   overlap if running
 
   _ = await Storage.set_file(backup_key, File([json.encode(latest)], "draft.json"))
-}
-
-// Puts back any flower that a crash has taken, and returns it.
-pub fn recover() -> Design? {
-  text = match await Storage.get_file(backup_key) {
-    :found(file) => try await Files.read_text(file)
-    :missing => ""
-    :failed(_) => return none
-  }
-
-  backup = json.try_decode<Backup>(text) else Backup { saves: 0, flower: "" }
-  if backup.saves > @saves.value {
-    put(backup)
-    return design_of(backup.flower)
-  }
-
-  // The page may have been closed before its last backup was written.
-  latest = Backup { saves: @saves.value, flower: @flower.value }
-  if backup != latest { back_up(latest) }
-  none
 }
