@@ -19,7 +19,8 @@ claim before store.throw_away(_) { dialog.confirm returned true }
 claim never uses Storage.set except [store.save, store.throw_away, saving.put, saving.back_up]
 
 // A message that has yet to be read is taken off the pond only if its flower has been saved on the
-// shelf, or someone has agreed to lose it.
+// shelf, or someone has agreed to lose it. This spells out what a message is, so that a slip in
+// `Design.has_message` can't change the claim along with the code.
 claim before Pond.lift_out(water, id) {
   if water.flowers.first_where(it => it.id == id) is some(flower)
       and flower.design.secret == :message

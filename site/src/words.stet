@@ -55,10 +55,7 @@ pub fn why_no_flick(at: Int, hindrance: Hindrance) -> Text {
 }
 
 fn discovery(design: Design) -> Text {
-  if design.secret != :message { return "There’s a {design.secret.name} inside." }
-  if design.message.is_blank() {
-    "There’s a heart inside."
-  } else {
-    "It says “{design.message.trim()}”"
-  }
+  if design.has_message() { return "It says “{design.message.trim()}”" }
+  picture = if design.secret == :message { "heart" } else { design.secret.name }
+  "There’s a {picture} inside."
 }

@@ -139,6 +139,10 @@ pub fn Design.new() -> Design {
   }
 }
 
+// Whether its secret is a written message. A blank one is drawn as a heart, and one that was put
+// aside for a picture isn't in the flower.
+pub fn Design.has_message(self) -> Bool { @secret == :message and not @message.is_blank() }
+
 pub fn Design.shape_at(self, place: Place) -> Shape { @sheets[place.sheet].shapes[place.side] }
 
 pub fn Design.cut_sheet(edit self, sheet: Level, shape: Shape) {

@@ -48,3 +48,10 @@ test "the folds are lost only when the petals change in number" {
   design.resize(7, 2)
   expect design.folding.order.is_empty()
 }
+
+test "a flower has a message only if that's its secret, and isn't blank" {
+  written = Design { ..Design(), secret: :message, message: " Boo" }
+  expect written.has_message()
+  expect not Design { ..written, message: each("", "   ") }.has_message()
+  expect not Design { ..written, secret: :moon }.has_message()
+}

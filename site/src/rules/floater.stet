@@ -174,10 +174,6 @@ pub fn Floater.petals_just_down(self, step: Step) -> List<Point> {
   directions
 }
 
-fn Floater.has_message(self) -> Bool {
-  @design.secret == :message and not @design.message.is_blank()
-}
+pub fn Floater.shows_message(self) -> Bool { @design.has_message() and @bloom.is_open() }
 
-pub fn Floater.shows_message(self) -> Bool { @has_message() and @bloom.is_open() }
-
-pub fn Floater.hides_message(self) -> Bool { @has_message() and not @bloom.is_open() }
+pub fn Floater.hides_message(self) -> Bool { @design.has_message() and not @bloom.is_open() }

@@ -124,8 +124,7 @@ pub fn Kept.poses(self) -> List<Pose> {
 pub fn Kept.message(self) -> Text? {
   claim @has_opened or result is none
 
-  is_written = @design.secret == :message and not @design.message.is_blank()
-  if @has_opened and is_written { @design.message } else { none }
+  if @has_opened and @design.has_message() { @design.message } else { none }
 }
 
 // Nobody can see into a flower on the shelf unless it has finished opening.

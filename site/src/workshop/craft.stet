@@ -184,7 +184,8 @@ fn start_another() {
   put_on_table(Design { ..@draft.unfolded(), secret, message: "" }, :cut)
 }
 
-// Whether there's anything to lose by putting another flower on the table.
+// Whether there's anything to lose by putting another flower on the table. This doesn't go by
+// `Design.has_message`, since a message that was put aside for a picture would be lost too.
 pub fn has_work() -> Bool {
   not @draft.message.is_blank() or not @draft.folding.order.is_empty()
 }
