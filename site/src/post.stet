@@ -8,8 +8,8 @@ import ./rules/code
 import ./rules/design { Design }
 import ./rules/pose { Camera }
 import ./shelf/notices { ShelfRefusal }
-import ./shelf/store
-import ./water/refusal { Refusal }
+import ./shelf/store { Refusal }
+import ./water/full_pond { FullPondNotice }
 import ./water/floating
 
 const prefix = "flower="
@@ -56,7 +56,7 @@ view Sending(design: Design, link: Str) {
 // Unless it's kept for later, the flower goes on the water however this is closed, so that a stray
 // tap can't lose it. If the pond or the shelf refuses it, the offer stays up.
 view Receiving(text: Str) {
-  var refusal: store.Refusal? = none
+  var refusal: Refusal? = none
   live gift = code.decode(text).map(it => it.folded_shut())
 
   fn finish() {
@@ -79,7 +79,7 @@ view Receiving(text: Str) {
       <Bud design={design}/>
       <h2>"Someone folded this for you"</h2>
       <p>"There’s something hidden inside, and only water can open it."</p>
-      <Refusal/>
+      <FullPondNotice/>
       <ShelfRefusal refusal={@refusal} on.forget={@refusal = none}/>
       <footer>
         <button class="primary" on.click={finish()}>"Set it on the water"</button>

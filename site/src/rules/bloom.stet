@@ -1,7 +1,7 @@
 // A folded flower on the water, opening. The brief's two rules are claims on this type.
 import ./design { Design }
 import ./layout { Level }
-import ./petal { Amount, Lift, Petal, Step, degree, free_lift, full, room_under }
+import ./petal { Amount, Lift, Petal, TimeStep, degree, free_lift, full, room_under }
 import ./pile { Pile }
 import ./plane { Point }
 import ./supplies { Paper }
@@ -147,7 +147,7 @@ pub spec fn Bloom.is_flick_of(self, before: Bloom, flicked: Int) -> Bool {
     }
 }
 
-pub fn Bloom.advance(edit self, step: Step) {
+pub fn Bloom.advance(edit self, step: TimeStep) {
   claim identical(@pile, old @pile)
 
   // Time alone brings no water from above, and none where there wasn't any.
@@ -176,7 +176,7 @@ pub spec fn Bloom.is_ready(self, at: Int) -> Bool {
     and (every upper in @pile.covers[at] { @petals[upper].turn is not none })
 }
 
-fn Bloom.advance_petal(edit self, at: Int, step: Step) {
+fn Bloom.advance_petal(edit self, at: Int, step: TimeStep) {
   require 0 <= at < @petals.size
   claim identical(self, Bloom { ..old self, petals: @petals, free_count: @free_count })
   claim every other, before in old @petals { other == at or @petals[other] == before }
@@ -209,10 +209,11 @@ fn Bloom.room_for(self, lower: Int) -> Lift {
   room
 }
 
-pub type Stage = dry | straining | opening | open
+// How far one petal has got. A whole flower is open once all of its petals are free.
+pub type Stage = dry | straining | opening | free
 
 pub fn Bloom.stage(self, at: Int) -> Stage {
-  if @petals[at].turn is not none { return :open }
+  if @petals[at].turn is not none { return :free }
   if @petals[at].swelling == 0 { return :dry }
   if @room_for(at) < free_lift { :straining } else { :opening }
 }

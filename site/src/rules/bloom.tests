@@ -144,7 +144,7 @@ test "a petal can be flicked just when it's lifting, and is then free within 400
   sheets: SheetCount,
   seed: u16,
   soaking: Amount,
-  step: Step,
+  step: TimeStep,
 ) {
   var bloom = floated(jumbled_flower(sides, sheets, seed))
   bloom.drench(soaking)
@@ -157,7 +157,7 @@ test "a petal can be flicked just when it's lifting, and is then free within 400
     }
 
     for _ in 0..Int(400).ceil_div(step) { bloom.advance(step) }
-    expect lifting.all(number => bloom.stage(number - 1) == :open)
+    expect lifting.all(number => bloom.stage(number - 1) == :free)
   }
 
   // They all come to rest where they would have.

@@ -2,7 +2,7 @@
 import ./bloom { Bloom }
 import ./design { Design }
 import ./layout
-import ./petal { Step, full }
+import ./petal { TimeStep, full }
 import ./plane { Point, heading, point }
 import ./pose { radians }
 import ./shapes { Shape }
@@ -112,7 +112,7 @@ pub fn Floater.calm(self) -> F64 { ((@seconds_since_nudge - 3.0) / 4.0).clamp(0.
 // What a step of time does to a flower. No petal closes, one that's wet and uncovered moves if the
 // flower is on the water, a flick carries on, and the paper gets no soggier unless it's being
 // dunked.
-pub spec fn Floater.follows(self, before: Floater, step: Step) -> Bool {
+pub spec fn Floater.follows(self, before: Floater, step: TimeStep) -> Bool {
   (was, now) = (before.bloom, @bloom)
   @id == before.id
     and identical(now.pile, was.pile)
@@ -124,7 +124,7 @@ pub spec fn Floater.follows(self, before: Floater, step: Step) -> Bool {
     }
 }
 
-pub fn Floater.advance(edit self, step: Step) {
+pub fn Floater.advance(edit self, step: TimeStep) {
   claim @follows(old self, step)
 
   seconds = F64(step) / 1000.0
@@ -163,7 +163,7 @@ fn Floater.bob(edit self, seconds: F64) {
 }
 
 // The directions of the outer petals that flopped down in the last step.
-pub fn Floater.petals_just_down(self, step: Step) -> List<Point> {
+pub fn Floater.petals_just_down(self, step: TimeStep) -> List<Point> {
   var directions = List<Point>()
   for at, fold in @bloom.pile.folds {
     if fold.place.sheet == 0 and @bloom.petals[at].rested == step {

@@ -17,7 +17,7 @@ pub type Amount = Int where 0 <= it <= full
 // Time passes in steps of up to this many milliseconds.
 pub const longest_step = 50
 
-pub type Step = Int where 1 <= it <= longest_step
+pub type TimeStep = Int where 1 <= it <= longest_step
 
 // A flick swings a petal this many degrees a second, which frees it in 375 milliseconds.
 const flick_speed = 320
@@ -66,7 +66,7 @@ pub proof fn a_flick_frees_its_petal(
   then: Petal,
   now: Petal,
   so_far: Size,
-  step: Step,
+  step: TimeStep,
 ) {
   require then.keeps_its_flick(first, so_far) and now.keeps_its_flick(then, step)
   claim now.keeps_its_flick(first, so_far + step)
@@ -74,7 +74,7 @@ pub proof fn a_flick_frees_its_petal(
 }
 
 // A crease takes two seconds to swell in notepaper.
-pub fn Petal.swelling_after(self, step: Step, pace: Int) -> Amount {
+pub fn Petal.swelling_after(self, step: TimeStep, pace: Int) -> Amount {
   require pace > 0
 
   min(@swelling + step * (pace / 2 + 1), full)
@@ -83,7 +83,7 @@ pub fn Petal.swelling_after(self, step: Step, pace: Int) -> Amount {
 // How far the petal would swing in one step, if nothing were in its way. It starts slowly, and its
 // own weight helps once it's past upright. Soggy paper only slumps. A flick carries it until it's
 // free, and from there it falls as any other does.
-pub fn Petal.swing(self, step: Step, sogginess: Amount) -> Int {
+pub fn Petal.swing(self, step: TimeStep, sogginess: Amount) -> Int {
   claim result >= 0
   claim (result > 0) == (@swelling > 0)
 

@@ -1,7 +1,7 @@
 // The pond: its flowers, its ripples, and how they push each other about. Its middle is the origin.
 import ./design { Design }
 import ./floater { Floater }
-import ./petal { Step }
+import ./petal { TimeStep }
 import ./plane { Point, heading, point, within }
 import ./shelf { KeptId }
 
@@ -196,7 +196,7 @@ pub fn Pond.flick(edit self, id: Int, at: Int) {
   if edit @flower(id) is some(flower) { flower.bloom.flick(at) }
 }
 
-pub fn Pond.advance(edit self, step: Step) {
+pub fn Pond.advance(edit self, step: TimeStep) {
   claim @flowers.size == old @flowers.size
   claim every at, flower in @flowers { flower.follows((old @flowers)[at], step) }
 
@@ -227,7 +227,7 @@ spec fn have_only_drifted(before: [Floater], after: [Floater]) -> Bool {
 }
 
 // A flower makes a ripple when it lands, and a smaller one as each outer petal flops down.
-fn Pond.advance_flower(edit self, at: Int, step: Step) {
+fn Pond.advance_flower(edit self, at: Int, step: TimeStep) {
   claim identical(@flowers, (old @flowers).with_item_at(at, @flowers[at]))
   claim @flowers[at].follows((old @flowers)[at], step)
 

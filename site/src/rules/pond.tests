@@ -72,7 +72,7 @@ test "a splash wets and pushes a flower that's near it, but leaves a far one dry
   expect pond.flowers[0].bloom.sogginess > 0 and pond.flowers[0].position.x > 40.0
 }
 
-type Prank = float | splash(x: i8, y: i8) | shove(x: i8, y: i8) | dunk | lift_out | wait(Step)
+type Prank = float | splash(x: i8, y: i8) | shove(x: i8, y: i8) | dunk | lift_out | wait(TimeStep)
 
 test "whatever is done, the flowers stay on the pond" (pranks: List<Prank>) {
   var pond = pond_of(2)

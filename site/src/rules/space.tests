@@ -6,7 +6,7 @@ import ./crumple { crumpled }
 import ./design { Design, SheetCount }
 import ./floater { Floater }
 import ./layout { Crease, Place, Sides }
-import ./petal { Step }
+import ./petal { TimeStep }
 import ./plane { Point, heading, point }
 import ./pose { Camera, Pose, poses_of }
 import ./samples { is_inside, jumbled_flower, plain_flower }
@@ -88,7 +88,7 @@ test "the check notices a petal that opens from under another" {
 // A flower that's looked at in each frame. Time passes by each of `steps` in turn.
 data Outing {
   flower: Floater,
-  steps: List<Step>,
+  steps: List<TimeStep>,
   steps_taken: Int = 0,
   ms: Int = 0,
   solids: List<Solid> = [],
@@ -96,7 +96,7 @@ data Outing {
   flicking_left: Int = 0,
 }
 
-fn Outing.new(design: Design, low_side: F64, steps: [Step]) -> Outing {
+fn Outing.new(design: Design, low_side: F64, steps: [TimeStep]) -> Outing {
   var outing = Outing { flower: Floater(0, design, point(0.0, 0.0), low_side), steps }
   outing.solids = outing.look()
   outing
@@ -159,7 +159,7 @@ type Act = splash(bearing: u8, strength: Tenths) | dunk(length: Tenths) | flick(
 data Prank { progress: Tenths, pause: Tenths, act: Act }
 
 type Pranks = List<Prank> where it.size <= 5
-type Steps = List<Step> where 1 <= it.size <= 3
+type Steps = List<TimeStep> where 1 <= it.size <= 3
 
 fn Outing.play(edit self, prank: Prank) {
   @wait_until_free(@flower.bloom.petals.size * prank.progress / 10)

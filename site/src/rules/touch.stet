@@ -1,5 +1,5 @@
 // What a finger does to the pond while it's down.
-import ./petal { Step }
+import ./petal { TimeStep }
 import ./plane { Point }
 import ./pond { Pond }
 
@@ -42,7 +42,7 @@ pub fn Touch.move(edit self, edit pond: Pond, to: Point) {
 }
 
 // Goes on holding for one more step.
-pub fn Touch.hold(self, edit pond: Pond, step: Step) {
+pub fn Touch.hold(self, edit pond: Pond, step: TimeStep) {
   match self {
     :towing(id, grip, to) => if edit pond.flower(id) is some(flower) {
       pull = (to - grip - flower.position) * 30.0 - flower.velocity * 8.0

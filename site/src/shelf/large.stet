@@ -4,16 +4,16 @@ import widgets/dialog
 import ../post
 import ../rules/shelf { Kept }
 import ../water/floating
-import ../water/refusal { Refusal }
+import ../water/full_pond { FullPondNotice }
 import ../water/scene
 import ../words
 import ../workshop/craft
 import ./kept { Picture, State }
 import ./notices { ShelfRefusal }
-import ./store
+import ./store { Refusal }
 
 pub view Large(kept: Kept, on.close) {
-  var refusal: store.Refusal? = none
+  var refusal: Refusal? = none
   live name = words.flower_name(kept.design)
   live is_afloat = scene.kept_afloat.has(kept.id)
 
@@ -56,7 +56,7 @@ pub view Large(kept: Kept, on.close) {
         <State kept={kept}/>
         if not @is_afloat {
           if kept.message() is some(message) { <p class="message">{message}</p> }
-          <Refusal/>
+          <FullPondNotice/>
         }
         <ShelfRefusal refusal={@refusal} on.forget={@refusal = none}/>
         <div class="buttons">

@@ -1,6 +1,6 @@
 // Moves the pond on in each frame, and passes on what happened to the sound, the caption and the
 // shelf.
-import ../rules/petal { Step, longest_step }
+import ../rules/petal { TimeStep, longest_step }
 import ../shelf/notices
 import ../shelf/store
 import ./gestures
@@ -29,7 +29,7 @@ task keep_time {
   }
 }
 
-fn advance(step: Step) {
+fn advance(step: TimeStep) {
   gestures.hold(step)
   free_before = scene.pond.flowers.map(it => it.bloom.free_count)
   scene.advance(step)

@@ -31,7 +31,7 @@
 .wet { --stage: #6fc2ea }
 .straining { --stage: #ff9d7a }
 .opening { --stage: #ffe066 }
-.open { --stage: #b9f0c8 }
+.free { --stage: #b9f0c8 }
 
 .report { display: grid; grid-template-columns: minmax(0, 1fr); flex: 1; gap: 0.15rem; min-width: 0 }
 header { display: flex; align-items: center }

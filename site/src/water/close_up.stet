@@ -102,7 +102,7 @@ view Report(flower: Floater) {
       <span><i class="wet"></i>"wet"</span>
       <span><i class="straining"></i>"straining"</span>
       <span><i class="opening"></i>"opening"</span>
-      <span><i class="open"></i>"free"</span>
+      <span><i class="free"></i>"free"</span>
     </p>
   </div>
 }

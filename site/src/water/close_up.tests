@@ -38,7 +38,7 @@ test "the news agrees with the sheet that's laid flat" {
   expect becomes_true(2s, () => news(tab).starts_with("Water is creeping toward petal 5."))
   expect becomes_true(15s, () => news(tab) == "Petal 3 is lifting. 2 creases are straining.")
   expect numbers(tab, "straining") == ["1", "2"] and numbers(tab, "opening") == ["3"]
-  expect numbers(tab, "open") == ["4", "5"] and came_free(tab) == "5 4"
+  expect numbers(tab, "free") == ["4", "5"] and came_free(tab) == "5 4"
 }
 
 test "the close-up follows the flower that was touched, through its eight splashes to limp" {

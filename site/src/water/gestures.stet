@@ -1,5 +1,5 @@
 // What pointers and keys do on the water, with the tool that's chosen.
-import ../rules/petal { Step }
+import ../rules/petal { TimeStep }
 import ../rules/plane { Point, point }
 import ../rules/touch { Tool, Touch }
 import ./scene
@@ -30,7 +30,7 @@ pub fn move(event: PointerEvent) {
 }
 
 // Every pointer that's down goes on holding for one more step.
-pub fn hold(step: Step) {
+pub fn hold(step: TimeStep) {
   for _, it in @touches { scene.hold_touch(it, step) }
 }
 

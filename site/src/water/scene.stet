@@ -5,7 +5,7 @@ import ../rules/bloom { Hindrance }
 import ../rules/design { Design }
 import ../rules/examples
 import ../rules/frame { Frame }
-import ../rules/petal { Step }
+import ../rules/petal { TimeStep }
 import ../rules/plane { Point }
 import ../rules/pond { Arrival }
 import ../rules/shelf { KeptId }
@@ -22,7 +22,7 @@ pub fn resize(measured: Frame) {
   @pond.resize(@box.reach(), @box.covered())
 }
 
-pub fn advance(step: Step) { @pond.advance(step) }
+pub fn advance(step: TimeStep) { @pond.advance(step) }
 
 // Returns none if there's no room.
 pub fn float(design: Design) -> Arrival? { @pond.float(design, any_angle()) }
@@ -46,7 +46,7 @@ pub fn begin_touch(tool: Tool, at: Point, drawn: Int?) -> Touch {
 
 pub fn move_touch(edit finger: Touch, to: Point) { finger.move(edit @pond, to) }
 
-pub fn hold_touch(finger: Touch, step: Step) { finger.hold(edit @pond, step) }
+pub fn hold_touch(finger: Touch, step: TimeStep) { finger.hold(edit @pond, step) }
 
 pub fn shove(id: Int, direction: Point) {
   if edit @pond.flower(id) is some(flower) { flower.nudge(direction * 170.0) }

@@ -2,7 +2,7 @@
 import icons { Icon }
 import widgets/tabs
 import ../shelf/notices { ShelfRefusal }
-import ../water/refusal { Refusal }
+import ../water/full_pond { FullPondNotice }
 import ./craft { Step }
 import ./mat { Mat }
 import ./steps { CutStep, FoldStep, HideStep }
@@ -29,7 +29,7 @@ pub view Workshop() {
         :fold => <FoldStep/>
       }
     </tabs.Panel>
-    <Refusal/>
+    <FullPondNotice/>
     <ShelfRefusal refusal={craft.refusal} on.forget={craft.forget_refusal()}/>
     <footer>
       <button class="primary" on.click={craft.carry_to(:pond)}>
