@@ -107,12 +107,12 @@ drawing/flower.stet, caught by drawing/paper.tests
 + paths.matrix(at => Camera { ..camera, spin: 0.0 }.picture(vec3(at.x, at.y, 0.0)))
 
 the petals are drawn swinging down into the water
-rules/pose.stet, caught by rules/space.tests
+rules/camera.stet, caught by rules/space.tests
 - turned.y * @tilt.cos() - turned.z * @tilt.sin()
 + turned.y * @tilt.cos() + turned.z * @tilt.sin()
 
 inner petals are drawn over the shut outer ones
-rules/pose.stet, caught by rules/space.tests
+rules/painting.stet, caught by rules/space.tests
 - in_front.push(pose)
 + in_front.insert(if sheet > 0 { 0 } else { in_front.size }, pose)
 
@@ -257,7 +257,7 @@ rules/bloom.stet, caught by proof
 + @free_count += 2
 
 a stub is painted through a spike
-rules/pose.stet, caught by rules/space.tests
+rules/painting.stet, caught by rules/space.tests
 - petal.lift * 4.0 <= other.lift
 + petal.lift <= other.lift
 
@@ -282,13 +282,13 @@ water/sound.stet, caught by water/sound.tests
 + // It always plays.
 
 an outer petal lets the secret show
-rules/pose.stet, caught by proof
+rules/secrecy.stet, caught by proof
 - it.place.sheet == sheets - 1 and it.lift > peeping_lift
 + it.lift > peeping_lift
 
 a secret appears all at once
 drawing/flower.stet, caught by drawing/flower.tests
-- pose.secret_opacity(@sheets, poses).to_fixed(2)
+- secrecy.opacity(@sheets, poses).to_fixed(2)
 + 1
 
 a refused flower is cleared from the table

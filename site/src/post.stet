@@ -4,9 +4,10 @@ import browser
 import router
 import widgets/dialog
 import ./drawing/flower { Flower }
+import ./rules/camera { Camera }
 import ./rules/code
 import ./rules/design { Design }
-import ./rules/pose { Camera }
+import ./rules/pose
 import ./shelf/notices { ShelfRefusal }
 import ./shelf/store { Refusal }
 import ./water/full_pond { FullPondNotice }

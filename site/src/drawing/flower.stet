@@ -1,8 +1,11 @@
 // Draws a paper flower, whether it's on the table or on the water.
 import vectors { vec3 }
+import ../rules/camera { Camera }
 import ../rules/design { Design }
 import ../rules/layout { Level, Sides, most_sheets }
-import ../rules/pose { Camera, Part, Pose }
+import ../rules/painting { Part }
+import ../rules/pose { Pose }
+import ../rules/secrecy
 import ../rules/supplies { Dye }
 import ./paths
 import ./paper { Damp, Petal, Stain }
@@ -39,7 +42,7 @@ pub view Flower(design: Design, poses: List<Pose>, camera: Camera, damp: Damp = 
       <Shadow sides={@sides} pose={pose} camera={camera}/>
     }
   </g>
-  for part in camera.back_to_front(@sides, @sheets, poses) key key_of(part) {
+  for part in painting.back_to_front(camera, @sides, @sheets, poses) key key_of(part) {
     match part {
       :base(sheet) => <g transform={@level}>
         <Base sides={@sides} sheet={sheet} dye={design.sheets[sheet].dye} damp={damp}/>
@@ -47,7 +50,7 @@ pub view Flower(design: Design, poses: List<Pose>, camera: Camera, damp: Damp = 
       // The secret doesn't turn with the flower, so that it can always be read.
       :secret => <g
         transform={upright(camera, @sheets - 1)}
-        opacity={pose.secret_opacity(@sheets, poses).to_fixed(2)}
+        opacity={secrecy.opacity(@sheets, poses).to_fixed(2)}
       >
         <SecretDrawing secret={design.secret} message={design.message}/>
       </g>

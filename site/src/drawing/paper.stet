@@ -1,8 +1,9 @@
 // Draws one petal, and the stain that water leaves on paper.
+import ../rules/camera { Camera }
 import ../rules/crumple { crumpled }
 import ../rules/layout { Crease, Level, Place, Sides }
 import ../rules/plane { Point, point }
-import ../rules/pose { Camera, Pose }
+import ../rules/pose { Pose }
 import ../rules/shapes { Shape }
 import ../rules/supplies { Dye }
 import ../rules/wetness { Wetness }

@@ -1,9 +1,11 @@
 // The folding that's shown on the table, which catches up with the design a petal at a time. Only
 // the top of the pile ever moves, so here too no petal passes through another.
+import ./camera { Camera }
 import ./design { Design }
 import ./layout { Place }
+import ./painting
 import ./petal
-import ./pose { Camera, Pose, radians }
+import ./pose { Pose, radians }
 
 // `top_shut` is how far the last petal of `pile` has closed, from 0 to 1.
 pub type Hands { pile: List<Place> = [], top_shut: F64 = 1.0 }
@@ -58,6 +60,10 @@ pub fn Hands.poses(self, design: Design) -> List<Pose> {
 pub proof fn keeps_its_secret_on_the_table(hands: Hands, design: Design, camera: Camera) {
   require design.folding.is_shut() and hands.has_caught_up(design.folding.order)
 
-  claim not camera.back_to_front(design.folding.sides, design.folding.sheets, hands.poses(design))
-    .has(:secret)
+  claim not painting.back_to_front(
+    camera,
+    design.folding.sides,
+    design.folding.sheets,
+    hands.poses(design),
+  ).has(:secret)
 }

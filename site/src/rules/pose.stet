@@ -1,15 +1,17 @@
-// A flower in space, and how it looks from the viewer's seat.
+// Where a flower's petals are in space.
 //
-// A petal is flat, so wherever it has swung to, its picture is its outline on the flat sheet under
-// one affine transform. That lets SVG draw the flower in the round without changing any path.
+// The claims here have their own numbers, and don't use the code's constants or `radians`. That way
+// a slip in one of those fails the proof, where otherwise it would move the claim along with the
+// code. 0.1571 is just over 9° in radians, and 2.0943 is just under 120°. 180_000 is a petal that
+// lies flat, in thousandths of a degree, and 100_000 is a crease that's fully swollen.
 import math { pi }
 import vectors { Vec3, vec3 }
 import ./bloom { Bloom }
 import ./crumple
-import ./design { Design, SheetCount }
-import ./layout { Crease, Level, Place, Sides }
-import ./petal { Amount, Lift, degree, free_lift, full }
-import ./plane { Point, heading, point }
+import ./design { Design }
+import ./layout { Crease, Place }
+import ./petal { Amount, Lift, degree, full }
+import ./plane { Point }
 import ./shapes { Shape }
 
 // `lift` is in radians. `shiver` leans the petal sideways, and `swelling` is from 0 to 1.
@@ -122,145 +124,4 @@ pub fn Pose.in_space(self, crease: Crease, flat: Point) -> Vec3<F64> {
 pub fn Pose.inner_normal(self, crease: Crease) -> Vec3<F64> {
   inward = crease.outward * -@lift.sin()
   vec3(inward.x, inward.y, -@lift.cos())
-}
-
-// The flower is turned by `spin`, and seen from `tilt` radians short of straight above.
-pub data Camera { spin: F64, tilt: F64 }
-
-fn Camera.turned(self, at: Vec3<F64>) -> Vec3<F64> {
-  flat = point(at.x, at.y).rotate(heading(@spin))
-  vec3(flat.x, flat.y, at.z)
-}
-
-pub fn Camera.picture(self, at: Vec3<F64>) -> Point {
-  turned = @turned(at)
-  point(turned.x, turned.y * @tilt.cos() - turned.z * @tilt.sin())
-}
-
-// The sun is high up, to the left and behind.
-const to_sun = vec3(-0.42, -0.28, 0.863)
-
-// Where a point's shadow falls in the picture.
-pub fn Camera.shadow(self, at: Vec3<F64>) -> Point {
-  turned = @turned(at)
-  fallen = turned - to_sun * (turned.z / to_sun.z)
-  point(fallen.x, fallen.y * @tilt.cos())
-}
-
-pub fn Camera.sees_inner_face(self, pose: Pose, crease: Crease) -> Bool {
-  @turned(pose.inner_normal(crease)).dot(vec3(0.0, @tilt.sin(), @tilt.cos())) > 0.0
-}
-
-// How dark the face that's in view is, from 0 to 1.
-pub fn Camera.shade(self, pose: Pose, crease: Crease) -> F64 {
-  facing = if @sees_inner_face(pose, crease) { 1.0 } else { -1.0 }
-  (0.9 - facing * @turned(pose.inner_normal(crease)).dot(to_sun)).clamp(0.0, 1.0)
-}
-
-pub type Part = base(Level) | secret | petal(Pose)
-
-// The parts of a flower from back to front, given its petals from the bottom of the pile up.
-//
-// All that was folded before a petal stays on its inner side. So the petal hides all of that if
-// the viewer sees its outer face, and is hidden by it otherwise.
-pub fn Camera.back_to_front(self, sides: Sides, sheets: Int, poses: [Pose]) -> List<Part> {
-  // The secret is there just when a petal of the innermost sheet has swung past 9°.
-  claim result.has(:secret) == poses.any(it => it.place.sheet == sheets - 1 and it.lift > pi / 20.0)
-
-  // A petal that doesn't have to wait for a later one can rise above it. Going by lift gets nearly
-  // all of those right, and leaves `untangled` few edges to compare.
-  layered = poses.sorted_by(it => min(it.lift, radians(free_lift)))
-  var behind = List<Part>(), in_front = List<Pose>()
-  for sheet in 0..sheets {
-    invariant not behind.has(:secret)
-
-    behind.push(:base(sheet))
-    for pose in reverse layered {
-      if pose.place.sheet != sheet { continue }
-      if @sees_inner_face(pose, layout.crease(sides, pose.place)) {
-        behind.push(:petal(pose))
-      } else {
-        in_front.push(pose)
-      }
-    }
-  }
-
-  if poses.any(it => it.place.sheet == sheets - 1 and it.lift > peeping_lift) {
-    behind.push(:secret)
-  }
-
-  behind + @untangled(sides, in_front.reversed()).map(it => Part.petal(it))
-}
-
-// A petal that's held down can rise almost this far, which is 9°.
-const peeping_lift = pi / 20.0
-
-// A secret fades in from plain paper, and is all there once a petal over it stands upright.
-pub fn secret_opacity(sheets: Int, poses: [Pose]) -> F64 {
-  innermost = poses.filter(it => it.place.sheet == sheets - 1)
-  widest = innermost.map(it => it.lift).max() else 0.0
-  ((widest - peeping_lift) / (pi / 2.0 - peeping_lift)).clamp(0.0, 1.0)
-}
-
-// Nobody can see into a flower that's on the water while its innermost petals are all but shut,
-// whatever their shapes, and however far the others have opened.
-pub proof fn keeps_its_secret_afloat(
-  bloom: Bloom,
-  sheets: SheetCount,
-  camera: Camera,
-  seconds: F64,
-) {
-  require every at, fold in bloom.pile.folds {
-    fold.place.sheet != sheets - 1 or bloom.petals[at].lift <= 9 * degree
-  }
-
-  claim not camera.back_to_front(bloom.pile.sides, sheets, poses_of(bloom, seconds)).has(:secret)
-}
-
-// Nor into one that's being sent or offered.
-pub proof fn keeps_its_secret_in_the_post(design: Design, camera: Camera) {
-  claim not camera.back_to_front(design.folding.sides, design.folding.sheets, shut_poses(design))
-    .has(:secret)
-}
-
-// Keeps the petals in order, except that one waits for any later one that it reaches over.
-fn Camera.untangled(self, sides: Sides, take waiting: List<Pose>) -> List<Pose> {
-  var painted = List<Pose>()
-  while not waiting.is_empty() {
-    next = waiting.find_where(it => not waiting.any(other => @reaches_over(sides, it, other)))
-
-    // No order is right for petals that hide each other in a ring.
-    painted.push(waiting.remove(next else 0))
-  }
-
-  painted
-}
-
-// Whether a petal hides part of another of its sheet, where their edges cross in the picture.
-fn Camera.reaches_over(self, sides: Sides, petal: Pose, other: Pose) -> Bool {
-  // It can't make up for being lifted less if it has the same shape, or is a long way behind.
-  is_outdone = petal.lift <= other.lift
-    and (petal.shape == other.shape
-      or petal.lift * 4.0 <= other.lift
-      or other.lift >= radians(free_lift))
-  if petal.place.sheet != other.place.sheet or is_outdone { return false }
-
-  (ours, theirs) = (petal.edge(sides), other.edge(sides))
-  (our_line, their_line) = (ours.map(it => @picture(it)), theirs.map(it => @picture(it)))
-  for i in 1..ours.size {
-    for j in 1..theirs.size {
-      (along_ours, along_theirs) =
-        plane.crossing(our_line[i - 1], our_line[i], their_line[j - 1], their_line[j]) else continue
-
-      // Of two points on one line of sight, the higher is the nearer.
-      return ours[i - 1].mix(ours[i], along_ours).z > theirs[j - 1].mix(theirs[j], along_theirs).z
-    }
-  }
-
-  false
-}
-
-fn Pose.edge(self, sides: Sides) -> List<Vec3<F64>> {
-  crease = layout.crease(sides, @place)
-  crease.open_outline(@shape).map(it => @in_space(crease, it))
 }

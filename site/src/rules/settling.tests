@@ -1,10 +1,11 @@
 // Where flowers come to rest in the picture, on ponds of every shape that the page gives them.
 import random
+import ./camera { Camera }
 import ./floater { Floater }
 import ./frame { Frame, in_picture, tilt }
 import ./plane { point }
 import ./pond { Pond }
-import ./pose { Camera }
+import ./pose
 import ./samples { jumbled_flower }
 import ./touch
 import ./layout

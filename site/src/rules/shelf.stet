@@ -1,10 +1,17 @@
 // The flowers that have been kept, and how they dry.
+//
+// The claims here have their own numbers, and don't use `most_kept`, `free_lift` or the table of
+// conditions. That way a slip in one of those fails the proof, where otherwise it would move the
+// claim along with the code. The shelf has 12 places, 120_000 is the 120° at which a petal is free,
+// in thousandths of a degree, and the times to dry are in milliseconds.
 import json { Json }
 import ./bloom { Bloom }
+import ./camera { Camera }
 import ./code
 import ./condition { Condition }
 import ./design { Design }
-import ./pose { Camera, Pose }
+import ./painting
+import ./pose { Pose }
 
 pub const most_kept = 12
 
@@ -132,5 +139,5 @@ pub proof fn keeps_its_secret_on_the_shelf(kept: Kept, camera: Camera) {
   require not kept.has_opened
 
   spec folding = kept.design.folding
-  claim not camera.back_to_front(folding.sides, folding.sheets, kept.poses()).has(:secret)
+  claim not painting.back_to_front(camera, folding.sides, folding.sheets, kept.poses()).has(:secret)
 }

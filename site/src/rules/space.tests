@@ -2,13 +2,15 @@
 // which petals were thought to overlap, or of how much room they were given.
 import vectors { Vec3, vec3 }
 import ./bloom { Bloom }
+import ./camera { Camera }
 import ./crumple { crumpled }
 import ./design { Design, SheetCount }
 import ./floater { Floater }
 import ./layout { Crease, Place, Sides }
+import ./painting
 import ./petal { TimeStep }
 import ./plane { Point, heading, point }
-import ./pose { Camera, Pose, poses_of }
+import ./pose { Pose, poses_of }
 import ./samples { is_inside, jumbled_flower, plain_flower }
 import ./shapes { Shape }
 import ./frame
@@ -278,10 +280,11 @@ fn check_painting(camera: Camera, sides: Sides, sheets: SheetCount, solids: [Sol
   to_viewer = vec3(toward.x, toward.y, camera.tilt.cos())
   expect camera.picture(to_viewer).length() < 0.001
 
-  painted = camera.back_to_front(sides, sheets, solids.map(it => it.pose)).filter_map(part => {
-    :petal(pose) = part else return none
-    solids.find_where(it => it.pose == pose)
-  })
+  painted = painting.back_to_front(camera, sides, sheets, solids.map(it => it.pose))
+    .filter_map(part => {
+      :petal(pose) = part else return none
+      solids.find_where(it => it.pose == pose)
+    })
 
   expect painted.size == solids.size
   for at, later in painted {

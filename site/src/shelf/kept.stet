@@ -1,12 +1,12 @@
 // How a kept flower looks, both in its place and when it's shown large.
 import ../drawing/flower { Flower }
 import ../drawing/paper { Damp }
-import ../rules/pose { Camera }
+import ../rules/camera { Camera }
 import ../rules/shelf { Kept }
 import ../water/scene
 import ./store
 
-const camera = Camera { spin: 0.2, tilt: 0.3 }
+const from_above = Camera { spin: 0.2, tilt: 0.3 }
 
 // A flower that's afloat leaves a gap.
 pub view Picture(kept: Kept) {
@@ -21,7 +21,7 @@ pub view Picture(kept: Kept) {
       viewBox={if kept.has_opened { "-290 -290 580 580" } else { "-160 -165 320 320" }}
       aria-hidden="true"
     >
-      <Flower design={kept.design} poses={kept.poses()} camera={camera} damp={@damp}/>
+      <Flower design={kept.design} poses={kept.poses()} camera={from_above} damp={@damp}/>
     </svg>
   }
 }

@@ -2,11 +2,12 @@
 import ../drawing/flower { Flower }
 import ../drawing/paths
 import ../drawing/paper { Blots, Damp }
+import ../rules/camera { Camera }
 import ../rules/condition
 import ../rules/floater { Floater }
 import ../rules/frame { in_picture, tilt }
 import ../rules/petal { full }
-import ../rules/pose { Camera }
+import ../rules/pose
 import ../words
 import ./clock
 import ./gestures

@@ -1,20 +1,21 @@
 // The flower on its mat, where each petal can be pressed.
 import ../drawing/flower { Flower }
 import ../drawing/paths
+import ../rules/camera { Camera }
 import ../rules/layout { Place }
 import ../rules/petal
 import ../rules/plane { Point, point }
-import ../rules/pose { Camera, Pose }
+import ../rules/pose { Pose }
 import ../words
 import ./craft
 
-const camera = Camera { spin: 0.0, tilt: 0.16 }
+const from_above = Camera { spin: 0.0, tilt: 0.16 }
 
 pub view Mat() {
   live folding = craft.draft.folding
 
   <svg viewBox="-290 -290 580 580" role="group" aria-label="Your flower">
-    <Flower design={craft.draft} poses={craft.hands.poses(craft.draft)} camera={camera}/>
+    <Flower design={craft.draft} poses={craft.hands.poses(craft.draft)} camera={from_above}/>
     // The petals move about and change places, so presses go to outlines that stay where they are.
     for place in @folding.places().sorted_by(it => it.sheet) key (place.sheet, place.side) {
       <Handle place={place}/>
@@ -27,7 +28,7 @@ fn when_open(place: Place, at: Point) -> Point {
   crease = layout.crease(craft.draft.folding.sides, place)
   lift = pose.radians(petal.resting_lift(place.sheet, 0))
   open = Pose { place, shape: craft.draft.shape_at(place), lift }
-  camera.picture(open.in_space(crease, crease.locate(at)))
+  from_above.picture(open.in_space(crease, crease.locate(at)))
 }
 
 view Handle(place: Place) {
