@@ -114,6 +114,20 @@ test "two tabs can float one flower, and each has it on the pond until it takes 
   expect places(tab) == ["Sky flower damp, 10 s left"]
 }
 
+test "a flower that two tabs have afloat is as wet as the later one to put it back" {
+  set_time_limit(120s)
+  (splashed, other) = (open_page(), open_page())
+  keep_in(splashed, "Sky")
+  for tab in [splashed, other] { float(tab, 1) }
+  wait(1s)
+  splashed.click("Splash")
+  splashed.press_in("Sky flower", "enter")
+  splashed.click("Keep")
+  expect places(splashed) == ["Sky flower wet, 20 s left"]
+  other.click("Keep")
+  expect places(splashed) == ["Sky flower damp, 10 s left"]
+}
+
 test "a flower that's thrown away while it's afloat doesn't come back, unless it's kept again" {
   set_time_limit(120s)
   tab = open_page()

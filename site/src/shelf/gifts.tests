@@ -59,6 +59,14 @@ test "a gift that's like a kept flower floats as a copy, and the kept one stays 
   expect tab.count(css(".afloat")) == 0
 }
 
+test "Keep gives a gift's copy a place of its own" {
+  tab = open_page()
+  keep_for_later(tab, puppy_in_card)
+  set_on_water(tab, puppy_in_card)
+  tab.click("Keep")
+  expect places(tab).size == 2 and link_of(tab, 1) == link_of(tab, 2)
+}
+
 test "a gift that can't be saved stays on offer, and can still be floated" {
   tab = open_page("/#flower={puppy_in_newsprint}")
   tab.set_storage_full(true)
