@@ -1,10 +1,24 @@
-import test_tabs { BrowserTab, css, open_blank_tab, wait }
-import ./helpers/acting { finish, float, send_from, set_on_water, write }
+import test_tabs { BrowserTab, becomes_true, css, open_blank_tab, wait }
+import ./helpers/acting { finish, float, send_from, set_on_water, wait_until_lifting, write }
 import ./helpers/gifts { puppy_in_card, quick_gift }
 import ./helpers/opening { open_page }
-import ./helpers/reading { is_on_screen, places }
+import ./helpers/reading { came_free, is_on_screen, places }
 
 with test_tabs
+
+test "README.md's first flower opens as it says" {
+  set_time_limit(120s)
+  tab = open_page()
+  expect tab.count(css(".afloat")) == 3
+  for label in ["1 layer", "Newsprint, quick"] { tab.click(label) }
+  write(tab, "We got a puppy")
+  expect tab.texts(css(".mat .secret text")) == ["We got a", "puppy"]
+  finish(tab, "Float it")
+  expect tab.has_text(css(".news"), "Water is creeping toward petal 6.")
+  wait_until_lifting(tab, 6)
+  expect becomes_true(10s, () => tab.is_visible("Wide open! It says “We got a puppy”"))
+  expect came_free(tab) == "6 5 4 3 2 1" and tab.texts(css(".caption")) == ["We got a puppy"]
+}
 
 test "on a phone, nothing sticks out, and the page goes to the table and back to the pond" {
   tab = open_page()
