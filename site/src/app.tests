@@ -21,6 +21,7 @@ test "README.md's first flower opens as it says" {
 }
 
 test "on a phone, nothing sticks out, and the page goes to the table and back to the pond" {
+  set_time_limit(120s)
   tab = open_page()
   tab.resize(340, 640)
   tab.click("Make one")

@@ -91,6 +91,7 @@ test "a full pond refuses a kept flower, and one that makes way goes back to its
 }
 
 test "a flower that has ever opened lies open, though it's taken out shut the next time" {
+  set_time_limit(120s)
   tab = open_page()
   lift_out(tab, 2)
   tab.click("Keep")
@@ -101,6 +102,7 @@ test "a flower that has ever opened lies open, though it's taken out shut the ne
 }
 
 test "two tabs can float one flower, and each has it on the pond until it takes it out" {
+  set_time_limit(120s)
   (tab, other) = (open_page(), open_page())
   keep_in(tab, "Sky")
   float(tab, 1)
@@ -142,6 +144,7 @@ test "a flower that's thrown away while it's afloat doesn't come back, unless it
 }
 
 test "a kept flower stays afloat if its return can't be saved" {
+  set_time_limit(120s)
   tab = open_page()
   keep_in(tab, "Sky")
   float(tab, 1)

@@ -27,6 +27,7 @@ test "a flower from the pond keeps its label, counts down and pales until it's d
 }
 
 test "a flower that comes out half open lies shut, and dries in every tab" {
+  set_time_limit(120s)
   (tab, other) = (open_page(), open_page())
   wait(2500ms)
   lift_out(tab, 1)

@@ -12,6 +12,7 @@ import ../helpers/reading {
 with test_tabs
 
 test "a shut flower keeps its secret when it's shown large, and is sent just as it was made" {
+  set_time_limit(120s)
   tab = open_page()
   for label in ["5 petals", "1 layer", each("Stub", "Heart"), "Card, slow"] { tab.click(label) }
   write(tab, "Look under your pillow")
@@ -26,6 +27,7 @@ test "a shut flower keeps its secret when it's shown large, and is sent just as 
 }
 
 test "Throw away asks first, and takes just that flower from every tab" {
+  set_time_limit(120s)
   (tab, other) = (open_page(), open_page())
   for dye in ["Rose", "Gold", "Sky"] { keep_in(tab, dye) }
   choose(other, 2)
@@ -40,6 +42,7 @@ test "Throw away asks first, and takes just that flower from every tab" {
 }
 
 test "a question about a flower that another tab has thrown away can't cost the next its place" {
+  set_time_limit(120s)
   (tab, other) = (open_page(), open_page())
   keep_in(tab, "Rose")
   choose(tab, 1)

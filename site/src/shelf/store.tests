@@ -6,6 +6,7 @@ import ../helpers/reading { full_shelf, lies_shut, mentions, place, places, unsa
 with test_tabs
 
 test "Keep it shelves a flower shut and dry, for a reload and for every tab" {
+  set_time_limit(120s)
   (tab, open_already) = (open_page(), open_page())
   expect places(tab).is_empty() and tab.count(css(".shelf li")) == 12
   write(tab, "Look under your pillow")

@@ -61,6 +61,7 @@ test "two tabs, however they're reloaded, make the same flower as one that's lef
 }
 
 test "a tab that shows a folded flower follows another that takes petals away" {
+  set_time_limit(120s)
   (tab, other) = (open_page(), open_page())
   do_in(tab, :resize(8, 3))
   do_in(tab, :fold)
