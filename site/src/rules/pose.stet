@@ -1,6 +1,6 @@
 // Where a flower's petals are in space.
 //
-// The claims here have their own numbers, and don't use the code's constants or `radians`. That way
+// The claims here have their own numbers, and don't use `free_lift`, `full` or `radians`. That way
 // a slip in one of those fails the proof, where otherwise it would move the claim along with the
 // code. 0.1571 is just over 9° in radians, and 2.0943 is just under 120°. 180_000 is a petal that
 // lies flat, in thousandths of a degree, and 100_000 is a crease that's fully swollen.
